@@ -32,3 +32,8 @@ fn may_see(user: User, ranch: Ranch) -> Bool {
 pub fn ranches(db: State, user: User) -> List<(Text, Ranch)> {
   db.ranches.all().to_list().filter(((_, saved)) => may_see(user, saved))
 }
+
+pub fn ranch(db: State, user: User, id: Str) -> Ranch {
+  if db.ranches.get(id) is some(saved) and may_see(user, saved) { return saved }
+  fail calls.not_found("There's no such ranch.")
+}

@@ -7,12 +7,13 @@ import ./account_mail
 import ./state { database, State }
 
 pub type UserName = state.UserName
+pub type Rights = access.Rights
 
 pub fn name_of(db: State, user_id: Str) -> Text { db.names.get(user_id) else "" }
 
 export query my_name(user: User, db: State) -> Text { name_of(db, user.id) }
 
-export query my_rights(user: User) -> access.Rights { access.rights(user) }
+export query my_rights(user: User) -> Rights { access.rights(user) }
 
 // The page calls this twice: the first call mails a code, and the second brings it. Without that, a
 // stranger could take someone's address, and be given their records by staff who go by it. The

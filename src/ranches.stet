@@ -1,16 +1,24 @@
-// The ranches that the crew works on.
-import calls
+// The ranches that the crew works on, and who owns each.
+import calls { Edit }
 import unicode
 import server/backend { Tx, User }
 import ../share/places { RanchDetails }
 import ./access
 import ./state { Ranch, State }
 
-pub data ListedRanch { key id: Text, details: RanchDetails }
+pub data Owner { key id: Text, name: Text }
+pub data ListedRanch { key id: Text, details: RanchDetails, owners: List<Owner> }
 
 export query list(user: User, db: State) -> List<ListedRanch> {
-  listed = access.ranches(db, user).map(((id, ranch)) => ListedRanch { id, details: ranch.details })
+  listed = access.ranches(db, user)
+    .map(((id, ranch)) => ListedRanch { id, details: ranch.details, owners: owners_of(db, ranch) })
+
   listed.sorted_by(ranch => unicode.name_key(ranch.details.name))
+}
+
+// Someone whose invitation was withdrawn has no name or account any more, and is left out.
+fn owners_of(db: State, ranch: Ranch) -> List<Owner> {
+  ranch.owner_ids.filter_map(id => db.names.get(id).map(name => Owner { id, name }))
 }
 
 export mutation add(user: User, edit db: State, edit tx: Tx, details: RanchDetails) -> Text {
@@ -19,6 +27,45 @@ export mutation add(user: User, edit db: State, edit tx: Tx, details: RanchDetai
   check_name_is_free(db, user, id, details.name)
   db.ranches.insert(id, Ranch { details })
   id
+}
+
+export mutation update(
+  user: User,
+  edit db: State,
+  edit tx: Tx,
+  id: Text,
+  change: Edit<RanchDetails>,
+) -> RanchDetails {
+  access.check_crew(tx)
+  ranch = access.ranch(db, user, id)
+  details = change.over(ranch.details)
+  check_name_is_free(db, user, id, details.name)
+  db.ranches.put(id, Ranch { ..ranch, details })
+  details
+}
+
+// This takes just who was added and removed. A whole list from a screen that's out of date could
+// let back in someone whom another manager has removed.
+export mutation change_owners(
+  user: User,
+  edit db: State,
+  edit tx: Tx,
+  id: Text,
+  added: List<Text>,
+  removed: List<Text>,
+) {
+  access.check_manager(tx)
+  var ranch = access.ranch(db, user, id)
+  ranch.owner_ids.retain(owner_id => not removed.has(owner_id))
+  for owner_id in added {
+    if not db.names.has(owner_id) {
+      fail calls.invalid("One of those people has no account now.")
+    }
+
+    if not ranch.owner_ids.has(owner_id) { ranch.owner_ids.push(owner_id) }
+  }
+
+  db.ranches.put(id, ranch)
 }
 
 // The crew picks a ranch by its name, so a second one could put a well in a stranger's list.

@@ -1,12 +1,13 @@
 import test_tabs { css }
 import server/scenarios
 import ./account { joined }
+import ./helpers { add_ranch, manager, owner_of, repairer }
 import ./main { play }
 import ./people { invited }
 
 test "a repairer adds ranches, but not the same name twice" with scenarios, test_tabs {
   play(() => {
-    tab = invited("ray", :repairer).0.open_tab("/")
+    tab = repairer("ray").open_tab("/")
     for name in ["Lazy J", "Bar K", " bar k"] {
       tab.click("New ranch")
       tab.type("Name", name)
@@ -17,5 +18,50 @@ test "a repairer adds ranches, but not the same name twice" with scenarios, test
     tab.click("Cancel")
     expect tab.texts(css("article h2")) == ["Bar K", "Lazy J"]
     expect joined("ann").send(Server.ranches.list()).is_empty()
+  })
+}
+
+test "a repairer renames a ranch, and its owner stays" with scenarios, test_tabs {
+  play(() => {
+    ray = repairer("ray")
+    _ = owner_of(add_ranch(ray, "Bar K"), "ann")
+    tab = ray.open_tab("/")
+    tab.click("Edit Bar K")
+    tab.type("Name", "Bar KT")
+    tab.click("Save")
+    expect tab.texts(css("article h2")) == ["Bar KT"] and tab.is_visible("Owned by ann")
+  })
+}
+
+test "a manager says who owns a ranch, and a repairer can't" with scenarios, test_tabs {
+  play(() => {
+    (ray, (ann, ann_id)) = (repairer("ray"), invited("ann"))
+    ranch_id = add_ranch(ray, "Bar K")
+    expect not ray.open_tab("/").is_visible("Choose owners of Bar K")
+    expect ray.send(Server.ranches.change_owners(ranch_id, [ann_id], [])) fails e
+      and e.message == "Only a manager can change who sees a well."
+
+    tab = manager().open_tab("/")
+    tab.click("Choose owners of Bar K")
+    tab.type("Owners", "ann@")
+    tab.click("ann (ann@example.com)")
+    tab.click("Save")
+    expect tab.is_visible("Owned by ann")
+    expect ann.send(Server.ranches.list()).map(ranch => ranch.id) == [ranch_id]
+  })
+}
+
+test "a dialog that's out of date doesn't let a former owner back in" with scenarios, test_tabs {
+  play(() => {
+    (office, (ann, ann_id), _) = (manager(), invited("ann"), invited("bo"))
+    ranch_id = add_ranch(office, "Bar K")
+    office.send(Server.ranches.change_owners(ranch_id, [ann_id], []))
+    tab = office.open_tab("/")
+    tab.click("Choose owners of Bar K")
+    office.send(Server.ranches.change_owners(ranch_id, [], [ann_id]))
+    tab.type("Owners", "bo@")
+    tab.click("bo (bo@example.com)")
+    tab.click("Save")
+    expect tab.is_visible("Owned by bo") and ann.send(Server.ranches.list()).is_empty()
   })
 }

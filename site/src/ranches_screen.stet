@@ -1,9 +1,10 @@
 // The ranches, and who owns each.
 import icons { Icon }
-import ../../src/account
+import locale
+import ../../src/account { Rights }
 import ../../src/ranches { ListedRanch }
-import ./form_dialog { FormButtons, FormDialog }
-import ./layout { Field, Shell }
+import ./layout { Shell }
+import ./ranch_dialogs { ChooseOwners, EditRanch, NewRanch }
 
 view RanchesScreen() at "/" in Shell {
   live listed = await Server.ranches.list()
@@ -21,29 +22,45 @@ view RanchesScreen() at "/" in Shell {
   </header>
   if @listed.is_empty() { <p class="empty">"There are no ranches yet."</p> }
   <div class="ranches">
-    for ranch in @listed { <RanchCard ranch={ranch}/> }
+    for ranch in @listed { <RanchCard ranch={ranch} rights={@rights}/> }
   </div>
   if @is_adding { <NewRanch on.close={@is_adding = false}/> }
 }
 
-view RanchCard(ranch: ListedRanch) {
-  <article class="card stack">
-    <h2>{ranch.details.name}</h2>
-    <p class="muted">{ranch.details.directions}</p>
-  </article>
-}
+view RanchCard(ranch: ListedRanch, rights: Rights) {
+  live name = ranch.details.name
+  var is_editing = false
+  var is_choosing_owners = false
 
-view NewRanch(on.close) {
-  <FormDialog title="Add a ranch" on.close={on.close()}>
-    <form
-      on.submit={
-        _ = await Server.ranches.add(form)
-        on.close()
+  <article class="card stack">
+    <h2>{@name}</h2>
+    if not ranch.details.directions.is_blank() { <p class="muted">{ranch.details.directions}</p> }
+    if ranch.owners.is_empty() {
+      <p class="owners status warning">"No owner can see it yet"</p>
+    } else {
+      <p class="owners">"Owned by {locale.list(ranch.owners.map(owner => owner.name))}"</p>
+    }
+    <footer class="row">
+      if rights.is_crew {
+        <button class="small" aria-label="Edit {@name}" on.click={@is_editing = true}>
+          "Edit"
+        </button>
       }
-    >
-      <Field label="Name" name="name" required/>
-      <Field label="How to get there" name="directions"/>
-      <FormButtons save="Add ranch" on.cancel={on.close()}/>
-    </form>
-  </FormDialog>
+      if rights.is_manager {
+        <button
+          class="small"
+          aria-label="Choose owners of {@name}"
+          on.click={@is_choosing_owners = true}
+        >
+          "Choose owners"
+        </button>
+      }
+    </footer>
+  </article>
+  if @is_editing {
+    <EditRanch ranch={ranch} on.close={@is_editing = false}/>
+  }
+  if @is_choosing_owners {
+    <ChooseOwners ranch={ranch} on.close={@is_choosing_owners = false}/>
+  }
 }

@@ -1,0 +1,19 @@
+// Sets up what a scene needs, by the calls that the page would send.
+import server/scenarios { TestClient }
+import ../share/places { PlaceName, RanchDetails }
+import ./account { signed_in }
+import ./people { invited }
+import ./ranches
+
+pub fn manager() -> TestClient { signed_in("admin") }
+pub fn repairer(name: Str) -> TestClient { invited(name, :repairer).0 }
+
+pub fn add_ranch(crew: TestClient, name: PlaceName) -> Text {
+  crew.send(Server.ranches.add(RanchDetails { name }))
+}
+
+pub fn owner_of(ranch_id: Str, name: Str) -> TestClient {
+  (owner, id) = invited(name)
+  manager().send(Server.ranches.change_owners(ranch_id, [id], []))
+  owner
+}
