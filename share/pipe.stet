@@ -1,0 +1,66 @@
+// Pipe, and strings of it. A joint is one length of pipe, and a string is a list of joints, from
+// the wellhead down to the pump.
+
+pub type Feet = Decimal(2)
+
+// Poly pipe comes on a coil, so one length of it may reach all the way down.
+pub type Length = Feet where 0.01 <= it <= 2000.0, "Enter a length in feet, up to 2,000."
+pub type JointCount = Int where 1 <= it <= 200, "Enter from 1 to 200 joints."
+
+pub table Material | label: Str {
+  galvanized       | "galvanized"
+  pvc              | "PVC"
+  poly             | "poly"
+  stainless        | "stainless"
+}
+
+pub table Diameter  | label: Str | quarter_inches: u8 {
+  three_quarters    | "¾ in"     | 3
+  one               | "1 in"     | 4
+  one_and_a_quarter | "1¼ in"    | 5
+  one_and_a_half    | "1½ in"    | 6
+  two               | "2 in"     | 8
+  two_and_a_half    | "2½ in"    | 10
+  three             | "3 in"     | 12
+  four              | "4 in"     | 16
+}
+
+// A kind of joint. Notes can't tell two joints of one kind apart.
+pub data Pipe { length: Length, diameter: Diameter, material: Material }
+
+// Joints of one kind, one after another.
+pub data Run { count: Int, pipe: Pipe }
+
+pub fn length_of(joints: [Pipe]) -> Feet {
+  claim result.units == joints.sum(joint => joint.length.units)
+
+  Feet.units(joints.sum(joint => joint.length.units))
+}
+
+// Gathers neighbors that are of one kind.
+pub fn runs_of(joints: [Pipe]) -> List<Run> {
+  var runs = List<Run>()
+  for pipe in joints {
+    if runs.last()?.pipe == pipe {
+      runs[runs.size - 1].count += 1
+    } else {
+      runs.push(Run { count: 1, pipe })
+    }
+  }
+
+  runs
+}
+
+// The joints that are left once each of `others` has taken away the first of its kind.
+pub fn left_over(joints: [Pipe], others: [Pipe]) -> List<Pipe> {
+  claim every kind: Pipe {
+    result.count_of(kind) == max(0, joints.count_of(kind) - others.count_of(kind))
+  }
+
+  var left = joints.list()
+  for other in others {
+    if left.find(other) is some(at) { _ = left.remove(at) }
+  }
+
+  left
+}

@@ -1,0 +1,45 @@
+import ./pipe { pup, pvc, steel }
+
+pub fn added(count: JointCount, kind: Pipe, end: End = :top) -> Change {
+  Change { action: :added, line: Line { count, pipe: kind }, end }
+}
+
+pub fn removed(count: JointCount, kind: Pipe, end: End = :top) -> Change {
+  Change { action: :removed, line: Line { count, pipe: kind }, end }
+}
+
+pub fn day(date: Str) -> Date { Date.parse(date) else panic("that isn't a date") }
+
+pub fn changed(date: Str, changes: List<Change>) -> Report {
+  Report { date: day(date), work: :changes(changes) }
+}
+
+pub fn counted(date: Str, runs: [(Int, Pipe)], taken: Taken = :coming_out) -> Report {
+  lines = runs.map(((count, kind)) => Line { count, pipe: kind })
+  Report { date: day(date), work: :count(Count { taken, lines }) }
+}
+
+fn after(changes: List<Change>) -> Outcome {
+  Work.changes(changes).applied_to([steel, pvc, steel, pvc])
+}
+
+test "pipe is added at the end that's named" {
+  expect after([added(1, pup, :top)]).joints == [pup, steel, pvc, steel, pvc]
+  expect after([added(2, pup, :bottom)]).joints == [steel, pvc, steel, pvc, pup, pup]
+}
+
+test "the matching pipe nearest to the end that's named is removed" {
+  expect after([removed(1, pvc, :top)]) == Outcome { joints: [steel, steel, pvc] }
+  expect after([removed(1, steel, :bottom)]) == Outcome { joints: [steel, pvc, pvc] }
+}
+
+test "pipe that isn't there is reported, and no other is removed in its place" {
+  expect after([removed(3, steel), removed(1, pup)])
+    == Outcome { joints: [pvc, pvc], not_found: [steel, pup] }
+}
+
+test "a count replaces the string, and a visit leaves it" {
+  count = counted("2020-01-01", [(1, pup), (2, pvc)]).work
+  expect count.applied_to([steel]).joints == [pup, pvc, pvc]
+  expect Work.visit.applied_to([steel]).joints == [steel]
+}
