@@ -1,0 +1,62 @@
+// Proves that a note dated before a full count never changes today's depth.
+part of replay
+
+spec fn since(day: Date, notes: [Note]) -> [Note] { notes.filter(note => note.report.date >= day) }
+
+spec fn has_count_on(day: Date, notes: [Note]) -> Bool {
+  any note in notes { note.report.date == day and note.report.work is :count(_) }
+}
+
+spec fn are_numbered_apart(notes: [Note]) -> Bool {
+  every a in notes {
+    every b in notes { a.number != b.number or a == b }
+  }
+}
+
+// If two histories agree from the day of a full count onward, they end with the same string and
+// depth. So it makes no difference how earlier notes are added, corrected or struck out.
+pub proof fn earlier_notes_never_change_the_depth(ours: List<Note>, theirs: List<Note>, day: Date) {
+  require has_count_on(day, ours),
+    since(day, ours) == since(day, theirs),
+    are_numbered_apart(theirs)
+  claim replay(ours).joints == replay(theirs).joints
+  claim replay(ours).depth() == replay(theirs).depth()
+
+  (a, b) = (in_work_order(ours), in_work_order(theirs))
+  permutation_filter(a, ours, note => note.report.date >= day)
+  permutation_filter(b, theirs, note => note.report.date >= day)
+  later_notes_stay_in_order(a, day)
+  later_notes_stay_in_order(b, day)
+  prove every note in since(day, b) { theirs.has(note) }
+  there_is_one_order(since(day, a), since(day, b))
+  a_count_wipes_the_slate(a, day)
+  a_count_wipes_the_slate(b, day)
+}
+
+proof fn a_count_wipes_the_slate(ordered: [Note], day: Date) {
+  require ordered.sorted(applies_before), has_count_on(day, ordered)
+  claim string_after(ordered) == string_after(since(day, ordered))
+
+  if ordered[ordered.size - 1].report.work is not :count(_) {
+    a_count_wipes_the_slate(ordered[..ordered.size - 1], day)
+  }
+}
+
+proof fn later_notes_stay_in_order(ordered: [Note], day: Date) {
+  require ordered.sorted(applies_before)
+  claim since(day, ordered).sorted(applies_before)
+
+  if ordered.first() is some(first) and first.report.date < day {
+    later_notes_stay_in_order(ordered[1..], day)
+  } else {
+    filter_all(ordered, note => note.report.date >= day)
+  }
+}
+
+proof fn there_is_one_order(a: [Note], b: [Note]) {
+  require is_permutation(a, b), a.sorted(applies_before), b.sorted(applies_before)
+  require are_numbered_apart(b)
+  claim identical(a, b)
+
+  permutation_sorted(a, b, applies_before)
+}
