@@ -2,14 +2,15 @@
 part replay_proofs
 
 import time { Date }
+import ./flags { Flag }
 import ./pipe { Feet, length_of, Pipe }
 import ./report { Report, Work }
 
 // A well's notes are numbered in the order that they were first entered.
 pub data Note { key number: Int, report: Report }
 
-// Where a note left the pump.
-pub data Step { key number: Int, depth: Feet }
+// Where a note left the pump, and how it disagrees with the notes before it.
+pub data Step { key number: Int, depth: Feet, flag: Flag? }
 
 // The string as it hangs now, and a step for each note, in the order that they applied.
 pub data Replay { joints: List<Pipe> = [], steps: List<Step> = [] }
@@ -45,16 +46,44 @@ pub spec fn string_after(ordered: [Note]) -> [Pipe] {
   last.report.work.applied_to(string_after(ordered[..ordered.size - 1])).joints
 }
 
+// A count is flagged just when earlier notes speak of pipe, and don't add up to the same joints.
+spec fn is_rightly_flagged(step: Step, note: Note, earlier: [Note]) -> Bool {
+  step.number == note.number
+    and if note.report.work is :count(count) {
+      (step.flag is not none)
+        == (earlier.any(is_about_pipe)
+          and not is_permutation(string_after(earlier), count.joints()))
+    } else {
+      true
+    }
+}
+
+pub fn is_about_pipe(note: Note) -> Bool { note.report.work is not :visit }
+
 pub fn replay(notes: [Note]) -> Replay {
-  claim result.joints == string_after(in_work_order(notes))
+  spec in_order = in_work_order(notes)
+  claim result.joints == string_after(in_order) and result.steps.size == in_order.size
+  claim every i in 0..in_order.size {
+    is_rightly_flagged(result.steps[i], in_order[i], in_order[..i])
+  }
 
   ordered = in_work_order(notes)
   var so_far = Replay {}
   for at, note in ordered {
-    invariant so_far.joints == string_after(ordered[..at])
+    invariant so_far.joints == string_after(ordered[..at]) and so_far.steps.size == at
+    invariant every i in 0..at {
+      is_rightly_flagged(so_far.steps[i], ordered[i], ordered[..i])
+    }
 
-    so_far.joints = note.report.work.applied_to(so_far.joints).joints
-    so_far.steps.push(Step { number: note.number, depth: so_far.depth() })
+    outcome = note.report.work.applied_to(so_far.joints)
+    flag = if note.report.work is :count(_) and ordered[..at].any(is_about_pipe) {
+      flags.for_count(so_far.joints, outcome.joints)
+    } else {
+      flags.for_removal(outcome.not_found)
+    }
+
+    so_far.joints = outcome.joints
+    so_far.steps.push(Step { number: note.number, depth: so_far.depth(), flag })
   }
 
   so_far

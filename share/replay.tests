@@ -1,4 +1,5 @@
-import ./pipe { pup, pvc, steel }
+import ./flags { Difference }
+import ./pipe { pup, pvc, Run, steel }
 import ./report { added, changed, counted, removed }
 
 // Replays reports that were entered in this order.
@@ -38,4 +39,76 @@ test "a day's changes follow a count of what came out, and precede one of what w
 test "of two counts that tie, the one that was entered last stands" {
   counts = [counted("2020-05-05", [(10, pvc)]), counted("2020-05-05", [(9, pvc)])]
   expect entered(counts).depth() == 180.0
+}
+
+// ## Flags
+
+fn flagged(reports: [Report]) -> List<Int> {
+  entered(reports).steps.filter(step => step.flag is not none).map(step => step.number)
+}
+
+test "a flag says what's missing and what's extra" {
+  history = changed("2015-06-01", [added(3, steel), added(1, pvc), added(1, steel)])
+  well = entered([counted("2020-05-05", [(1, steel), (3, pvc)]), history])
+  (missing, extra) = (Run { count: 3, pipe: steel }, Run { count: 2, pipe: pvc })
+  difference = Difference { expected: 104.0, missing: [missing], extra: [extra] }
+  expect well.steps[1] == Step { number: 1, depth: 81.0, flag: :count_differs(difference) }
+}
+
+test "other pipe is flagged even at the same depth, but the same pipe in another order isn't" {
+  first = counted("2015-06-01", [(1, steel), (1, pvc)])
+  expect flagged([first, counted("2020-05-05", [(2, pup), (1, pvc)])]) == [2]
+  expect flagged([first, counted("2020-05-05", [(1, pvc), (1, steel)])]) == []
+}
+
+test "a first count has nothing to disagree with, unless the well was known to be empty" {
+  count = counted("2020-05-05", [(9, pvc)])
+  expect flagged([count, Report { date: report.day("2015-06-01"), work: :visit }]) == []
+  expect flagged([count, counted("2015-06-01", [])]) == [1]
+}
+
+test "a late note clears the flags that its absence caused" {
+  swap = changed("2018-01-01", [removed(1, steel), added(1, pvc)])
+  count = counted("2020-05-05", [(1, pvc), (4, steel)])
+  expect flagged([swap, count]) == [1, 2]
+  expect flagged([swap, count, changed("2015-06-01", [added(5, steel)])]) == []
+}
+
+// ## Against a model
+
+type Few = Int where 1 <= it <= 5
+type Job = add(Few) | remove(Few) | count_out(Few) | count_in(Few)
+
+fn report_of(day: Few, job: Job) -> Report {
+  date = "2020-01-0{day}"
+  match job {
+    :add(n) => changed(date, [added(n, pvc)])
+    :remove(n) => changed(date, [removed(n, pvc, :bottom)])
+    :count_out(n) => counted(date, [(n, pvc)], :coming_out)
+    :count_in(n) => counted(date, [(n, pvc)], :going_in)
+  }
+}
+
+// The model goes through the calendar a day at a time, with just a number of joints.
+test "depths and flags match a tally that's kept day by day" (jobs: List<(Few, Job)>) {
+  var joints = 0, expected = List<(Int, Bool)>()
+  for day in 1..=5 {
+    done = jobs.filter(it => it.0 == day).map(it => it.1)
+    in_order = done.filter(it => it is :count_out(_))
+      + done.filter(it => it is :add(_) | :remove(_))
+      + done.filter(it => it is :count_in(_))
+    for job in in_order {
+      (left, is_flagged) = match job {
+        :add(n) => (joints + n, false)
+        :remove(n) => (max(0, joints - n), n > joints)
+        :count_out(n) | :count_in(n) => (n, n != joints and not expected.is_empty())
+      }
+
+      joints = left
+      expected.push((joints * 20, is_flagged))
+    }
+  }
+
+  well = entered(jobs.map(((day, job)) => report_of(day, job)))
+  expect well.steps.map(step => (step.depth.units / 100, step.flag is not none)) == expected
 }
