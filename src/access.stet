@@ -2,6 +2,8 @@
 // test the user themselves.
 import calls
 import server/backend { Tx, User }
+import server/private_rows
+import ../share/places { RanchDetails, WellDetails }
 import ./roles
 import ./state { Ranch, State }
 
@@ -36,4 +38,36 @@ pub fn ranches(db: State, user: User) -> List<(Text, Ranch)> {
 pub fn ranch(db: State, user: User, id: Str) -> Ranch {
   if db.ranches.get(id) is some(saved) and may_see(user, saved) { return saved }
   fail calls.not_found("There's no such ranch.")
+}
+
+// A well that the user may see. Only this module can make one, so a query can't skip the check.
+pub check OpenWell {
+  pub readonly id: Text,
+  pub readonly ranch_id: Text,
+  pub readonly ranch: RanchDetails,
+  pub readonly details: WellDetails,
+}
+
+pub fn open_well(db: State, user: User, id: Str) -> OpenWell? {
+  claim if result is some(opened) {
+    opened.id == id
+      and db.wells.row(id)?.owner == opened.ranch_id
+      and db.ranches.row(opened.ranch_id) is some(home)
+      and (roles.is_crew(user.role) or home.owner_ids.has(user.id))
+  }
+
+  stored = try db.wells.get(id)
+  its_ranch = try db.ranches.get(stored.owner)
+  if not may_see(user, its_ranch) { return none }
+  saved = try stored.read(private_rows.read_as(stored.owner))
+  OpenWell { id, ranch_id: stored.owner, ranch: its_ranch.details, details: saved.details }
+}
+
+// Someone else's well gets the same answer as one that doesn't exist.
+pub fn well(db: State, user: User, id: Str) -> OpenWell {
+  open_well(db, user, id) else fail calls.not_found("There's no such well, or it isn't yours.")
+}
+
+pub fn wells(db: State, user: User) -> List<OpenWell> {
+  db.wells.all().keys().filter_map(id => open_well(db, user, id))
 }

@@ -2,8 +2,10 @@ import server/access_test { Customer }
 import server/scenarios { anonymous }
 import server/two_worlds
 import ./account { joined, signed_in }
+import ./helpers { add_ranch, add_well, owner_of, repairer }
 import ./main { play }
 import ./people { invited }
+import ./ranches
 
 // This fails if an owner can see or change what's another's, or use what's only for the crew. It
 // finds each export by itself.
@@ -31,24 +33,40 @@ test "only staff can tell what a member's email address is" with scenarios {
   })
 }
 
-// List what a lower role may use after `except`, so that a route that's added later is refused too.
-const only_for_admins = """
-  /_calls/people/* except /_calls/people/list /_calls/people/invite /_calls/people/withdraw
-  /_calls/people/set_disabled
+// What a repairer may use comes after `except`, so that a route that's added later is refused too.
+const only_for_managers = """
+  /_calls/ranches/change_owners /_calls/wells/move /_calls/people/* except /_calls/people/list
+  /_calls/people/invite /_calls/people/withdraw /_calls/people/set_disabled
   """
 
-// This is called for each of two users, on one server. If the test can't make an export work, it
-// prints a line to add here, and a release waits for that.
+const only_for_the_crew: List<Text> = [
+  "/_calls/people/*",
+  "/_calls/ranches/add",
+  "/_calls/ranches/update",
+  "/_calls/ranches/change_owners",
+  "/_calls/wells/add",
+  "/_calls/wells/update",
+  "/_calls/wells/move",
+]
+
+// This is called for each of two owners, on one server. Each has a partner who leaves the ranch.
 fn set_up_users(name: Str) -> Customer {
-  (user, signed_out, admin) = (joined(name), joined("old-{name}"), signed_in("admin"))
+  (signed_out, admin, clerk) = (joined("old-{name}"), signed_in("admin"), repairer("clerk-{name}"))
   expect signed_out.post("/_calls/sign_out", "").status() == 204
-  ((clerk, _), (leaver, leaver_id)) =
-    (invited("clerk-{name}", :repairer), invited("left-{name}", :repairer))
+  (leaver, leaver_id) = invited("left-{name}", :repairer)
+  (partner, partner_id) = invited("partner-{name}")
+  ranch_id = add_ranch(admin, "{name} ranch")
+  owner = owner_of(ranch_id, name)
+  admin.send(Server.ranches.change_owners(ranch_id, [partner_id], []))
+  _ = add_well(admin, ranch_id, "{name} well")
   Customer {
-    people: [user],
-    staff: [copy admin, copy clerk],  // They may see every user's data.
-    staff_only: ["/_calls/people/*", "/_calls/ranches/add"],
-    refused: [(signed_out, "/_calls/account/my_name"), (clerk, only_for_admins)],
-    leavers: [(leaver, admin.new_call(Server.people.set_disabled(leaver_id, true)))],
+    people: [owner],
+    staff: [copy admin, copy clerk],
+    staff_only: only_for_the_crew,
+    refused: [(signed_out, "/_calls/account/my_name"), (clerk, only_for_managers)],
+    leavers: [
+      (leaver, admin.new_call(Server.people.set_disabled(leaver_id, true))),
+      (partner, admin.new_call(Server.ranches.change_owners(ranch_id, [], [partner_id]))),
+    ],
   }
 }

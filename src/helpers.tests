@@ -1,9 +1,10 @@
 // Sets up what a scene needs, by the calls that the page would send.
 import server/scenarios { TestClient }
-import ../share/places { PlaceName, RanchDetails }
+import ../share/places { PlaceName, RanchDetails, WellDetails }
 import ./account { signed_in }
 import ./people { invited }
 import ./ranches
+import ./wells
 
 pub fn manager() -> TestClient { signed_in("admin") }
 pub fn repairer(name: Str) -> TestClient { invited(name, :repairer).0 }
@@ -16,4 +17,8 @@ pub fn owner_of(ranch_id: Str, name: Str) -> TestClient {
   (owner, id) = invited(name)
   manager().send(Server.ranches.change_owners(ranch_id, [id], []))
   owner
+}
+
+pub fn add_well(crew: TestClient, ranch_id: Str, name: PlaceName) -> Text {
+  crew.send(Server.wells.add(ranch_id, WellDetails { name }))
 }

@@ -1,9 +1,10 @@
 // What the server saves, and the rules that it follows. Rows are held in memory, and each change is
 // synced to a log on disk before the reply is sent.
 import server/members
+import server/private_rows { Private }
 import server/saved_state
 import server/store
-import ../share/places { RanchDetails }
+import ../share/places { RanchDetails, WellDetails }
 import ./roles { Role }
 
 // A form shows the message that follows each `where`.
@@ -13,10 +14,15 @@ pub type UserName = Text
 // `owner_ids` are the accounts that may read its wells.
 pub data Ranch { details: RanchDetails, owner_ids: List<Text> = [] }
 
+pub data Well { details: WellDetails }
+
 pub type State {
   // By user id. Show these to others, and not email addresses.
   pub names: store.Table<Text, UserName> = store.Table(),
   pub ranches: store.Table<Text, Ranch> = store.Table(),  // by id
+
+  // By id. A row's `owner` is the id of its ranch.
+  pub wells: store.Table<Text, Private<Well>> = store.Table(),
 }
 
 pub State is store.Tables
@@ -41,13 +47,14 @@ pub State is saved_state.Stored {
   // This runs after every change, whichever mutation, job or sign-up made it. If a rule is broken,
   // nothing is saved, and `stet prove` shows that no mutation can break one.
   fn rules(before: State, after: State, edit tx: saved_state.Tx) {
-    State { names, ranches } = after
+    State { names, ranches, wells } = after
     (is_crew, is_manager) = (roles.is_crew(tx.role), roles.is_manager(tx.role))
 
     only_own_name = names.all_changes(before.names, (member_id, _, _) => member_id == tx.user_id)
     tx.guard_rule("only the crew can set someone else's name", only_own_name or is_crew)
 
     is_untouched = ranches.all_changes(before.ranches, (_, _, _) => false)
+      and wells.all_changes(before.wells, (_, _, _) => false)
     kept_crew = tx.keeps_rule("only the crew changes the records", is_crew or is_untouched)
     proved require kept_crew
 
@@ -55,8 +62,14 @@ pub State is saved_state.Stored {
       (old_ranch?.owner_ids else []) == (new_ranch?.owner_ids else [])
     })
 
-    kept_readers =
-      tx.keeps_rule("only a manager decides who sees a well", is_manager or same_owners)
+    none_moved = wells.all_changes(before.wells, (_, old_well, new_well) => {
+      old_well is none or old_well?.owner == new_well?.owner
+    })
+
+    kept_readers = tx.keeps_rule(
+      "only a manager decides who sees a well",
+      is_manager or (same_owners and none_moved),
+    )
     proved require kept_readers
   }
 }

@@ -5,10 +5,15 @@ fn ranch_of(owner_ids: List<Text>) -> Ranch {
   Ranch { details: RanchDetails { name: "Bar K" }, owner_ids }
 }
 
-// Ann owns one ranch.
+fn well_on(ranch_id: Str) -> Private<Well> {
+  Private(ranch_id, Well { details: WellDetails { name: "House" } })
+}
+
+// Ann owns one ranch, which has one well.
 fn sample_state() -> State {
   var sample = State {}
   sample.ranches.insert("bar-k", ranch_of(["ann"]))
+  sample.wells.insert("house", well_on("bar-k"))
   sample
 }
 
@@ -31,6 +36,7 @@ test "only the crew changes the records" {
   role = each(Role.owner, Role.repairer)
   may = role == :repairer
   expect is_allowed(role, db => db.ranches.put("new", ranch_of([]))) == may
+  expect is_allowed(role, db => db.wells.put("new", well_on("bar-k"))) == may
 }
 
 test "only a manager decides who sees a well" {
@@ -39,4 +45,5 @@ test "only a manager decides who sees a well" {
   expect is_allowed(role, db => db.ranches.put("new", ranch_of(["bo"]))) == may
   expect is_allowed(role, db => db.ranches.put("bar-k", ranch_of(["ann", "bo"]))) == may
   expect is_allowed(role, db => db.ranches.put("bar-k", ranch_of([]))) == may
+  expect is_allowed(role, db => db.wells.put("house", well_on("lazy-j"))) == may
 }

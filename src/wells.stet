@@ -1,0 +1,82 @@
+// The wells, and what's known about each.
+import calls { Edit }
+import unicode
+import server/backend { Tx, User }
+import server/private_rows { Private }
+import ../share/places { RanchDetails, WellDetails }
+import ./access
+import ./state { State }
+
+pub data Well { key id: Text, ranch_id: Text, ranch: RanchDetails, details: WellDetails }
+
+export query one(user: User, db: State, id: Text) -> Well {
+  well = access.well(db, user, id)
+  Well { id, ranch_id: well.ranch_id, ranch: well.ranch, details: well.details }
+}
+
+pub data ListedWell { key id: Text, name: Text, ranch_id: Text, ranch: Text }
+
+export query list(user: User, db: State) -> List<ListedWell> {
+  access.wells(db, user).map(well => ListedWell {
+    id: well.id,
+    name: well.details.name,
+    ranch_id: well.ranch_id,
+    ranch: well.ranch.name,
+  })
+}
+
+export mutation add(
+  user: User,
+  edit db: State,
+  edit tx: Tx,
+  ranch_id: Text,
+  details: WellDetails,
+) -> Text {
+  access.check_crew(tx)
+  id = tx.new_id()
+  check_fits_ranch(db, user, id, ranch_id, details.name)
+  db.wells.insert(id, Private(ranch_id, state.Well { details }))
+  id
+}
+
+export mutation update(
+  user: User,
+  edit db: State,
+  edit tx: Tx,
+  id: Text,
+  change: Edit<WellDetails>,
+) -> WellDetails {
+  access.check_crew(tx)
+  well = access.well(db, user, id)
+  details = change.over(well.details)
+  check_fits_ranch(db, user, id, well.ranch_id, details.name)
+  db.wells.put(id, Private(well.ranch_id, state.Well { details }))
+  details
+}
+
+// For land that's sold, or a well that was put on the wrong ranch. Its notes go with it.
+export mutation move(
+  user: User,
+  edit db: State,
+  edit tx: Tx,
+  id: Text,
+  from_id: calls.Seen<Text>,
+  ranch_id: Text,
+) {
+  access.check_manager(tx)
+  well = access.well(db, user, id)
+  from_id.check_unchanged(well.ranch_id)
+  check_fits_ranch(db, user, id, ranch_id, well.details.name)
+  db.wells.put(id, Private(ranch_id, state.Well { details: well.details }))
+}
+
+// Two wells of one name would split one well's history between them.
+fn check_fits_ranch(db: State, user: User, id: Str, ranch_id: Str, name: Str) {
+  _ = access.ranch(db, user, ranch_id)
+  for other in access.wells(db, user) {
+    if other.id == id or other.ranch_id != ranch_id { continue }
+    if unicode.name_key(other.details.name) == unicode.name_key(name) {
+      fail calls.invalid("That ranch already has a well with this name.")
+    }
+  }
+}
