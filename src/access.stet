@@ -2,10 +2,10 @@
 // test the user themselves.
 import calls
 import server/backend { Tx, User }
-import server/private_rows
+import server/private_rows { Reader }
 import ../share/places { RanchDetails, WellDetails }
 import ./roles
-import ./state { Ranch, State }
+import ./state { Ranch, State, Version }
 
 // What the page may offer someone.
 pub data Rights { is_crew: Bool, is_manager: Bool }
@@ -46,11 +46,13 @@ pub check OpenWell {
   pub readonly ranch_id: Text,
   pub readonly ranch: RanchDetails,
   pub readonly details: WellDetails,
+  reader: Reader,
 }
 
 pub fn open_well(db: State, user: User, id: Str) -> OpenWell? {
   claim if result is some(opened) {
     opened.id == id
+      and opened.reader.owner == id
       and db.wells.row(id)?.owner == opened.ranch_id
       and db.ranches.row(opened.ranch_id) is some(home)
       and (roles.is_crew(user.role) or home.owner_ids.has(user.id))
@@ -60,7 +62,13 @@ pub fn open_well(db: State, user: User, id: Str) -> OpenWell? {
   its_ranch = try db.ranches.get(stored.owner)
   if not may_see(user, its_ranch) { return none }
   saved = try stored.read(private_rows.read_as(stored.owner))
-  OpenWell { id, ranch_id: stored.owner, ranch: its_ranch.details, details: saved.details }
+  OpenWell {
+    id,
+    ranch_id: stored.owner,
+    ranch: its_ranch.details,
+    details: saved.details,
+    reader: private_rows.read_as(id),
+  }
 }
 
 // Someone else's well gets the same answer as one that doesn't exist.
@@ -70,4 +78,13 @@ pub fn well(db: State, user: User, id: Str) -> OpenWell {
 
 pub fn wells(db: State, user: User) -> List<OpenWell> {
   db.wells.all().keys().filter_map(id => open_well(db, user, id))
+}
+
+// Every version of the well's notes, each with its note's number, by number and then by revision.
+pub fn OpenWell.versions(self, db: State) -> List<(Int, Version)> {
+  db.versions.all().under(@id).map(row => (row.key().1, @contents(row.value())))
+}
+
+fn OpenWell.contents<T: Copy>(self, stored: private_rows.Private<T>) -> T {
+  stored.read(@reader) else panic("a row under a well's id belongs to that well")
 }

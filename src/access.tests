@@ -1,9 +1,12 @@
 import server/access_test { Customer }
 import server/scenarios { anonymous }
 import server/two_worlds
+import ../share/pipe { pvc }
+import ../share/report { counted, Report }
 import ./account { joined, signed_in }
 import ./helpers { add_ranch, add_well, owner_of, repairer }
 import ./main { play }
+import ./notes
 import ./people { invited }
 import ./ranches
 
@@ -40,6 +43,9 @@ const only_for_managers = """
   """
 
 const only_for_the_crew: List<Text> = [
+  "/_calls/notes/add",
+  "/_calls/notes/correct",
+  "/_calls/notes/strike_out",
   "/_calls/people/*",
   "/_calls/ranches/add",
   "/_calls/ranches/update",
@@ -58,7 +64,9 @@ fn set_up_users(name: Str) -> Customer {
   ranch_id = add_ranch(admin, "{name} ranch")
   owner = owner_of(ranch_id, name)
   admin.send(Server.ranches.change_owners(ranch_id, [partner_id], []))
-  _ = add_well(admin, ranch_id, "{name} well")
+  well_id = add_well(admin, ranch_id, "{name} well")
+  count = Report { ..counted("2020-05-05", [(3, pvc)]), remarks: "{name} note" }
+  _ = admin.send(Server.notes.add(well_id, count))
   Customer {
     people: [owner],
     staff: [copy admin, copy clerk],

@@ -1,15 +1,19 @@
 // Joining, signing in, and a user's own account.
 import calls
-import server/backend { Password, Session, User }
+import server/backend { Password, Session, Tx, User }
 import ../share/joining { anyone_may_join }
 import ./access
 import ./account_mail
-import ./state { database, State }
+import ./state { database, Signature, State }
 
 pub type UserName = state.UserName
 pub type Rights = access.Rights
 
 pub fn name_of(db: State, user_id: Str) -> Text { db.names.get(user_id) else "" }
+
+pub fn signature(db: State, tx: Tx) -> Signature {
+  Signature { user_id: tx.user_id, name: name_of(db, tx.user_id), at: tx.now }
+}
 
 export query my_name(user: User, db: State) -> Text { name_of(db, user.id) }
 

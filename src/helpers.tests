@@ -22,3 +22,10 @@ pub fn owner_of(ranch_id: Str, name: Str) -> TestClient {
 pub fn add_well(crew: TestClient, ranch_id: Str, name: PlaceName) -> Text {
   crew.send(Server.wells.add(ranch_id, WellDetails { name }))
 }
+
+// Returns Ray the repairer, Ann who owns the Bar K, and the id of its house well.
+pub fn house_well() -> (TestClient, TestClient, Text) {
+  ray = repairer("ray")
+  ranch_id = add_ranch(ray, "Bar K")
+  (copy ray, owner_of(ranch_id, "ann"), add_well(ray, ranch_id, "House"))
+}

@@ -17,8 +17,9 @@ import ./people
 import ./routes
 import ./state { database }
 
-// Only that function can look inside a saved well, and it claims whom it does that for.
-claim never uses private_rows.read_as except [access.open_well]
+// A well and its notes can only be read through `open_well`, which claims whom it lets in. The
+// rules look inside them too, and show nothing to anyone.
+claim never uses private_rows.read_as except [access.open_well, state.State.rules]
 
 fn main() {
   system.private_file_modes()  // so that this machine's other users can't read what it saves

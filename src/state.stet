@@ -1,10 +1,12 @@
 // What the server saves, and the rules that it follows. Rows are held in memory, and each change is
 // synced to a log on disk before the reply is sent.
+import time { Date }
 import server/members
 import server/private_rows { Private }
 import server/saved_state
 import server/store
 import ../share/places { RanchDetails, WellDetails }
+import ../share/report { Report }
 import ./roles { Role }
 
 // A form shows the message that follows each `where`.
@@ -16,6 +18,12 @@ pub data Ranch { details: RanchDetails, owner_ids: List<Text> = [] }
 
 pub data Well { details: WellDetails }
 
+// Who wrote something, and when. `name` is what they were called then.
+pub data Signature { user_id: Text, name: Text, at: Moment }
+
+// A note as it was first entered, or as it was corrected or struck out for that `reason`.
+pub data Version { report: Report, is_struck: Bool, reason: Text, signed: Signature }
+
 pub type State {
   // By user id. Show these to others, and not email addresses.
   pub names: store.Table<Text, UserName> = store.Table(),
@@ -23,6 +31,9 @@ pub type State {
 
   // By id. A row's `owner` is the id of its ranch.
   pub wells: store.Table<Text, Private<Well>> = store.Table(),
+
+  // By the well's id, the note's number and the revision. A row's `owner` is the id of its well.
+  pub versions: store.Table<(Text, Int, Int), Private<Version>> = store.Table(),
 }
 
 pub State is store.Tables
@@ -47,7 +58,7 @@ pub State is saved_state.Stored {
   // This runs after every change, whichever mutation, job or sign-up made it. If a rule is broken,
   // nothing is saved, and `stet prove` shows that no mutation can break one.
   fn rules(before: State, after: State, edit tx: saved_state.Tx) {
-    State { names, ranches, wells } = after
+    State { names, ranches, wells, versions } = after
     (is_crew, is_manager) = (roles.is_crew(tx.role), roles.is_manager(tx.role))
 
     only_own_name = names.all_changes(before.names, (member_id, _, _) => member_id == tx.user_id)
@@ -55,6 +66,7 @@ pub State is saved_state.Stored {
 
     is_untouched = ranches.all_changes(before.ranches, (_, _, _) => false)
       and wells.all_changes(before.wells, (_, _, _) => false)
+      and versions.all_changes(before.versions, (_, _, _) => false)
     kept_crew = tx.keeps_rule("only the crew changes the records", is_crew or is_untouched)
     proved require kept_crew
 
@@ -71,5 +83,31 @@ pub State is saved_state.Stored {
       is_manager or (same_owners and none_moved),
     )
     proved require kept_readers
+
+    only_added = versions.all_old_rows(before.versions, _ => false)
+    kept_originals = tx.keeps_rule("what a note said is never changed or lost", only_added)
+    proved require kept_originals
+
+    // A note is read by way of its well, and a well by way of its ranch.
+    none_removed = ranches.all_changes(before.ranches, (_, _, ranch) => ranch is not none)
+      and wells.all_changes(
+        before.wells,
+        (_, _, well) => well is some(kept) and ranches.has(kept.owner),
+      )
+    kept_reachable = tx.keeps_rule("a well never goes, or loses its ranch", none_removed)
+    proved require kept_reachable
+
+    is_honest = versions.all_changes(before.versions, (_, _, added) => {
+      stored = added else return true
+      stored.read(private_rows.read_as(stored.owner)) is some(version)
+        and version.signed.user_id == tx.user_id
+        and not is_future(version.report.date, tx.now)
+    })
+
+    kept_honest = tx.keeps_rule("a note is signed by its writer, and isn't dated ahead", is_honest)
+    proved require kept_honest
   }
 }
+
+// The server doesn't know the crew's time zone, so a day counts once it has begun anywhere.
+pub fn is_future(day: Date, now: Moment) -> Bool { day.start_of_day() > now + 14h }

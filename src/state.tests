@@ -9,11 +9,20 @@ fn well_on(ranch_id: Str) -> Private<Well> {
   Private(ranch_id, Well { details: WellDetails { name: "House" } })
 }
 
-// Ann owns one ranch, which has one well.
+// The tests' clock stands at the start of 1970.
+fn version_by(user_id: Str, year: time.Year = 1969) -> Private<Version> {
+  visit = Report { date: Date { year, month: 1, day: 2 }, work: :visit }
+  signed = Signature { user_id, name: "Someone", at: Moment.epoch() }
+  Private("house", Version { report: visit, is_struck: false, reason: "", signed })
+}
+
+// Ann owns one ranch, which has one well, which has one note.
 fn sample_state() -> State {
   var sample = State {}
   sample.ranches.insert("bar-k", ranch_of(["ann"]))
   sample.wells.insert("house", well_on("bar-k"))
+  sample.versions.insert(("house", 1, 1), version_by("ann"))
+  sample.ranches.insert("lazy-j", ranch_of([]))
   sample
 }
 
@@ -37,6 +46,7 @@ test "only the crew changes the records" {
   may = role == :repairer
   expect is_allowed(role, db => db.ranches.put("new", ranch_of([]))) == may
   expect is_allowed(role, db => db.wells.put("new", well_on("bar-k"))) == may
+  expect is_allowed(role, db => db.versions.put(("house", 1, 2), version_by("ann"))) == may
 }
 
 test "only a manager decides who sees a well" {
@@ -46,4 +56,20 @@ test "only a manager decides who sees a well" {
   expect is_allowed(role, db => db.ranches.put("bar-k", ranch_of(["ann", "bo"]))) == may
   expect is_allowed(role, db => db.ranches.put("bar-k", ranch_of([]))) == may
   expect is_allowed(role, db => db.wells.put("house", well_on("lazy-j"))) == may
+}
+
+test "what a note said is never changed or lost" {
+  expect not is_allowed(:manager, db => db.versions.put(("house", 1, 1), version_by("ann", 1968)))
+  expect not is_allowed(:manager, db => db.versions.remove(("house", 1, 1)))
+}
+
+test "a well never goes, or loses its ranch" {
+  expect not is_allowed(:manager, db => db.wells.remove("house"))
+  expect not is_allowed(:manager, db => db.ranches.remove("bar-k"))
+  expect not is_allowed(:manager, db => db.wells.put("house", well_on("nowhere")))
+}
+
+test "a note is signed by its writer, and isn't dated ahead" {
+  expect not is_allowed(:manager, db => db.versions.put(("house", 2, 1), version_by("bo")))
+  expect not is_allowed(:manager, db => db.versions.put(("house", 2, 1), version_by("ann", 1970)))
 }

@@ -1,0 +1,106 @@
+// Service notes. Entering, correcting and striking out each add a version, and none is ever edited.
+import calls { Seen }
+import server/backend { Tx, User }
+import server/private_rows { Private }
+import ../share/logbook { Entry, Reason }
+import ../share/report { Report }
+import ./access { OpenWell }
+import ./account
+import ./state { State, Version }
+
+export query list(user: User, db: State, well_id: Text) -> List<Entry> {
+  entries(db, access.well(db, user, well_id))
+}
+
+// Returns the new note's number.
+export mutation add(user: User, edit db: State, edit tx: Tx, well_id: Text, report: Report) -> Int {
+  access.check_crew(tx)
+  well = access.well(db, user, well_id)
+  number = (entries(db, well).last()?.number else 0) + 1
+  save(edit db, tx, well, (number, 1), report)
+  number
+}
+
+// Correcting a note that's struck out puts it back.
+export mutation correct(
+  user: User,
+  edit db: State,
+  edit tx: Tx,
+  well_id: Text,
+  number: Int,
+  revision: Seen<Int>,
+  report: Report,
+  reason: Reason,
+) {
+  access.check_crew(tx)
+  well = access.well(db, user, well_id)
+  entry = entry_as_seen(db, well, number, revision)
+  if report == entry.current.report and not entry.current.is_struck {
+    fail calls.invalid("That's what the note says already.")
+  }
+
+  save(edit db, tx, well, (number, entry.revision() + 1), report, reason: reason)
+}
+
+// For a note that was entered twice, or on the wrong well.
+export mutation strike_out(
+  user: User,
+  edit db: State,
+  edit tx: Tx,
+  well_id: Text,
+  number: Int,
+  revision: Seen<Int>,
+  reason: Reason,
+) {
+  access.check_crew(tx)
+  well = access.well(db, user, well_id)
+  entry = entry_as_seen(db, well, number, revision)
+  if entry.current.is_struck { fail calls.invalid("That note is already struck out.") }
+  next = (number, entry.revision() + 1)
+  save(edit db, tx, well, next, entry.current.report, reason: reason, is_struck: true)
+}
+
+pub fn entries(db: State, well: OpenWell) -> List<Entry> {
+  var found = List<Entry>()
+  for (number, saved) in well.versions(db) {
+    if found.last()?.number == number {
+      edit entry = found[found.size - 1]
+      entry.earlier.push(entry.current)
+      entry.current = shown(saved)
+    } else {
+      found.push(Entry { number, current: shown(saved) })
+    }
+  }
+
+  found
+}
+
+fn shown(saved: Version) -> logbook.Version {
+  Version { report, is_struck, reason, signed } = saved
+  logbook.Version { report, is_struck, reason, author: signed.name, entered: signed.at }
+}
+
+fn entry_as_seen(db: State, well: OpenWell, number: Int, revision: Seen<Int>) -> Entry {
+  entry = entries(db, well).first_where(it => it.number == number)
+    else fail calls.not_found("There's no such note.")
+  revision.check_unchanged(entry.revision())
+  entry
+}
+
+fn save(
+  edit db: State,
+  tx: Tx,
+  well: OpenWell,
+  place: (Int, Int),
+  report: Report,
+  reason: Str = "",
+  is_struck: Bool = false,
+) {
+  if state.is_future(report.date, tx.now) {
+    fail calls.invalid("The date of the work can't be in the future.")
+  }
+
+  (number, revision) = place
+  version = Version { report, is_struck, reason, signed: account.signature(db, tx) }
+  db.versions.insert((well.id, number, revision), Private(well.id, version))
+}
