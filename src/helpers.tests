@@ -1,7 +1,9 @@
 // Sets up what a scene needs, by the calls that the page would send.
 import server/scenarios { TestClient }
 import ../share/places { PlaceName, RanchDetails, WellDetails }
+import ../share/report { Report }
 import ./account { signed_in }
+import ./notes
 import ./people { invited }
 import ./ranches
 import ./wells
@@ -21,6 +23,10 @@ pub fn owner_of(ranch_id: Str, name: Str) -> TestClient {
 
 pub fn add_well(crew: TestClient, ranch_id: Str, name: PlaceName) -> Text {
   crew.send(Server.wells.add(ranch_id, WellDetails { name }))
+}
+
+pub fn add_note(crew: TestClient, well_id: Str, note: Report) {
+  _ = crew.send(Server.notes.add(well_id, note))
 }
 
 // Returns Ray the repairer, Ann who owns the Bar K, and the id of its house well.

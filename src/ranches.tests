@@ -7,7 +7,7 @@ import ./people { invited }
 
 test "a repairer adds ranches, but not the same name twice" with scenarios, test_tabs {
   play(() => {
-    tab = repairer("ray").open_tab("/")
+    tab = repairer("ray").open_tab("/ranches")
     for name in ["Lazy J", "Bar K", " bar k"] {
       tab.click("New ranch")
       tab.type("Name", name)
@@ -25,7 +25,7 @@ test "a repairer renames a ranch, and its owner stays" with scenarios, test_tabs
   play(() => {
     ray = repairer("ray")
     _ = owner_of(add_ranch(ray, "Bar K"), "ann")
-    tab = ray.open_tab("/")
+    tab = ray.open_tab("/ranches")
     tab.click("Edit Bar K")
     tab.type("Name", "Bar KT")
     tab.click("Save")
@@ -37,11 +37,11 @@ test "a manager says who owns a ranch, and a repairer can't" with scenarios, tes
   play(() => {
     (ray, (ann, ann_id)) = (repairer("ray"), invited("ann"))
     ranch_id = add_ranch(ray, "Bar K")
-    expect not ray.open_tab("/").is_visible("Choose owners of Bar K")
+    expect not ray.open_tab("/ranches").is_visible("Choose owners of Bar K")
     expect ray.send(Server.ranches.change_owners(ranch_id, [ann_id], [])) fails e
       and e.message == "Only a manager can change who sees a well."
 
-    tab = manager().open_tab("/")
+    tab = manager().open_tab("/ranches")
     tab.click("Choose owners of Bar K")
     tab.type("Owners", "ann@")
     tab.click("ann (ann@example.com)")
@@ -56,7 +56,7 @@ test "a dialog that's out of date doesn't let a former owner back in" with scena
     (office, (ann, ann_id), _) = (manager(), invited("ann"), invited("bo"))
     ranch_id = add_ranch(office, "Bar K")
     office.send(Server.ranches.change_owners(ranch_id, [ann_id], []))
-    tab = office.open_tab("/")
+    tab = office.open_tab("/ranches")
     tab.click("Choose owners of Bar K")
     office.send(Server.ranches.change_owners(ranch_id, [], [ann_id]))
     tab.type("Owners", "bo@")

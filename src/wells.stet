@@ -1,10 +1,15 @@
 // The wells, and what's known about each.
 import calls { Edit }
+import time { Date }
 import unicode
 import server/backend { Tx, User }
 import server/private_rows { Private }
+import ../share/condition { Condition }
+import ../share/logbook
+import ../share/pipe { Feet }
 import ../share/places { RanchDetails, WellDetails }
-import ./access
+import ./access { OpenWell }
+import ./notes
 import ./state { State }
 
 pub data Well { key id: Text, ranch_id: Text, ranch: RanchDetails, details: WellDetails }
@@ -14,15 +19,35 @@ export query one(user: User, db: State, id: Text) -> Well {
   Well { id, ranch_id: well.ranch_id, ranch: well.ranch, details: well.details }
 }
 
-pub data ListedWell { key id: Text, name: Text, ranch_id: Text, ranch: Text }
+pub data ListedWell {
+  key id: Text,
+  name: Text,
+  ranch_id: Text,
+  ranch: Text,
+  depth: Feet?,
+  last_counted: Date?,
+  last_work: Date?,
+  open_flags: Int,
+}
 
 export query list(user: User, db: State) -> List<ListedWell> {
-  access.wells(db, user).map(well => ListedWell {
+  access.wells(db, user).map(well => listed(db, well))
+}
+
+// Nothing that's worked out is saved, so it can't fall behind the notes.
+fn listed(db: State, well: OpenWell) -> ListedWell {
+  entries = notes.entries(db, well)
+  today = Condition.after(logbook.standing_notes(entries))
+  ListedWell {
     id: well.id,
     name: well.details.name,
     ranch_id: well.ranch_id,
     ranch: well.ranch.name,
-  })
+    depth: today.depth,
+    last_counted: today.last_counted,
+    last_work: today.last_work,
+    open_flags: today.steps.count(step => step.flag is not none),
+  }
 }
 
 export mutation add(

@@ -8,6 +8,8 @@ import ./people_screen
 import ./ranches_screen
 import ./reset_screens
 import ./sign_in { SignInForm }
+import ./well_screen
+import ./wells_screen
 
 // The page's settings, which an ordinary app leaves as they are.
 const config = site.Config {}

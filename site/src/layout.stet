@@ -33,8 +33,11 @@ pub view Shell(children: view()) in Layout {
     <header>
       <a class="brand" href="/"><Icon name={icons.droplet}/>"What's Down the Well"</a>
       <nav>
+        <a href="/" aria-current={if @section == "wells" { "page" }}>
+          <Icon name={icons.arrow_down_to_line}/>"Wells"
+        </a>
         if @rights.is_crew {
-          <a href="/" aria-current={if @section == "ranches" { "page" }}>
+          <a href="/ranches" aria-current={if @section == "ranches" { "page" }}>
             <Icon name={icons.fence}/>"Ranches"
           </a>
           <a href="/people" aria-current={if @section == "people" { "page" }}>

@@ -3,11 +3,13 @@ import icons { Icon }
 import locale
 import ../../src/account { Rights }
 import ../../src/ranches { ListedRanch }
+import ../../src/wells { ListedWell }
 import ./layout { Shell }
 import ./ranch_dialogs { ChooseOwners, EditRanch, NewRanch }
 
-view RanchesScreen() at "/" in Shell {
+view RanchesScreen() at "/ranches" in Shell {
   live listed = await Server.ranches.list()
+  live all_wells = await Server.wells.list()
   live rights = await Server.account.my_rights()
   var is_adding = false
 
@@ -22,12 +24,18 @@ view RanchesScreen() at "/" in Shell {
   </header>
   if @listed.is_empty() { <p class="empty">"There are no ranches yet."</p> }
   <div class="ranches">
-    for ranch in @listed { <RanchCard ranch={ranch} rights={@rights}/> }
+    for ranch in @listed {
+      <RanchCard
+        ranch={ranch}
+        its_wells={@all_wells.filter(well => well.ranch_id == ranch.id)}
+        rights={@rights}
+      />
+    }
   </div>
   if @is_adding { <NewRanch on.close={@is_adding = false}/> }
 }
 
-view RanchCard(ranch: ListedRanch, rights: Rights) {
+view RanchCard(ranch: ListedRanch, its_wells: [ListedWell], rights: Rights) {
   live name = ranch.details.name
   var is_editing = false
   var is_choosing_owners = false
@@ -40,6 +48,10 @@ view RanchCard(ranch: ListedRanch, rights: Rights) {
     } else {
       <p class="owners">"Owned by {locale.list(ranch.owners.map(owner => owner.name))}"</p>
     }
+    <div class="row">
+      for well in its_wells { <a href="/wells/{well.id}">{well.name}</a> }
+      if its_wells.is_empty() { <span class="muted">"No wells yet"</span> }
+    </div>
     <footer class="row">
       if rights.is_crew {
         <button class="small" aria-label="Edit {@name}" on.click={@is_editing = true}>

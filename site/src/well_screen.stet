@@ -1,0 +1,81 @@
+// One well: what hangs in it, and the notes that say so.
+import icons { Icon }
+import locale
+import ../../share/condition { Condition }
+import ../../share/logbook { standing_notes }
+import ../../src/account { Rights }
+import ../../src/notes
+import ../../src/wells { Well }
+import ./layout { Shell }
+import ./well_dialogs { EditWell, MoveWell }
+import ./wording { feet }
+
+view WellScreen(id: Text) at "/wells/{id}" in Shell {
+  live well = await Server.wells.one(id)
+  live entries = await Server.notes.list(id)
+  live rights = await Server.account.my_rights()
+  live today = Condition.after(standing_notes(@entries))
+
+  <title>"{@well.details.name}, {@well.ranch.name}"</title>
+  <Heading well={@well} rights={@rights}/>
+  <Figures today={@today}/>
+  <Warnings well={@well} today={@today}/>
+}
+
+view Heading(well: Well, rights: Rights) {
+  var is_editing = false
+  var is_moving = false
+  live whereabouts = [well.ranch.name[..], well.ranch.directions[..], well.details.directions[..]]
+    .filter(part => not part.is_blank())
+    .join(" · ")
+
+  <header>
+    <hgroup><h1>{well.details.name}</h1><p>{@whereabouts}</p></hgroup>
+    <div class="row actions">
+      if rights.is_manager {
+        <button class="ghost" on.click={@is_moving = true}>"Move"</button>
+      }
+      if rights.is_crew {
+        <button class="ghost" on.click={@is_editing = true}>
+          <Icon name={icons.pencil}/>"Edit well"
+        </button>
+      }
+    </div>
+  </header>
+  if @is_editing { <EditWell well={well} on.close={@is_editing = false}/> }
+  if @is_moving { <MoveWell well={well} on.close={@is_moving = false}/> }
+}
+
+view Figures(today: Condition) {
+  <dl class="stats">
+    <div>
+      <dt>"Pump depth today"</dt>
+      <dd class="depth">{today.depth.map(depth => feet(depth)) else "Not known"}</dd>
+      if today.depth is not none {
+        <dd>"on {today.joints.size.with_noun("joint", "joints")}"</dd>
+      }
+    </div>
+    <div>
+      <dt>"Last full count"</dt>
+      <dd>{today.last_counted.map(day => locale.date(day)) else "Never"}</dd>
+    </div>
+    <div>
+      <dt>"Water level"</dt>
+      <dd>{today.water.map(water => feet(water.depth)) else "Not known"}</dd>
+      if today.water is some(water) { <dd>"measured {locale.date(water.date)}"</dd> }
+    </div>
+  </dl>
+}
+
+view Warnings(well: Well, today: Condition) {
+  depth = today.depth else return
+
+  if well.details.drilled_depth is some(drilled) and depth > drilled {
+    <p class="alert danger">
+      "The notes put the pump below the bottom of the well, which was drilled to {feet(drilled)}."
+    </p>
+  }
+  if today.water is some(water) and depth <= water.depth and not today.joints.is_empty() {
+    <p class="alert danger">"The pump isn't under the last water level that was measured."</p>
+  }
+}

@@ -1,0 +1,113 @@
+// The first screen: every well that this person may see.
+import fields
+import icons { Icon }
+import locale
+import time { Date }
+import extra/data_table { column, DataTable }
+import ../../share/pipe { Feet }
+import ../../src/account
+import ../../src/wells { ListedWell }
+import ./layout { Shell }
+import ./well_dialogs { NewWell }
+import ./wording { feet }
+
+view WellsScreen() at "/" in Shell {
+  live listed = await Server.wells.list()
+  live rights = await Server.account.my_rights()
+  var is_adding = false
+
+  <title>"Wells"</title>
+  <header>
+    <hgroup>
+      <h1>
+        if @rights.is_crew { "Wells" } else { "Your wells" }
+      </h1>
+      <p>"What hangs in each one, worked out from the crew's notes"</p>
+    </hgroup>
+    if @rights.is_crew {
+      <button class="primary" on.click={@is_adding = true}>
+        <Icon name={icons.plus}/>"New well"
+      </button>
+    }
+  </header>
+  if not @listed.is_empty() {
+    if @rights.is_crew { <Totals listed={@listed}/> }
+    <WellTable listed={@listed}/>
+  } else if @rights.is_crew {
+    <p class="empty">"There are no wells yet. Add a ranch, and then its first well."</p>
+  } else {
+    <p class="empty">
+      "No wells are linked to your account yet. Ask the crew's manager to name you as your ranch's owner."
+    </p>
+  }
+  if @is_adding { <NewWell on.close={@is_adding = false}/> }
+}
+
+view Totals(listed: [ListedWell]) {
+  <dl class="stats">
+    <div><dt>"Wells"</dt><dd>"{listed.size}"</dd></div>
+    <div><dt>"Flags to check"</dt><dd>"{listed.sum(well => well.open_flags)}"</dd></div>
+    <div><dt>"Never counted"</dt><dd>"{listed.count(well => well.last_counted is none)}"</dd></div>
+  </dl>
+}
+
+// How far a well's depth can be trusted.
+table Standing | label: Str       | tone: Literal {
+  flagged      | "Needs checking" | "warning"
+  uncounted    | "Never counted"  | "muted"
+  sound        | "In order"       | "success"
+}
+
+fn Standing.of(well: ListedWell) -> Standing {
+  if well.open_flags > 0 { return :flagged }
+  if well.last_counted is none { :uncounted } else { :sound }
+}
+
+data Row {
+  id: Text,
+  name: Text,
+  ranch: Text,
+  depth: Feet?,
+  last_counted: Date?,
+  last_work: Date?,
+  standing: Standing,
+}
+
+Row is fields.Fields
+
+fn Row.of(well: ListedWell) -> Row {
+  ListedWell { id, name, ranch, depth, last_counted, last_work, .. } = well
+  Row { id, name, ranch, depth, last_counted, last_work, standing: Standing.of(well) }
+}
+
+view WellTable(listed: [ListedWell]) {
+  live standings =
+    Standing.all.map(it => data_table.FilterOption { value: it.name, label: it.label })
+  live columns = [
+    column("name", "Well"),
+    column("ranch", "Ranch", filter: true),
+    column("depth", "Pump depth"),
+    column("last_counted", "Last full count"),
+    column("last_work", "Last work"),
+    column("standing", "Record", options: @standings),
+  ]
+  live rows = listed.map(well => Row.of(well))
+  live table = data_table.table(@rows, row => row.id, @columns, default_sort: "ranch,name")
+
+  <DataTable table={@table} label="Wells">
+    view cell(row, field) {
+      match field {
+        "name" => <a class="row-link" href="/wells/{row.id}"><strong>{row.name}</strong></a>
+        "depth" => if row.depth is some(depth) {
+          <strong>{feet(depth)}</strong>
+        } else {
+          "Not known"
+        }
+        "last_counted" => if row.last_counted is some(day) { {locale.date(day)} }
+        "last_work" => if row.last_work is some(day) { {locale.date(day)} }
+        "standing" => <span class="status {row.standing.tone}">{row.standing.label}</span>
+        else => "{@table.cell_text(row, field)}"
+      }
+    }
+  </DataTable>
+}
