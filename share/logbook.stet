@@ -14,9 +14,9 @@ pub data Entry { key number: Int, current: Version, earlier: List<Version> = [] 
 // The original is revision 1.
 pub fn Entry.revision(self) -> Int { @earlier.size + 1 }
 
+pub fn Entry.note(self) -> Note { Note { number: @number, report: @current.report } }
+
 // The notes to replay: the newest version of each one that isn't struck out.
 pub fn standing_notes(entries: [Entry]) -> List<Note> {
-  entries
-    .filter(entry => not entry.current.is_struck)
-    .map(entry => Note { number: entry.number, report: entry.current.report })
+  entries.filter(entry => not entry.current.is_struck).map(entry => entry.note())
 }

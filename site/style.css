@@ -10,3 +10,34 @@
 .sign-in-again > .row { order: -1 }
 .sign-in-again::backdrop { background: var(--background) }
 fieldset[name=code] { display: contents }
+
+:root { --font-heading: "Rockwell", "Roboto Slab", "Bitter", Georgia, serif; --radius: 6px }
+hgroup, article { overflow-wrap: anywhere }
+.form-dialog { width: 30rem }
+.form-dialog > h2 { margin-bottom: 1rem }
+.ranches { display: grid; gap: 1rem; grid-template-columns: repeat(auto-fill, minmax(min(19rem, 100%), 1fr)) }
+.ranches article > footer { margin-top: auto }
+
+/* The history is a line with a dot for each note, and a filled one for each full count. */
+.note { position: relative; display: grid; gap: .5rem; margin-inline-start: .5rem; padding: 0 0 1.5rem 1.4rem; border-inline-start: 2px solid var(--border) }
+.note:last-child { border-color: transparent }
+.note::before { content: ""; position: absolute; inset: .35rem auto auto -8px; box-sizing: border-box; width: 14px; height: 14px; border: 2px solid var(--muted-foreground); border-radius: 50%; background: var(--background) }
+.note.count:not(.struck)::before { border-color: var(--primary); background: var(--primary) }
+.note > :is(header, footer) { display: flex; flex-wrap: wrap; align-items: center; gap: .25rem .6rem }
+.note summary { font-size: .875rem; color: var(--primary-text) }
+.depth-after { margin-inline-start: auto; font-weight: 600; font-variant-numeric: tabular-nums }
+.byline { flex: 1 1 14rem; font-size: .8125rem; color: var(--muted-foreground) }
+.cutoff { margin-bottom: 1.5rem; padding: .5rem .75rem; border: 1px dashed var(--input); border-radius: var(--radius); font-size: .875rem; color: var(--muted-foreground) }
+.version { display: grid; gap: .25rem; margin-top: .5rem; padding: .75rem; border-radius: var(--radius); background: var(--muted) }
+.struck > :is(.current, .facts) { color: var(--muted-foreground); text-decoration: line-through }
+
+.facts { margin: 0; padding-inline-start: 1.1rem; list-style: "·  " }
+.facts li { margin: 0 }
+.facts .added { list-style: "+  " }
+.facts .removed { list-style: "−  " }
+.facts ::marker { font-weight: 700 }
+.facts .added::marker { color: var(--success) }
+.facts .removed::marker { color: var(--destructive) }
+.remarks { margin-top: .25rem; font-style: italic; white-space: pre-line }
+
+.flag { display: grid; gap: .2rem; justify-items: start; padding: .65rem .85rem; border-inline-start: 4px solid light-dark(#c2740a, #e2a03f); border-radius: var(--radius); background: light-dark(#fdf1d8, #3a2c12); font-size: .9rem }

@@ -6,6 +6,7 @@ import ../../share/logbook { standing_notes }
 import ../../src/account { Rights }
 import ../../src/notes
 import ../../src/wells { Well }
+import ./history { History }
 import ./layout { Shell }
 import ./well_dialogs { EditWell, MoveWell }
 import ./wording { feet }
@@ -20,6 +21,10 @@ view WellScreen(id: Text) at "/wells/{id}" in Shell {
   <Heading well={@well} rights={@rights}/>
   <Figures today={@today}/>
   <Warnings well={@well} today={@today}/>
+  <div class="stack">
+    <h2>"Service notes"</h2>
+    <History entries={@entries} steps={@today.steps}/>
+  </div>
 }
 
 view Heading(well: Well, rights: Rights) {

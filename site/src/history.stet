@@ -1,0 +1,84 @@
+// A well's notes, with the latest work first.
+import locale
+import ../../share/logbook { Entry, Version }
+import ../../share/replay { applies_before, Step }
+import ./report_text { FlagText, ReportText }
+import ./wording { feet, title_of }
+
+pub view History(entries: [Entry], steps: [Step]) {
+  live listed = latest_first(entries)
+  live latest_count = @listed.find_where(entry => {
+    entry.current.report.work is :count(_) and not entry.current.is_struck
+  })
+
+  if entries.is_empty() {
+    <p class="empty">"There are no notes about this well yet."</p>
+  }
+  <div class="history">
+    for i, entry in @listed {
+      if @latest_count is some(at) and at + 1 == i {
+        <p class="cutoff">
+          "The notes below come before the latest full count, so they don't change today's depth."
+        </p>
+      }
+      <NoteCard entry={entry} step={steps.first_where(step => step.number == entry.number)}/>
+    }
+  </div>
+}
+
+fn latest_first(entries: [Entry]) -> List<Entry> {
+  var ordered = entries.list()
+  ordered.sort_with((a, b) => applies_before(b.note(), a.note()))
+  ordered
+}
+
+// `step` is none if the note is struck out.
+view NoteCard(entry: Entry, step: Step?) {
+  live report = entry.current.report
+
+  <article
+    id="note-{entry.number}"
+    class="note"
+    class.count={@report.work is :count(_)}
+    class.struck={entry.current.is_struck}
+  >
+    <header>
+      <h3>{locale.date(@report.date)}</h3>
+      <span class="badge" class.primary={@report.work is :count(_)}>{title_of(@report.work)}</span>
+      if step is some(applied) {
+        if @report.work is not :visit { <span class="depth-after">{feet(applied.depth)}</span> }
+      } else {
+        <span class="badge danger">"Struck out"</span>
+      }
+    </header>
+    <div class="current"><ReportText report={@report}/></div>
+    if step is some(applied) and applied.flag is some(flag) {
+      <div class="flag"><FlagText flag={flag} depth={applied.depth}/></div>
+    }
+    <footer><p class="byline">"Note {entry.number} · {byline(entry.current)}"</p></footer>
+    if not entry.earlier.is_empty() { <EarlierVersions versions={entry.earlier}/> }
+  </article>
+}
+
+view EarlierVersions(versions: [Version]) {
+  <details>
+    <summary>
+      if versions.size == 1 { "Read the original" } else { "Read the original and each correction" }
+    </summary>
+    for i, version in versions key i { <VersionText version={version}/> }
+  </details>
+}
+
+pub view VersionText(version: Version) {
+  <div class="version" class.struck={version.is_struck}>
+    <h4>"{locale.date(version.report.date)} · {title_of(version.report.work)}"</h4>
+    <ReportText report={version.report}/>
+    <p class="byline">{byline(version)}</p>
+  </div>
+}
+
+fn byline(version: Version) -> Text {
+  signed = "by {version.author} on {locale.moment_date(version.entered)}"
+  if version.reason.is_empty() { return "Entered {signed}" }
+  "{if version.is_struck { "Struck out" } else { "Corrected" }} {signed}: {version.reason}"
+}

@@ -1,0 +1,41 @@
+// A note's contents and its flag, in words.
+import ../../share/flags { Flag }
+import ../../share/pipe { Feet }
+import ../../share/report { Report }
+import ./wording { change_made, feet, joints_of, list_of }
+
+pub view ReportText(report: Report) {
+  <ul class="facts">
+    match report.work {
+      :changes(changes) => {
+        for i, change in changes key i {
+          <li class="{change.action.name}">{change_made(change)}</li>
+        }
+      }
+      :count(count) => {
+        for i, line in count.lines key i { <li>{joints_of(line.count, line.pipe)}</li> }
+        if count.lines.is_empty() { <li>"No pipe at all"</li> }
+      }
+      :visit => {}
+    }
+    if not report.pump.is_blank() { <li>"Pump: {report.pump}"</li> }
+    if report.water_level is some(level) { <li>"Water at {feet(level)}"</li> }
+  </ul>
+  if not report.remarks.is_blank() { <p class="remarks">{report.remarks}</p> }
+}
+
+// `depth` is where the flagged note left the pump.
+pub view FlagText(flag: Flag, depth: Feet) {
+  match flag {
+    :count_differs(difference) => {
+      <p><strong>"This count disagrees with the earlier notes."</strong></p>
+      <p>"They add up to {feet(difference.expected)}, and it comes to {feet(depth)}."</p>
+      if not difference.missing.is_empty() { <p>"Missing: {list_of(difference.missing)}"</p> }
+      if not difference.extra.is_empty() { <p>"Extra: {list_of(difference.extra)}"</p> }
+    }
+    :not_found(runs) => {
+      <p><strong>"This removes pipe that the earlier notes don't have."</strong></p>
+      <p>"Not taken off the depth: {list_of(runs)}"</p>
+    }
+  }
+}

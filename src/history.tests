@@ -1,0 +1,72 @@
+// These scenes read a well's screen.
+import calls { Seen }
+import test_tabs { css }
+import server/scenarios { becomes_true }
+import ../share/pipe { pup, pvc, steel }
+import ../share/report { added, changed, counted, removed }
+import ./helpers { add_note, house_well, repairer }
+import ./main { play }
+import ./notes
+
+with scenarios, test_tabs
+
+test "notes are listed by work date, each with the depth that it left" {
+  play(() => {
+    (ray, ann, well) = house_well()
+    add_note(ray, well, counted("2020-05-05", [(10, steel)]))
+    add_note(ray, well, changed("2022-07-04", [removed(2, steel, :bottom), added(1, pup)]))
+    add_note(ray, well, changed("2012-03-01", [added(10, steel)]))
+
+    tab = ann.open_tab("/wells/{well}")
+    cutoff =
+      "The notes below come before the latest full count, so they don't change today's depth."
+    expect tab.texts(css(".note h3, .cutoff"))
+      == ["Jul 4, 2022", "May 5, 2020", cutoff, "Mar 1, 2012"]
+    expect tab.texts(css(".depth-after")) == ["178.5 ft", "210 ft", "210 ft"]
+    expect tab.texts(css("#note-2 li")) == [
+      "Removed 2 × 21 ft of 1¼ in galvanized from the bottom",
+      "Added 1 × 10.5 ft of 1¼ in galvanized at the top",
+    ]
+    expect tab.count(css(".flag")) == 0
+  })
+}
+
+test "an old note flags the count on an open screen, and leaves today's depth" {
+  play(() => {
+    (ray, ann, well) = house_well()
+    add_note(ray, well, counted("2020-05-05", [(8, steel), (1, pvc)]))
+    tab = ann.open_tab("/wells/{well}")
+    add_note(ray, well, changed("2012-03-01", [added(10, steel), removed(1, pup)]))
+    expect becomes_true(15s, () => tab.count(css(".flag")) == 2)
+    expect tab.texts(css("#note-1 .flag p")) == [
+      "This count disagrees with the earlier notes.",
+      "They add up to 210 ft, and it comes to 188 ft.",
+      "Missing: 2 × 21 ft of 1¼ in galvanized",
+      "Extra: 1 × 20 ft of 1¼ in PVC",
+    ]
+    expect tab.is_visible("Not taken off the depth: 1 × 10.5 ft of 1¼ in galvanized")
+    expect tab.texts(css(".depth")) == ["188 ft"]
+  })
+}
+
+test "an owner reads the original of a corrected note, and a struck count doesn't count" {
+  play(() => {
+    (ray, ann, well) = house_well()
+    add_note(ray, well, counted("2020-05-05", [(10, pvc)]))
+    add_note(ray, well, counted("2024-05-05", [(3, pvc)]))
+    right = counted("2020-06-05", [(12, pvc)])
+    repairer("sue").send(Server.notes.correct(well, 1, Seen.of(1), right, "Misread"))
+    ray.send(Server.notes.strike_out(well, 2, Seen.of(1), "Wrong well"))
+
+    tab = ann.open_tab("/wells/{well}")
+    expect tab.texts(css(".depth")) == ["240 ft"] and tab.count(css(".cutoff, .flag")) == 0
+    expect tab.is_visible("Note 1 · Corrected by sue on Mar 1, 2027: Misread")
+    expect tab.is_visible("Note 2 · Struck out by ray on Mar 1, 2027: Wrong well")
+    tab.click(css("#note-1 summary"))
+    expect tab.texts(css("#note-1 .version > *")) == [
+      "May 5, 2020 · Full count, as it came out",
+      "10 × 20 ft of 1¼ in PVC",
+      "Entered by ray on Mar 1, 2027",
+    ]
+  })
+}
