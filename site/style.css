@@ -40,4 +40,11 @@ hgroup, article { overflow-wrap: anywhere }
 .facts .removed::marker { color: var(--destructive) }
 .remarks { margin-top: .25rem; font-style: italic; white-space: pre-line }
 
-.flag { display: grid; gap: .2rem; justify-items: start; padding: .65rem .85rem; border-inline-start: 4px solid light-dark(#c2740a, #e2a03f); border-radius: var(--radius); background: light-dark(#fdf1d8, #3a2c12); font-size: .9rem }
+.flag { display: grid; gap: .2rem; justify-items: start; padding: .65rem .85rem; border-inline-start: 4px solid #d98a14; border-radius: var(--radius); background: color-mix(in srgb, #f0a72b 17%, var(--background)); font-size: .9rem }
+
+/* The drawing stays in view beside the notes, where there's room. */
+.with-drawing { display: grid; gap: 1.5rem 2.5rem; grid-template-columns: minmax(0, 1fr); align-items: start }
+@media (min-width: 56rem) {
+  .with-drawing { grid-template-columns: 22rem minmax(0, 1fr) }
+  .with-drawing > aside { position: sticky; top: 4.5rem }
+}

@@ -3,7 +3,7 @@ import calls { Seen }
 import test_tabs { css }
 import server/scenarios { becomes_true }
 import ../share/pipe { pup, pvc, steel }
-import ../share/report { added, changed, counted, removed }
+import ../share/report { added, changed, counted, removed, Report }
 import ./helpers { add_note, house_well, repairer }
 import ./main { play }
 import ./notes
@@ -68,5 +68,35 @@ test "an owner reads the original of a corrected note, and a struck count doesn'
       "10 × 20 ft of 1¼ in PVC",
       "Entered by ray on Mar 1, 2027",
     ]
+  })
+}
+
+test "the drawing has each joint to scale, today or as any note left it" {
+  play(() => {
+    (ray, ann, well) = house_well()
+    add_note(ray, well, changed("2022-07-04", [
+      removed(2, pvc),
+      added(2, pup),
+      added(4, steel, :bottom),
+    ]))
+    add_note(ray, well, Report { ..counted("2020-05-05", [(7, pvc)]), water_level: 102.5 })
+
+    tab = ann.open_tab("/wells/{well}")
+    expect tab.texts(css(".run text, .pump-depth")) == [
+      "2 × 10.5 ft", "1¼ in galvanized, to 21 ft",
+      "5 × 20 ft", "1¼ in PVC, to 121 ft",
+      "4 × 21 ft", "1¼ in galvanized, to 205 ft",
+      "Pump at 205 ft",
+    ]
+    expect tab.count(css(".joint.galvanized")) == 6 and tab.count(css(".joint.pvc")) == 5
+
+    // The ground is at 44, and the water is halfway from there to the pump.
+    expect tab.attribute(css(".pump"), "y") == "474" and tab.attribute(css(".water"), "y") == "259"
+
+    tab.click("Draw the 140 ft after note 2")
+    expect tab.is_visible("As of May 5, 2020") and tab.count(css(".joint")) == 7
+    expect tab.texts(css(".depth, .pump-depth")) == ["205 ft", "Pump at 140 ft"]
+    tab.click("Show today")
+    expect tab.count(css(".joint")) == 11
   })
 }

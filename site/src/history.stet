@@ -1,11 +1,12 @@
 // A well's notes, with the latest work first.
+import icons { Icon }
 import locale
 import ../../share/logbook { Entry, Version }
 import ../../share/replay { applies_before, Step }
 import ./report_text { FlagText, ReportText }
 import ./wording { feet, title_of }
 
-pub view History(entries: [Entry], steps: [Step]) {
+pub view History(entries: [Entry], steps: [Step], on.draw: Int) {
   live listed = latest_first(entries)
   live latest_count = @listed.find_where(entry => {
     entry.current.report.work is :count(_) and not entry.current.is_struck
@@ -21,7 +22,11 @@ pub view History(entries: [Entry], steps: [Step]) {
           "The notes below come before the latest full count, so they don't change today's depth."
         </p>
       }
-      <NoteCard entry={entry} step={steps.first_where(step => step.number == entry.number)}/>
+      <NoteCard
+        on.draw={on.draw(entry.number)}
+        entry={entry}
+        step={steps.first_where(step => step.number == entry.number)}
+      />
     }
   </div>
 }
@@ -33,7 +38,7 @@ fn latest_first(entries: [Entry]) -> List<Entry> {
 }
 
 // `step` is none if the note is struck out.
-view NoteCard(entry: Entry, step: Step?) {
+view NoteCard(entry: Entry, step: Step?, on.draw) {
   live report = entry.current.report
 
   <article
@@ -46,7 +51,16 @@ view NoteCard(entry: Entry, step: Step?) {
       <h3>{locale.date(@report.date)}</h3>
       <span class="badge" class.primary={@report.work is :count(_)}>{title_of(@report.work)}</span>
       if step is some(applied) {
-        if @report.work is not :visit { <span class="depth-after">{feet(applied.depth)}</span> }
+        if @report.work is not :visit {
+          <button
+            class="small depth-after"
+            aria-label="Draw the {feet(applied.depth)} after note {entry.number}"
+            data-tip="Draw the string as this note left it"
+            on.click={on.draw()}
+          >
+            <Icon name={icons.arrow_down_to_line}/>{feet(applied.depth)}
+          </button>
+        }
       } else {
         <span class="badge danger">"Struck out"</span>
       }

@@ -3,15 +3,17 @@ import icons { Icon }
 import locale
 import ../../share/condition { Condition }
 import ../../share/logbook { standing_notes }
+import ../../share/replay { in_work_order, Note }
 import ../../src/account { Rights }
 import ../../src/notes
 import ../../src/wells { Well }
 import ./history { History }
 import ./layout { Shell }
 import ./well_dialogs { EditWell, MoveWell }
+import ./well_drawing { WellDrawing }
 import ./wording { feet }
 
-view WellScreen(id: Text) at "/wells/{id}" in Shell {
+view WellScreen(id: Text, edit after: Int? = none) at "/wells/{id}" in Shell {
   live well = await Server.wells.one(id)
   live entries = await Server.notes.list(id)
   live rights = await Server.account.my_rights()
@@ -21,10 +23,40 @@ view WellScreen(id: Text) at "/wells/{id}" in Shell {
   <Heading well={@well} rights={@rights}/>
   <Figures today={@today}/>
   <Warnings well={@well} today={@today}/>
-  <div class="stack">
-    <h2>"Service notes"</h2>
-    <History entries={@entries} steps={@today.steps}/>
+  <div class="with-drawing">
+    <StringPicture well={@well} standing={standing_notes(@entries)} after={edit @after}/>
+    <div class="stack">
+      <h2>"Service notes"</h2>
+      <History
+        entries={@entries}
+        steps={@today.steps}
+        on.draw={
+          @after = value
+          Window.focus("string")
+        }
+      />
+    </div>
   </div>
+}
+
+// Draws the string as the note numbered `after` left it, or else as it is today.
+view StringPicture(well: Well, standing: [Note], edit after: Int?) {
+  live ordered = in_work_order(standing)
+  live last = @ordered.find_where(note => note.number == @after)
+  live shown = Condition.after(@ordered[..@last.map(at => at + 1) else @ordered.size])
+
+  <aside id="string" class="stack" tabindex="-1">
+    if @last is some(at) {
+      <div class="row">
+        <h2>"As of {locale.date(@ordered[at].report.date)}"</h2>
+        <button class="small end" on.click={@after = none}>"Show today"</button>
+      </div>
+    } else {
+      <h2>"In the well today"</h2>
+    }
+    <WellDrawing condition={@shown} drilled={well.details.drilled_depth}/>
+    if not @shown.pump.is_empty() { <p class="muted">"Last pump noted: {@shown.pump}"</p> }
+  </aside>
 }
 
 view Heading(well: Well, rights: Rights) {
