@@ -43,8 +43,20 @@ hgroup, article { overflow-wrap: anywhere }
 .flag { display: grid; gap: .2rem; justify-items: start; padding: .65rem .85rem; border-inline-start: 4px solid #d98a14; border-radius: var(--radius); background: color-mix(in srgb, #f0a72b 17%, var(--background)); font-size: .9rem }
 
 /* The drawing stays in view beside the notes, where there's room. */
-.with-drawing { display: grid; gap: 1.5rem 2.5rem; grid-template-columns: minmax(0, 1fr); align-items: start }
+.with-drawing, .with-preview { display: grid; gap: 1.5rem 2.5rem; grid-template-columns: minmax(0, 1fr); align-items: start }
 @media (min-width: 56rem) {
   .with-drawing { grid-template-columns: 22rem minmax(0, 1fr) }
+  .with-preview { grid-template-columns: minmax(0, 1fr) 20rem }
   .with-drawing > aside { position: sticky; top: 4.5rem }
 }
+
+input.short { max-width: 12rem }
+.choices { display: flex; flex-flow: row wrap; gap: .5rem; padding: 0; border: 0 }
+.choices label { padding: .55rem .8rem; border: 1px solid var(--border); border-radius: var(--radius) }
+.choices label:has(:checked) { border-color: var(--primary); background: var(--accent) }
+.pipe-row { display: flex; flex: 1; flex-wrap: wrap; align-items: start; gap: .5rem }
+.pipe-row > div { flex: 1 1 4.25rem }
+.pipe-row > label { flex: 1 1 auto }
+.pipe-row input { width: 100%; min-width: 0 }
+.pipe-row > button { margin-top: 1.6rem }
+.effect { font-weight: 600 }

@@ -4,6 +4,7 @@ import calls { CallError }
 import site
 import ./layout { Layout }
 import ./account_screen
+import ./note_screens
 import ./people_screen
 import ./ranches_screen
 import ./reset_screens

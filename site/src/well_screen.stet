@@ -76,6 +76,7 @@ view Heading(well: Well, rights: Rights) {
         <button class="ghost" on.click={@is_editing = true}>
           <Icon name={icons.pencil}/>"Edit well"
         </button>
+        <a class="button primary" href="/wells/{well.id}/new-note"><Icon name={icons.plus}/>"New note"</a>
       }
     </div>
   </header>

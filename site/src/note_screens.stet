@@ -1,0 +1,98 @@
+// The screen for entering a note.
+import calls
+import drafts
+import editing { Draft }
+import locale
+import router
+import time { Date }
+import widgets/toasts
+import ../../share/logbook { standing_notes }
+import ../../share/pipe { Pipe, runs_of }
+import ../../share/replay { Note }
+import ../../share/report { Report }
+import ../../src/account
+import ../../src/notes
+import ../../src/wells { Well }
+import ./layout { Shell }
+import ./note_preview { NotePreview }
+import ./sheet { Sheet }
+import ./sheet_fields { add_row, SheetFields }
+
+view NewNoteScreen(id: Text) at "/wells/{id}/new-note" in Shell {
+  live well = await Server.wells.one(id)
+  live entries = await Server.notes.list(id)
+  live rights = await Server.account.my_rights()
+
+  <Heading title="New note" well={@well}/>
+  if @rights.is_crew {
+    <NewNote well={@well} standing={standing_notes(@entries)} number={@entries.size + 1}/>
+  } else {
+    <p class="empty">"Only the repair crew can enter notes."</p>
+  }
+}
+
+view NewNote(well: Well, standing: [Note], number: Int) {
+  var opened_on = today()
+  var draft = Draft<Sheet>.blank().preset((edit new) => {
+    new.date.set(@opened_on)
+    add_row(edit new.rows, 0, usual_pipe(standing))
+  })
+
+  fn save(sheet: Sheet) {
+    saved = await Server.notes.add(well.id, checked(sheet))
+    toasts.show("Note {saved} is saved.", kind: :success)
+  }
+
+  <div class="with-preview">
+    <form
+      edits={edit @draft}
+      key={well.id}
+      on.submit={
+        await save(form)
+        form.reset()
+        router.push("/wells/{well.id}")
+      }
+    >
+      <SheetFields sheet={edit @draft} usual={usual_pipe(standing)}/>
+      <drafts.Autosave name="new note"/>
+      <footer>
+        <button class="primary">"Save note"</button>
+        <button
+          type="button"
+          on.click={
+            form.reset()
+            router.push("/wells/{well.id}")
+          }
+        >
+          "Cancel"
+        </button>
+      </footer>
+    </form>
+    <NotePreview standing={standing} typed={as_note(@draft, number)} drilled={well.details.drilled_depth}/>
+  </div>
+}
+
+view Heading(title: Str, well: Well) {
+  <title>"{title}: {well.details.name}"</title>
+  <hgroup>
+    <h1>{title}</h1>
+    <p><a href="/wells/{well.id}">{well.details.name}</a>" · {well.ranch.name}"</p>
+  </hgroup>
+}
+
+fn today() -> Date { locale.local_date(Clock.now()) else time.date(Clock.now()) }
+
+// The server allows for every time zone, so this can catch tomorrow's date where it can't.
+fn checked(sheet: Sheet) -> Report {
+  if sheet.date > today() { fail calls.invalid("The date of the work can't be in the future.") }
+  sheet.report() else fail calls.invalid("Add a line for the pipe that was added or removed.")
+}
+
+fn as_note(draft: Draft<Sheet>, number: Int) -> Note? {
+  Note { number, report: try (try draft.value()).report() }
+}
+
+fn usual_pipe(standing: [Note]) -> Pipe {
+  runs_of(replay.replay(standing).joints).max_by(run => run.count)?.pipe
+    else Pipe { length: 21.0, diameter: :one_and_a_quarter, material: :galvanized }
+}

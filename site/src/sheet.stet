@@ -1,0 +1,39 @@
+// A note in the shape that its form needs. The rows stay when the kind of note is changed.
+import ../../share/pipe { JointCount, Pipe }
+import ../../share/report {
+  Action, Change, Changes, Count, Depth, End, Line, most_lines, PumpName, Remarks, Report, Taken, Work, WorkDate,
+}
+
+pub table Kind | label: Str {
+  changes | "Added or removed pipe"
+  count | "Made a full count"
+  visit | "Left the pipe alone"
+}
+
+// A count ignores `action` and `end`.
+pub data Row { key id: Int, count: JointCount, pipe: Pipe, action: Action = :added, end: End = :top }
+
+pub data Sheet {
+  date: WorkDate,
+  kind: Kind = :changes,
+  taken: Taken = :coming_out,
+  rows: List<Row> = [],
+  pump: PumpName = "",
+  water_level: Depth? = none,
+  remarks: Remarks = "",
+}
+
+// Returns none if it has too few rows, or too many.
+pub fn Sheet.report(self) -> Report? {
+  work: Work = match @kind {
+    :changes => :changes(try Changes.of(@rows.map(row => row.change())))
+    :count if @rows.size > most_lines => return none
+    :count => :count(Count { taken: @taken, lines: @rows.map(row => row.line()) })
+    :visit => :visit
+  }
+
+  Report { date: @date, work, pump: @pump, water_level: @water_level, remarks: @remarks }
+}
+
+fn Row.line(self) -> Line { Line { count: @count, pipe: @pipe } }
+fn Row.change(self) -> Change { Change { action: @action, line: @line(), end: @end } }
