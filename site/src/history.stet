@@ -1,12 +1,14 @@
 // A well's notes, with the latest work first.
+import calls
 import icons { Icon }
 import locale
 import ../../share/logbook { Entry, Version }
 import ../../share/replay { applies_before, Step }
+import ./note_dialogs { StrikeOut }
 import ./report_text { FlagText, ReportText }
 import ./wording { feet, title_of }
 
-pub view History(entries: [Entry], steps: [Step], on.draw: Int) {
+pub view History(well_id: Str, may_write: Bool, entries: [Entry], steps: [Step], on.draw: Int) {
   live listed = latest_first(entries)
   live latest_count = @listed.find_where(entry => {
     entry.current.report.work is :count(_) and not entry.current.is_struck
@@ -23,6 +25,8 @@ pub view History(entries: [Entry], steps: [Step], on.draw: Int) {
         </p>
       }
       <NoteCard
+        well_id={well_id}
+        may_write={may_write}
         on.draw={on.draw(entry.number)}
         entry={entry}
         step={steps.first_where(step => step.number == entry.number)}
@@ -38,7 +42,7 @@ fn latest_first(entries: [Entry]) -> List<Entry> {
 }
 
 // `step` is none if the note is struck out.
-view NoteCard(entry: Entry, step: Step?, on.draw) {
+view NoteCard(well_id: Str, may_write: Bool, entry: Entry, step: Step?, on.draw) {
   live report = entry.current.report
 
   <article
@@ -69,9 +73,43 @@ view NoteCard(entry: Entry, step: Step?, on.draw) {
     if step is some(applied) and applied.flag is some(flag) {
       <div class="flag"><FlagText flag={flag} depth={applied.depth}/></div>
     }
-    <footer><p class="byline">"Note {entry.number} · {byline(entry.current)}"</p></footer>
+    <footer>
+      <p class="byline">"Note {entry.number} · {byline(entry.current)}"</p>
+      if may_write { <NoteButtons well_id={well_id} entry={entry}/> }
+    </footer>
     if not entry.earlier.is_empty() { <EarlierVersions versions={entry.earlier}/> }
   </article>
+}
+
+view NoteButtons(well_id: Str, entry: Entry) {
+  live decision = calls.deciding_on(entry.revision())
+  live verb = if entry.current.is_struck { "Put back" } else { "Correct" }
+  var is_striking = false
+
+  <a
+    class="button ghost small"
+    href="/wells/{well_id}/notes/{entry.number}"
+    aria-label="{@verb} note {entry.number}"
+  >
+    {@verb}
+  </a>
+  if not entry.current.is_struck {
+    <button
+      class="ghost small"
+      aria-label="Strike out note {entry.number}"
+      on.click={@is_striking = true}
+    >
+      "Strike out"
+    </button>
+  }
+  if @is_striking {
+    <StrikeOut
+      well_id={well_id}
+      number={entry.number}
+      revision={@decision.seen}
+      on.close={@is_striking = false}
+    />
+  }
 }
 
 view EarlierVersions(versions: [Version]) {

@@ -16,7 +16,9 @@ pub view NotePreview(standing: [Note], typed: Note?, drilled: Feet?) {
   }
 
   <aside class="stack preview">
-    <h2>if typed is none { "In the well today" } else { "With this note" }</h2>
+    <h2>
+      if typed is none { "In the well today" } else { "With this note" }
+    </h2>
     if typed is some(note) { <Effects note={note} before={@before} after={@after}/> }
     <WellDrawing condition={@after} drilled={drilled}/>
   </aside>
@@ -24,24 +26,36 @@ pub view NotePreview(standing: [Note], typed: Note?, drilled: Feet?) {
 
 view Effects(note: Note, before: Condition, after: Condition) {
   <p class="effect" role="status">{effect_on_depth(note, before, after)}</p>
-  if after.steps.first_where(step => step.number == note.number) is some(step) and step.flag is some(flag) {
+  if after.steps.first_where(step => step.number == note.number) is some(step)
+      and step.flag is some(flag) {
     <div class="flag"><FlagText flag={flag} depth={step.depth}/></div>
   }
+
   (were, will_be) = (others_flagged(before, note), others_flagged(after, note))
   raised = will_be.count(number => not were.has(number))
   cleared = were.count(number => not will_be.has(number))
-  if raised > 0 { <p class="effect">"It puts a flag on {raised.with_noun("other note", "other notes")}."</p> }
-  if cleared > 0 { <p class="effect">"It clears the flag on {cleared.with_noun("other note", "other notes")}."</p> }
+
+  if raised > 0 {
+    <p class="effect">"It puts a flag on {raised.with_noun("other note", "other notes")}."</p>
+  }
+  if cleared > 0 {
+    <p class="effect">"It clears the flag on {cleared.with_noun("other note", "other notes")}."</p>
+  }
 }
 
 fn others_flagged(condition: Condition, note: Note) -> List<Int> {
-  condition.steps.filter(step => step.flag is not none and step.number != note.number).map(step => step.number)
+  condition.steps
+    .filter(step => step.flag is not none and step.number != note.number)
+    .map(step => step.number)
 }
 
 fn effect_on_depth(note: Note, before: Condition, after: Condition) -> Text {
   depth = after.depth else return "The pump's depth isn't known."
   was = before.depth else return "Today's depth will be {feet(depth)}."
-  if depth != was { return "Today's depth goes from {feet(was)} to {feet(depth)}." }
+  if depth != was {
+    return "Today's depth goes from {feet(was)} to {feet(depth)}."
+  }
+
   if after.last_counted is some(counted) and note.report.date < counted {
     return "Today's depth stays {feet(depth)}, since there's a later full count."
   }

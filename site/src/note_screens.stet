@@ -1,4 +1,4 @@
-// The screen for entering a note.
+// The screens for entering a note, and for correcting one.
 import calls
 import drafts
 import editing { Draft }
@@ -6,14 +6,16 @@ import locale
 import router
 import time { Date }
 import widgets/toasts
-import ../../share/logbook { standing_notes }
+import ../../share/logbook { Entry, Reason, standing_notes }
 import ../../share/pipe { Pipe, runs_of }
 import ../../share/replay { Note }
 import ../../share/report { Report }
 import ../../src/account
 import ../../src/notes
 import ../../src/wells { Well }
-import ./layout { Shell }
+import ./form_dialog { FormButtons }
+import ./history { VersionText }
+import ./layout { Field, Shell }
 import ./note_preview { NotePreview }
 import ./sheet { Sheet }
 import ./sheet_fields { add_row, SheetFields }
@@ -68,7 +70,66 @@ view NewNote(well: Well, standing: [Note], number: Int) {
         </button>
       </footer>
     </form>
-    <NotePreview standing={standing} typed={as_note(@draft, number)} drilled={well.details.drilled_depth}/>
+    <NotePreview
+      standing={standing}
+      typed={as_note(@draft, number)}
+      drilled={well.details.drilled_depth}
+    />
+  </div>
+}
+
+view CorrectionScreen(id: Text, number: Int) at "/wells/{id}/notes/{number}" in Shell {
+  live well = await Server.wells.one(id)
+  live entries = await Server.notes.list(id)
+  live rights = await Server.account.my_rights()
+
+  <Heading title="Correct note {number}" well={@well}/>
+  if not @rights.is_crew {
+    <p class="empty">"Only the repair crew can correct notes."</p>
+  } else if @entries.first_where(it => it.number == number) is some(entry) {
+    <Correction key={number} well={@well} standing={standing_notes(@entries)} entry={entry}/>
+  } else {
+    <p class="empty">"There's no such note."</p>
+  }
+}
+
+// Someone else's correction shows above the form and stops the next save. It isn't merged into the
+// form, since half of one count and half of another would be a count that nobody made.
+view Correction(well: Well, standing: [Note], entry: Entry) {
+  var as_opened = Sheet.of(entry.current.report)
+  var draft = Draft<Sheet>.blank().preset((edit new) => new.set(@as_opened))
+  live decision = calls.deciding_on(entry.revision())
+
+  fn save(sheet: Sheet, reason: Reason) {
+    await Server.notes.correct(well.id, entry.number, @decision.seen, checked(sheet), reason)
+    toasts.show("Note {entry.number} is corrected.", kind: :success)
+  }
+
+  <div class="with-preview">
+    <form
+      edits={edit @draft}
+      key={entry.number}
+      on.submit={
+        await save(form)
+        form.reset()
+        router.push("/wells/{well.id}")
+      }
+    >
+      <div>
+        <p class="muted">
+          "This is how it reads now. It will stay readable under your correction."
+        </p>
+        <VersionText version={entry.current}/>
+      </div>
+      <SheetFields sheet={edit @draft} usual={usual_pipe(standing)}/>
+      <Field label="Why is it being corrected?" name="reason" required/>
+      <FormButtons save="Save correction" on.cancel={router.push("/wells/{well.id}")}/>
+    </form>
+    <NotePreview
+      standing={standing}
+      typed={as_note(@draft, entry.number)}
+      drilled={well.details.drilled_depth}
+    />
   </div>
 }
 
@@ -84,7 +145,10 @@ fn today() -> Date { locale.local_date(Clock.now()) else time.date(Clock.now()) 
 
 // The server allows for every time zone, so this can catch tomorrow's date where it can't.
 fn checked(sheet: Sheet) -> Report {
-  if sheet.date > today() { fail calls.invalid("The date of the work can't be in the future.") }
+  if sheet.date > today() {
+    fail calls.invalid("The date of the work can't be in the future.")
+  }
+
   sheet.report() else fail calls.invalid("Add a line for the pipe that was added or removed.")
 }
 

@@ -1,17 +1,24 @@
 // A note in the shape that its form needs. The rows stay when the kind of note is changed.
 import ../../share/pipe { JointCount, Pipe }
 import ../../share/report {
-  Action, Change, Changes, Count, Depth, End, Line, most_lines, PumpName, Remarks, Report, Taken, Work, WorkDate,
+  Action, Change, Changes, Count, Depth, End, Line, most_lines, PumpName, Remarks, Report, Taken,
+  Work, WorkDate,
 }
 
 pub table Kind | label: Str {
-  changes | "Added or removed pipe"
-  count | "Made a full count"
-  visit | "Left the pipe alone"
+  changes      | "Added or removed pipe"
+  count        | "Made a full count"
+  visit        | "Left the pipe alone"
 }
 
 // A count ignores `action` and `end`.
-pub data Row { key id: Int, count: JointCount, pipe: Pipe, action: Action = :added, end: End = :top }
+pub data Row {
+  key id: Int,
+  count: JointCount,
+  pipe: Pipe,
+  action: Action = :added,
+  end: End = :top,
+}
 
 pub data Sheet {
   date: WorkDate,
@@ -37,3 +44,25 @@ pub fn Sheet.report(self) -> Report? {
 
 fn Row.line(self) -> Line { Line { count: @count, pipe: @pipe } }
 fn Row.change(self) -> Change { Change { action: @action, line: @line(), end: @end } }
+
+pub fn Sheet.of(saved: Report) -> Sheet {
+  Report { date, work, pump, water_level, remarks } = saved
+  var sheet = Sheet { date, pump, water_level, remarks }
+  match work {
+    :changes(changes) => {
+      for id, change in changes {
+        Change { action, line, end } = change
+        sheet.rows.push(Row { id, count: line.count, pipe: line.pipe, action, end })
+      }
+    }
+    :count(count) => {
+      (sheet.kind, sheet.taken) = (:count, count.taken)
+      for id, line in count.lines {
+        sheet.rows.push(Row { id, count: line.count, pipe: line.pipe })
+      }
+    }
+    :visit => sheet.kind = :visit
+  }
+
+  sheet
+}

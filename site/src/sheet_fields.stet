@@ -21,7 +21,12 @@ pub view SheetFields(edit sheet: Draft<Sheet>, usual: Pipe) {
     <legend>"What did you do?"</legend>
     for choice in Kind.all key choice {
       <label>
-        <input type="radio" value={choice.name} checked={edit @sheet.kind} on.change={drop_unfinished_rows()}/>
+        <input
+          type="radio"
+          value={choice.name}
+          checked={edit @sheet.kind}
+          on.change={drop_unfinished_rows()}
+        />
         {choice.label}
       </label>
     }
@@ -29,17 +34,39 @@ pub view SheetFields(edit sheet: Draft<Sheet>, usual: Pipe) {
   if @kind is :count {
     <fieldset class="choices">
       <legend>"When did you count it?"</legend>
-      <label><input type="radio" value="coming_out" checked={edit @sheet.taken}/>"As it came out"</label>
-      <label><input type="radio" value="going_in" checked={edit @sheet.taken}/>"As it went in"</label>
+      <label>
+        <input type="radio" value="coming_out" checked={edit @sheet.taken}/>"As it came out"
+      </label>
+      <label>
+        <input type="radio" value="going_in" checked={edit @sheet.taken}/>"As it went in"
+      </label>
     </fieldset>
     <p class="muted">"List all the pipe, from the top of the well down to the pump."</p>
   }
-  if @kind is not :visit { <PipeRows rows={edit @sheet.rows} is_count={@kind is :count} usual={usual}/> }
+  if @kind is not :visit {
+    <PipeRows rows={edit @sheet.rows} is_count={@kind is :count} usual={usual}/>
+  }
   <div class="columns">
-    <Field label="Pump, if you saw it" value={edit @sheet.pump} placeholder="Make, model and horsepower"/>
-    <Field label="Feet down to water, if measured" value={edit @sheet.water_level} inputmode="decimal"/>
+    <Field
+      label="Pump, if you saw it"
+      value={edit @sheet.pump}
+      placeholder="Make, model and horsepower"
+    />
+    <Field
+      label="Feet down to water, if measured"
+      value={edit @sheet.water_level}
+      inputmode="decimal"
+    />
   </div>
-  <div><label>"Remarks" <textarea value={edit @sheet.remarks} placeholder="The ranch's owners can read these"></textarea></label></div>
+  <div>
+    <label>
+      "Remarks"
+      <textarea
+        value={edit @sheet.remarks}
+        placeholder="The ranch's owners can read these"
+      ></textarea>
+    </label>
+  </div>
 }
 
 // The number of joints is left blank, so that nobody saves one that they didn't count.
@@ -66,10 +93,20 @@ view PipeRows(edit rows: Draft<List<Row>>, is_count: Bool, usual: Pipe) {
   >
     view row(id) {
       at = @ids.find(id) else return
-      <PipeRow row={edit @rows[at]} number={at + 1} is_count={is_count} on.remove={@rows.retain(it => id_of(it) != id)}/>
+      <PipeRow
+        row={edit @rows[at]}
+        number={at + 1}
+        is_count={is_count}
+        on.remove={@rows.retain(it => id_of(it) != id)}
+      />
     }
   </Sortable>
-  <button type="button" class="small" disabled={@rows.size >= most_lines} on.click={add_row(edit @rows, Random.below(1 << 50), usual)}>
+  <button
+    type="button"
+    class="small"
+    disabled={@rows.size >= most_lines}
+    on.click={add_row(edit @rows, Random.below(1 << 50), usual)}
+  >
     <Icon name={icons.plus}/>"Add a line"
   </button>
 }
@@ -87,8 +124,20 @@ view PipeRow(edit row: Draft<Row>, number: Int, is_count: Bool, on.remove) {
         </select>
       </label>
     }
-    <Field label="Joints" aria-label="Joints, line {number}" inputmode="numeric" value={edit @row.count} required/>
-    <Field label="Feet each" aria-label="Feet each, line {number}" inputmode="decimal" value={edit @row.pipe.length} required/>
+    <Field
+      label="Joints"
+      aria-label="Joints, line {number}"
+      inputmode="numeric"
+      value={edit @row.count}
+      required
+    />
+    <Field
+      label="Feet each"
+      aria-label="Feet each, line {number}"
+      inputmode="decimal"
+      value={edit @row.pipe.length}
+      required
+    />
     <label>
       "Size"
       <select aria-label="Size, line {number}" value={edit @row.pipe.diameter}>
@@ -98,7 +147,9 @@ view PipeRow(edit row: Draft<Row>, number: Int, is_count: Bool, on.remove) {
     <label>
       "Material"
       <select aria-label="Material, line {number}" value={edit @row.pipe.material}>
-        for material in Material.all key material { <option value={material.name}>{material.label}</option> }
+        for material in Material.all key material {
+          <option value={material.name}>{material.label}</option>
+        }
       </select>
     </label>
     if not is_count {
@@ -110,6 +161,13 @@ view PipeRow(edit row: Draft<Row>, number: Int, is_count: Bool, on.remove) {
         </select>
       </label>
     }
-    <button type="button" class="ghost icon" aria-label="Remove line {number}" on.click={on.remove()}><Icon name={icons.x}/></button>
+    <button
+      type="button"
+      class="ghost icon"
+      aria-label="Remove line {number}"
+      on.click={on.remove()}
+    >
+      <Icon name={icons.x}/>
+    </button>
   </div>
 }

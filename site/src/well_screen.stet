@@ -28,6 +28,8 @@ view WellScreen(id: Text, edit after: Int? = none) at "/wells/{id}" in Shell {
     <div class="stack">
       <h2>"Service notes"</h2>
       <History
+        well_id={id}
+        may_write={@rights.is_crew}
         entries={@entries}
         steps={@today.steps}
         on.draw={
@@ -76,7 +78,9 @@ view Heading(well: Well, rights: Rights) {
         <button class="ghost" on.click={@is_editing = true}>
           <Icon name={icons.pencil}/>"Edit well"
         </button>
-        <a class="button primary" href="/wells/{well.id}/new-note"><Icon name={icons.plus}/>"New note"</a>
+        <a class="button primary" href="/wells/{well.id}/new-note">
+          <Icon name={icons.plus}/>"New note"
+        </a>
       }
     </div>
   </header>

@@ -1,0 +1,22 @@
+// The dialogs that a note in the history opens.
+import calls { Seen }
+import ../../src/notes
+import ./form_dialog { FormButtons, FormDialog }
+import ./layout { Field }
+
+pub view StrikeOut(well_id: Str, number: Int, revision: Seen<Int>, on.close) {
+  <FormDialog title="Strike out note {number}?" on.close={on.close()}>
+    <form
+      on.submit={
+        await Server.notes.strike_out(well_id, number, revision, form)
+        on.close()
+      }
+    >
+      <p class="muted">
+        "It will stay readable, but won't count toward the depth. It can be put back."
+      </p>
+      <Field label="Why?" name="reason" placeholder="Entered on the wrong well" required/>
+      <FormButtons save="Strike it out" on.cancel={on.close()}/>
+    </form>
+  </FormDialog>
+}
