@@ -1,5 +1,6 @@
 // A well's notes as a reader gets them, each with all of its versions.
-import ./replay { Note }
+import ./flags { Flag }
+import ./replay { Note, Step }
 import ./report { Report }
 
 pub type Reason = Text
@@ -8,8 +9,16 @@ pub type Reason = Text
 // `reason` is blank for the original.
 pub data Version { report: Report, is_struck: Bool, reason: Text, author: Text, entered: Moment }
 
+// What a repairer found on looking into a flag.
+pub data Explanation { flag: Flag, reason: Text, author: Text, entered: Moment }
+
 // `earlier` begins with the original, if the note has been corrected.
-pub data Entry { key number: Int, current: Version, earlier: List<Version> = [] }
+pub data Entry {
+  key number: Int,
+  current: Version,
+  earlier: List<Version> = [],
+  explanations: List<Explanation> = [],
+}
 
 // The original is revision 1.
 pub fn Entry.revision(self) -> Int { @earlier.size + 1 }
@@ -19,4 +28,17 @@ pub fn Entry.note(self) -> Note { Note { number: @number, report: @current.repor
 // The notes to replay: the newest version of each one that isn't struck out.
 pub fn standing_notes(entries: [Entry]) -> List<Note> {
   entries.filter(entry => not entry.current.is_struck).map(entry => entry.note())
+}
+
+// An explanation covers just the flag that it was written for. If a late note or a correction
+// changes what's amiss, the flag is open again.
+pub fn Entry.explanation_of(self, flag: Flag) -> Explanation? {
+  @explanations.first_where(it => it.flag == flag)
+}
+
+pub fn count_open_flags(entries: [Entry], steps: [Step]) -> Int {
+  steps.count(step => {
+    flag = step.flag else return false
+    entries.any(entry => entry.number == step.number and entry.explanation_of(flag) is none)
+  })
 }

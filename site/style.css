@@ -41,6 +41,9 @@ hgroup, article { overflow-wrap: anywhere }
 .remarks { margin-top: .25rem; font-style: italic; white-space: pre-line }
 
 .flag { display: grid; gap: .2rem; justify-items: start; padding: .65rem .85rem; border-inline-start: 4px solid #d98a14; border-radius: var(--radius); background: color-mix(in srgb, #f0a72b 17%, var(--background)); font-size: .9rem }
+.flag.explained { border-color: var(--input); background: var(--muted) }
+.flag > :is(button, .explanation) { margin-top: .3rem }
+.explanation { font-style: italic }
 
 /* The drawing stays in view beside the notes, where there's room. */
 .with-drawing, .with-preview { display: grid; gap: 1.5rem 2.5rem; grid-template-columns: minmax(0, 1fr); align-items: start }

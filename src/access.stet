@@ -5,7 +5,7 @@ import server/backend { Tx, User }
 import server/private_rows { Reader }
 import ../share/places { RanchDetails, WellDetails }
 import ./roles
-import ./state { Ranch, State, Version }
+import ./state { Explanation, Ranch, State, Version }
 
 // What the page may offer someone.
 pub data Rights { is_crew: Bool, is_manager: Bool }
@@ -83,6 +83,10 @@ pub fn wells(db: State, user: User) -> List<OpenWell> {
 // Every version of the well's notes, each with its note's number, by number and then by revision.
 pub fn OpenWell.versions(self, db: State) -> List<(Int, Version)> {
   db.versions.all().under(@id).map(row => (row.key().1, @contents(row.value())))
+}
+
+pub fn OpenWell.explanations(self, db: State) -> List<Explanation> {
+  db.explanations.all().under(@id).map(row => @contents(row.value()))
 }
 
 fn OpenWell.contents<T: Copy>(self, stored: private_rows.Private<T>) -> T {

@@ -45,6 +45,7 @@ const only_for_managers = """
 const only_for_the_crew: List<Text> = [
   "/_calls/notes/add",
   "/_calls/notes/correct",
+  "/_calls/notes/explain_flag",
   "/_calls/notes/strike_out",
   "/_calls/people/*",
   "/_calls/ranches/add",

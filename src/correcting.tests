@@ -1,12 +1,14 @@
-// These scenes correct notes through the page.
+// These scenes correct notes, and explain their flags.
 import calls { Seen }
 import test_tabs { css }
 import server/scenarios { wait }
-import ../share/pipe { pup, pvc, steel }
+import ../share/flags { Flag }
+import ../share/pipe { pup, pvc, Run, steel }
 import ../share/report { added, changed, counted, removed, Report }
 import ./helpers { add_note, house_well, repairer }
 import ./main { play }
 import ./notes
+import ./wells
 
 with scenarios, test_tabs
 
@@ -65,5 +67,41 @@ test "a note is struck out and put back, but not by an owner" {
     tab.type("Why is it being corrected?", "It was this well")
     tab.click("Save correction")
     expect tab.texts(css(".depth, #note-2 .badge")) == ["60 ft", "Full count, as it went in"]
+  })
+}
+
+test "an explained flag needs no checking, until the history changes under it" {
+  play(() => {
+    (ray, ann, well) = house_well()
+    add_note(ray, well, counted("2010-01-01", [(10, pvc)]))
+    add_note(ray, well, counted("2020-01-01", [(12, pvc)]))
+    expect ann.open_tab("/wells/{well}").count(css(".flag button")) == 0
+    tab = ray.open_tab("/wells/{well}")
+    tab.click("Explain the flag on note 2")
+    tab.type("What did you find?", "Another crew lowered it")
+    tab.click("Mark as explained")
+    expect tab.is_visible("Explained by ray on Mar 1, 2027: Another crew lowered it")
+    expect ray.send(Server.wells.list())[0].open_flags == 0
+
+    add_note(ray, well, changed("2015-01-01", [added(1, pvc)]))
+    tab.reload()
+    expect tab.is_visible("Explain the flag on note 2")
+    expect ray.send(Server.wells.list())[0].open_flags == 1
+  })
+}
+
+test "a flag is explained only by the crew, only as it stands, and only once" {
+  play(() => {
+    (ray, ann, well) = house_well()
+    add_note(ray, well, changed("2020-01-01", [removed(2, pvc)]))
+    flag = Flag.not_found([Run { count: 2, pipe: pvc }])
+    explaining = Server.notes.explain_flag(well, 1, Seen.of(flag), "No earlier papers")
+    expect ann.send(explaining) fails e and e.kind is :forbidden
+    ray.send(explaining)
+    expect ray.send(explaining) fails e and e.message == "Someone has just explained that flag."
+    add_note(ray, well, changed("2010-01-01", [added(1, pvc)]))
+    expect ray.send(explaining) fails e and e.code == "changed_elsewhere"
+    add_note(ray, well, changed("2011-01-01", [added(1, pvc)]))
+    expect ray.send(explaining) fails e and e.message == "That note isn't flagged any more."
   })
 }

@@ -2,11 +2,13 @@
 import calls { Seen }
 import server/backend { Tx, User }
 import server/private_rows { Private }
+import ../share/flags { Flag }
 import ../share/logbook { Entry, Reason }
+import ../share/replay
 import ../share/report { Report }
 import ./access { OpenWell }
 import ./account
-import ./state { State, Version }
+import ./state { Explanation, State, Version }
 
 export query list(user: User, db: State, well_id: Text) -> List<Entry> {
   entries(db, access.well(db, user, well_id))
@@ -60,6 +62,30 @@ export mutation strike_out(
   save(edit db, tx, well, next, entry.current.report, reason: reason, is_struck: true)
 }
 
+// The flag stays on its note, but no longer counts as one to check.
+export mutation explain_flag(
+  user: User,
+  edit db: State,
+  edit tx: Tx,
+  well_id: Text,
+  number: Int,
+  seen: Seen<Flag>,
+  reason: Reason,
+) {
+  access.check_crew(tx)
+  all = entries(db, access.well(db, user, well_id))
+  steps = replay.replay(logbook.standing_notes(all)).steps
+  flag = steps.first_where(step => step.number == number)?.flag
+    else fail calls.invalid("That note isn't flagged any more.")
+  seen.check_unchanged(flag)
+  if all.any(entry => entry.number == number and entry.explanation_of(flag) is not none) {
+    fail calls.invalid("Someone has just explained that flag.")
+  }
+
+  explanation = Explanation { number, flag, reason, signed: account.signature(db, tx) }
+  db.explanations.insert((well_id, tx.new_id()), Private(well_id, explanation))
+}
+
 pub fn entries(db: State, well: OpenWell) -> List<Entry> {
   var found = List<Entry>()
   for (number, saved) in well.versions(db) {
@@ -69,6 +95,18 @@ pub fn entries(db: State, well: OpenWell) -> List<Entry> {
       entry.current = shown(saved)
     } else {
       found.push(Entry { number, current: shown(saved) })
+    }
+  }
+
+  for saved in well.explanations(db) {
+    Explanation { number, flag, reason, signed } = saved
+    if edit found.first_where(it => it.number == number) is some(entry) {
+      entry.explanations.push(logbook.Explanation {
+        flag,
+        reason,
+        author: signed.name,
+        entered: signed.at,
+      })
     }
   }
 

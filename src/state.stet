@@ -5,6 +5,7 @@ import server/members
 import server/private_rows { Private }
 import server/saved_state
 import server/store
+import ../share/flags { Flag }
 import ../share/places { RanchDetails, WellDetails }
 import ../share/report { Report }
 import ./roles { Role }
@@ -24,6 +25,9 @@ pub data Signature { user_id: Text, name: Text, at: Moment }
 // A note as it was first entered, or as it was corrected or struck out for that `reason`.
 pub data Version { report: Report, is_struck: Bool, reason: Text, signed: Signature }
 
+// Why the note with that number had that flag.
+pub data Explanation { number: Int, flag: Flag, reason: Text, signed: Signature }
+
 pub type State {
   // By user id. Show these to others, and not email addresses.
   pub names: store.Table<Text, UserName> = store.Table(),
@@ -34,6 +38,9 @@ pub type State {
 
   // By the well's id, the note's number and the revision. A row's `owner` is the id of its well.
   pub versions: store.Table<(Text, Int, Int), Private<Version>> = store.Table(),
+
+  // By the well's id and then its own. These are owned by their well too.
+  pub explanations: store.Table<(Text, Text), Private<Explanation>> = store.Table(),
 }
 
 pub State is store.Tables
@@ -58,7 +65,7 @@ pub State is saved_state.Stored {
   // This runs after every change, whichever mutation, job or sign-up made it. If a rule is broken,
   // nothing is saved, and `stet prove` shows that no mutation can break one.
   fn rules(before: State, after: State, edit tx: saved_state.Tx) {
-    State { names, ranches, wells, versions } = after
+    State { names, ranches, wells, versions, explanations } = after
     (is_crew, is_manager) = (roles.is_crew(tx.role), roles.is_manager(tx.role))
 
     only_own_name = names.all_changes(before.names, (member_id, _, _) => member_id == tx.user_id)
@@ -67,6 +74,7 @@ pub State is saved_state.Stored {
     is_untouched = ranches.all_changes(before.ranches, (_, _, _) => false)
       and wells.all_changes(before.wells, (_, _, _) => false)
       and versions.all_changes(before.versions, (_, _, _) => false)
+      and explanations.all_changes(before.explanations, (_, _, _) => false)
     kept_crew = tx.keeps_rule("only the crew changes the records", is_crew or is_untouched)
     proved require kept_crew
 
@@ -85,6 +93,7 @@ pub State is saved_state.Stored {
     proved require kept_readers
 
     only_added = versions.all_old_rows(before.versions, _ => false)
+      and explanations.all_old_rows(before.explanations, _ => false)
     kept_originals = tx.keeps_rule("what a note said is never changed or lost", only_added)
     proved require kept_originals
 
@@ -106,6 +115,14 @@ pub State is saved_state.Stored {
 
     kept_honest = tx.keeps_rule("a note is signed by its writer, and isn't dated ahead", is_honest)
     proved require kept_honest
+
+    is_signed = explanations.all_changes(before.explanations, (_, _, added) => {
+      stored = added else return true
+      stored.read(private_rows.read_as(stored.owner))?.signed.user_id == tx.user_id
+    })
+
+    kept_signed = tx.keeps_rule("an explanation is signed by its writer", is_signed)
+    proved require kept_signed
   }
 }
 

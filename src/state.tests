@@ -16,6 +16,11 @@ fn version_by(user_id: Str, year: time.Year = 1969) -> Private<Version> {
   Private("house", Version { report: visit, is_struck: false, reason: "", signed })
 }
 
+fn explanation_by(user_id: Str) -> Private<Explanation> {
+  signed = Signature { user_id, name: "Someone", at: Moment.epoch() }
+  Private("house", Explanation { number: 1, flag: :not_found([]), reason: "Lost", signed })
+}
+
 // Ann owns one ranch, which has one well, which has one note.
 fn sample_state() -> State {
   var sample = State {}
@@ -23,6 +28,7 @@ fn sample_state() -> State {
   sample.wells.insert("house", well_on("bar-k"))
   sample.versions.insert(("house", 1, 1), version_by("ann"))
   sample.ranches.insert("lazy-j", ranch_of([]))
+  sample.explanations.insert(("house", "1"), explanation_by("ann"))
   sample
 }
 
@@ -72,4 +78,11 @@ test "a well never goes, or loses its ranch" {
 test "a note is signed by its writer, and isn't dated ahead" {
   expect not is_allowed(:manager, db => db.versions.put(("house", 2, 1), version_by("bo")))
   expect not is_allowed(:manager, db => db.versions.put(("house", 2, 1), version_by("ann", 1970)))
+}
+
+test "only the crew adds an explanation, in their own name, and it stays" {
+  expect is_allowed(:repairer, db => db.explanations.put(("house", "2"), explanation_by("ann")))
+  expect not is_allowed(:owner, db => db.explanations.put(("house", "2"), explanation_by("ann")))
+  expect not is_allowed(:manager, db => db.explanations.put(("house", "2"), explanation_by("bo")))
+  expect not is_allowed(:manager, db => db.explanations.remove(("house", "1")))
 }

@@ -46,7 +46,7 @@ fn listed(db: State, well: OpenWell) -> ListedWell {
     depth: today.depth,
     last_counted: today.last_counted,
     last_work: today.last_work,
-    open_flags: today.steps.count(step => step.flag is not none),
+    open_flags: logbook.count_open_flags(entries, today.steps),
   }
 }
 

@@ -2,9 +2,11 @@
 import calls
 import icons { Icon }
 import locale
+import ../../share/flags { Flag }
 import ../../share/logbook { Entry, Version }
+import ../../share/pipe { Feet }
 import ../../share/replay { applies_before, Step }
-import ./note_dialogs { StrikeOut }
+import ./note_dialogs { ExplainFlag, StrikeOut }
 import ./report_text { FlagText, ReportText }
 import ./wording { feet, title_of }
 
@@ -71,7 +73,13 @@ view NoteCard(well_id: Str, may_write: Bool, entry: Entry, step: Step?, on.draw)
     </header>
     <div class="current"><ReportText report={@report}/></div>
     if step is some(applied) and applied.flag is some(flag) {
-      <div class="flag"><FlagText flag={flag} depth={applied.depth}/></div>
+      <NoteFlag
+        well_id={well_id}
+        may_write={may_write}
+        entry={entry}
+        flag={flag}
+        depth={applied.depth}
+      />
     }
     <footer>
       <p class="byline">"Note {entry.number} · {byline(entry.current)}"</p>
@@ -79,6 +87,37 @@ view NoteCard(well_id: Str, may_write: Bool, entry: Entry, step: Step?, on.draw)
     </footer>
     if not entry.earlier.is_empty() { <EarlierVersions versions={entry.earlier}/> }
   </article>
+}
+
+view NoteFlag(well_id: Str, may_write: Bool, entry: Entry, flag: Flag, depth: Feet) {
+  live explanation = entry.explanation_of(flag)
+  live decision = calls.deciding_on(flag)
+  var is_explaining = false
+
+  <div class="flag" class.explained={@explanation is not none}>
+    <FlagText flag={flag} depth={depth}/>
+    if @explanation is some(explanation) {
+      <p class="explanation">
+        "Explained by {explanation.author} on {locale.moment_date(explanation.entered)}: {explanation.reason}"
+      </p>
+    } else if may_write {
+      <button
+        class="small"
+        aria-label="Explain the flag on note {entry.number}"
+        on.click={@is_explaining = true}
+      >
+        "Explain"
+      </button>
+    }
+  </div>
+  if @is_explaining {
+    <ExplainFlag
+      well_id={well_id}
+      number={entry.number}
+      flag={@decision.seen}
+      on.close={@is_explaining = false}
+    />
+  }
 }
 
 view NoteButtons(well_id: Str, entry: Entry) {

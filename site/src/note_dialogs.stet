@@ -1,5 +1,6 @@
 // The dialogs that a note in the history opens.
 import calls { Seen }
+import ../../share/flags { Flag }
 import ../../src/notes
 import ./form_dialog { FormButtons, FormDialog }
 import ./layout { Field }
@@ -17,6 +18,23 @@ pub view StrikeOut(well_id: Str, number: Int, revision: Seen<Int>, on.close) {
       </p>
       <Field label="Why?" name="reason" placeholder="Entered on the wrong well" required/>
       <FormButtons save="Strike it out" on.cancel={on.close()}/>
+    </form>
+  </FormDialog>
+}
+
+pub view ExplainFlag(well_id: Str, number: Int, flag: Seen<Flag>, on.close) {
+  <FormDialog title="Why doesn't note {number} add up?" on.close={on.close()}>
+    <form
+      on.submit={
+        await Server.notes.explain_flag(well_id, number, flag, form)
+        on.close()
+      }
+    >
+      <p class="muted">
+        "If a note is missing or wrong, enter or correct it, and the flag will clear. If that can't be done, say what you found."
+      </p>
+      <Field label="What did you find?" name="reason" required/>
+      <FormButtons save="Mark as explained" on.cancel={on.close()}/>
     </form>
   </FormDialog>
 }
