@@ -30,3 +30,20 @@ The brief is silent on these, so each has an answer for now.
 6. Only the crew writes, and nobody writes in someone else's name.
 7. Only a manager decides who sees a well.
 8. No note is dated in the future.
+
+## Other rules that a user would notice
+- The pump's depth is the length of all the pipe, from the wellhead to the top of the pump. It's
+  "not known" until some note speaks of pipe.
+- Joints are of one kind if their length, size and material all match. Pipe is added at the top or
+  the bottom, and a removal takes the matching joints nearest the end that it names.
+- A count is compared with the history by how many joints of each kind it has, and not their order.
+- A repairer may explain a flag. It stays on the note but no longer needs checking, unless a later
+  entry changes what's amiss.
+- A note that's struck out stays readable and doesn't count. Correcting it puts it back.
+- The pump and the water level that are shown are those of the latest work that noted them. A well's
+  screen warns if the pump isn't under that water, or is below the drilled depth.
+- The page refuses a date after the device's today. The server refuses one that hasn't begun in any
+  time zone.
+- A note has up to 20 lines, of up to 200 joints each. Lengths are in feet, to two decimals.
+- Ranches have different names, and so do the wells on one ranch. Neither can be deleted.
+- Whoever owns a ranch now sees its wells' whole history, remarks included.
