@@ -4,7 +4,7 @@ import server/two_worlds
 import ../share/pipe { pvc }
 import ../share/report { counted, Report }
 import ./account { joined, signed_in }
-import ./helpers { add_ranch, add_well, owner_of, repairer }
+import ./helpers { add_ranch, add_well, house_well, owner_of, repairer }
 import ./main { play }
 import ./notes
 import ./people { invited }
@@ -21,8 +21,7 @@ test "each route keeps users apart" with scenarios {
 }
 
 // The test above lets a `:shared` route send anything. This one plays a scene twice, changing only
-// a secret, and fails if any route then sends an outsider something different. Copy it for each
-// thing that your app hides, such as a private title or a bid.
+// a secret, and fails if any route then sends an outsider something different.
 test "only staff can tell what a member's email address is" with scenarios {
   set_time_limit(5m)
   two_worlds.run(play, worlds => {
@@ -33,6 +32,18 @@ test "only staff can tell what a member's email address is" with scenarios {
       () => admin.post_call(Server.people.invite("Ann", "ann@example.com", :owner)),
       () => admin.post_call(Server.people.invite("Ann", "amy@example.com", :owner)),
     )
+  })
+}
+
+test "an owner can't tell that a neighbor has a well, or a note" with scenarios {
+  set_time_limit(5m)
+  two_worlds.run(play, worlds => {
+    (ray, ann, _) = house_well()
+    lazy_j = add_ranch(ray, "Lazy J")
+    _ = worlds.secretly(owner: ray, outsiders: [ann, anonymous()], () => {
+      well_id = add_well(ray, lazy_j, "Corrals")
+      ray.post_call(Server.notes.add(well_id, counted("2020-05-05", [(3, pvc)])))
+    })
   })
 }
 
