@@ -47,3 +47,4 @@ The brief is silent on these, so each has an answer for now.
 - A note has up to 20 lines, of up to 200 joints each. Lengths are in feet, to two decimals.
 - Ranches have different names, and so do the wells on one ranch. Neither can be deleted.
 - Whoever owns a ranch now sees its wells' whole history, remarks included.
+- Anyone can change their own name. A note keeps the name that it was signed with.

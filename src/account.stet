@@ -1,5 +1,5 @@
 // Joining, signing in, and a user's own account.
-import calls
+import calls { Edit }
 import server/backend { Password, Session, Tx, User }
 import ../share/joining { anyone_may_join }
 import ./access
@@ -15,7 +15,16 @@ pub fn signature(db: State, tx: Tx) -> Signature {
   Signature { user_id: tx.user_id, name: name_of(db, tx.user_id), at: tx.now }
 }
 
-export query my_name(user: User, db: State) -> Text { name_of(db, user.id) }
+export query my_name(user: User, db: State) -> UserName {
+  db.names.get(user.id) else panic("every account has a name")
+}
+
+// Notes keep the name that they were signed with.
+export mutation rename(user: User, edit db: State, name: Edit<UserName>) -> UserName {
+  chosen = name.over(db.names.get(user.id) else panic("every account has a name"))
+  db.names.put(user.id, chosen)
+  chosen
+}
 
 export query my_rights(user: User) -> Rights { access.rights(user) }
 

@@ -100,3 +100,15 @@ test "the drawing has each joint to scale, today or as any note left it" {
     expect tab.count(css(".joint")) == 11
   })
 }
+
+test "a note keeps the name that it was signed with" {
+  play(() => {
+    (ray, _, well) = house_well()
+    add_note(ray, well, counted("2020-05-05", [(7, pvc)]))
+    tab = ray.open_tab("/account")
+    tab.type("Your name", "Ray Ortiz")
+    tab.click("Change name")
+    add_note(ray, well, counted("2021-05-05", [(7, pvc)]))
+    expect ray.send(Server.notes.list(well)).map(it => it.current.author) == ["ray", "Ray Ortiz"]
+  })
+}
