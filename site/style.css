@@ -12,6 +12,8 @@
 fieldset[name=code] { display: contents }
 
 :root { --font-heading: "Rockwell", "Roboto Slab", "Bitter", Georgia, serif; --radius: 6px }
+main > .stats { margin-bottom: 1rem }
+form > p, .ranches article > *, .note > *, .note > :is(header, footer) > *, .flag > p, .version > * { margin: 0 }
 hgroup, article { overflow-wrap: anywhere }
 .form-dialog { width: 30rem }
 .form-dialog > h2 { margin-bottom: 1rem }
@@ -24,10 +26,13 @@ hgroup, article { overflow-wrap: anywhere }
 .note::before { content: ""; position: absolute; inset: .35rem auto auto -8px; box-sizing: border-box; width: 14px; height: 14px; border: 2px solid var(--muted-foreground); border-radius: 50%; background: var(--background) }
 .note.count:not(.struck)::before { border-color: var(--primary); background: var(--primary) }
 .note > :is(header, footer) { display: flex; flex-wrap: wrap; align-items: center; gap: .25rem .6rem }
-.note summary { font-size: .875rem; color: var(--primary-text) }
-.depth-after { margin-inline-start: auto; font-weight: 600; font-variant-numeric: tabular-nums }
+.note > header > h3 { flex: none }
+.note > footer > :is(a, button) { flex: none }
+.note > details { padding: 0; border: 0 }
+.note summary { width: fit-content; padding: 0; font-size: .875rem; color: var(--primary-text) }
+.note .depth-after { margin-inline-start: auto; font-weight: 600; font-variant-numeric: tabular-nums }
 .byline { flex: 1 1 14rem; font-size: .8125rem; color: var(--muted-foreground) }
-.cutoff { margin-bottom: 1.5rem; padding: .5rem .75rem; border: 1px dashed var(--input); border-radius: var(--radius); font-size: .875rem; color: var(--muted-foreground) }
+.cutoff { max-width: none; margin-bottom: 1.5rem; padding: .5rem .75rem; border: 1px dashed var(--input); border-radius: var(--radius); font-size: .875rem; color: var(--muted-foreground) }
 .version { display: grid; gap: .25rem; margin-top: .5rem; padding: .75rem; border-radius: var(--radius); background: var(--muted) }
 .struck > :is(.current, .facts) { color: var(--muted-foreground); text-decoration: line-through }
 
@@ -57,9 +62,9 @@ input.short { max-width: 12rem }
 .choices { display: flex; flex-flow: row wrap; gap: .5rem; padding: 0; border: 0 }
 .choices label { padding: .55rem .8rem; border: 1px solid var(--border); border-radius: var(--radius) }
 .choices label:has(:checked) { border-color: var(--primary); background: var(--accent) }
-.pipe-row { display: flex; flex: 1; flex-wrap: wrap; align-items: start; gap: .5rem }
+.pipe-row { position: relative; padding-block: .25rem; padding-inline-end: 2.25rem; display: flex; flex: 1; flex-wrap: wrap; align-items: start; gap: .5rem }
 .pipe-row > div { flex: 1 1 4.25rem }
 .pipe-row > label { flex: 1 1 auto }
 .pipe-row input { width: 100%; min-width: 0 }
-.pipe-row > button { margin-top: 1.6rem }
+.pipe-row > button { position: absolute; inset: 1.85rem 0 auto auto }
 .effect { font-weight: 600 }
