@@ -27,7 +27,7 @@ The brief is silent on these, so each has an answer for now.
 4. Owners see only their own wells, and can't tell that any other exists.
 5. Nothing that was written in a note is ever changed or lost. A correction is a new version, and
    the original stays readable.
-6. Only the crew writes, and nobody writes in someone else's name.
+6. Only the crew changes the records, and nobody writes in someone else's name.
 7. Only a manager decides who sees a well.
 8. No note is dated in the future.
 
