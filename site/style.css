@@ -30,7 +30,7 @@ hgroup, article { overflow-wrap: anywhere }
 .note > footer > :is(a, button) { flex: none }
 .note > details { padding: 0; border: 0 }
 .note summary { width: fit-content; padding: 0; font-size: .875rem; color: var(--primary-text) }
-.note .depth-after { margin-inline-start: auto; font-weight: 600; font-variant-numeric: tabular-nums }
+.note .depth-after { flex: none; margin-inline-start: auto; font-weight: 600; font-variant-numeric: tabular-nums }
 .byline { flex: 1 1 14rem; font-size: .8125rem; color: var(--muted-foreground) }
 .cutoff { max-width: none; margin-bottom: 1.5rem; padding: .5rem .75rem; border: 1px dashed var(--input); border-radius: var(--radius); font-size: .875rem; color: var(--muted-foreground) }
 .version { display: grid; gap: .25rem; margin-top: .5rem; padding: .75rem; border-radius: var(--radius); background: var(--muted) }

@@ -31,7 +31,7 @@ pub view History(well_id: Str, may_write: Bool, entries: [Entry], steps: [Step],
         may_write={may_write}
         on.draw={on.draw(entry.number)}
         entry={entry}
-        step={steps.first_where(step => step.number == entry.number)}
+        step={copy steps.first_where(step => step.number == entry.number)}
       />
     }
   </div>
