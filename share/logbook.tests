@@ -1,0 +1,133 @@
+// Compares all that a well's screen works out from its entries with a plain model. The model is
+// written from NOTES.md, and calls none of the code that it checks.
+import ./condition { Condition, WaterLevel }
+import ./flags { Difference }
+import ./pipe { Feet, Pipe, pvc, Run, steel }
+import ./report { Action, Change, Count, day, End, Line, Taken, Work }
+
+// Each of the others differs from `steel` in just one way. They're in the order that flags list.
+const kinds = [
+  Pipe { ..steel, diameter: :one },
+  Pipe { ..steel, length: 10.5 },
+  steel,
+  Pipe { ..steel, material: :pvc },
+]
+
+type Few = Int where 1 <= it <= 3
+type Kind = Int where 0 <= it <= 3
+data Row { count: Few, kind: Kind, action: Action, end: End }
+type Rows = List<Row> where it.size <= 4
+
+// A job with no rows is a visit, or a count of an empty well.
+data Job { day: Few, counted: Taken?, rows: Rows, pump: Few?, water: Few?, is_struck: Bool }
+
+fn Job.report(self) -> Report {
+  changes = @rows.map(row => Change {
+    action: row.action,
+    line: Line { count: row.count, pipe: kinds[row.kind] },
+    end: row.end,
+  })
+
+  work: Work = if @counted is some(taken) {
+    :count(Count { taken, lines: changes.map(change => change.line) })
+  } else if changes.is_empty() {
+    :visit
+  } else {
+    :changes(changes)
+  }
+
+  Report {
+    date: day("2020-01-0{@day}"),
+    work,
+    pump: @pump.map(model => "Model {model}") else " ",
+    water_level: @water.map(level => Feet.units(level)),
+  }
+}
+
+fn version_of(report: Report, is_struck: Bool = false) -> Version {
+  Version { report, is_struck, reason: "", author: "ray", entered: Moment.epoch() }
+}
+
+// Each entry's original is a late count, which would show if it were replayed.
+fn entries_of(jobs: [Job]) -> List<Entry> {
+  List.filled_by(jobs.size, i => Entry {
+    number: i + 1,
+    current: version_of(jobs[i].report(), is_struck: jobs[i].is_struck),
+    earlier: [version_of(report.counted("2021-01-01", [(9, pvc)]))],
+  })
+}
+
+fn depth_of(joints: [Pipe]) -> Feet {
+  var depth: Feet = 0.0
+  for joint in joints { depth += joint.length }
+  depth
+}
+
+// How many more of each kind are in `these` than in `those`.
+fn surplus(these: [Pipe], those: [Pipe]) -> List<Run> {
+  kinds
+    .map(kind => Run {
+      count: these.count(it => it == kind) - those.count(it => it == kind),
+      pipe: kind,
+    })
+    .filter(run => run.count > 0)
+}
+
+// Handles one joint at a time, as the crew would.
+fn do_job(edit well: Condition, number: Int, job: Job) {
+  (had, date) = (copy well.joints, day("2020-01-0{job.day}"))
+  var not_found = List<Pipe>()
+  if job.counted is not none { well.joints.clear() }
+  for row in job.rows {
+    joint = kinds[row.kind]
+    for _ in 0..row.count {
+      if job.counted is not none {
+        well.joints.push(joint)
+      } else if row.action is :added {
+        well.joints.insert(if row.end is :top { 0 } else { well.joints.size }, joint)
+      } else {
+        nearest = match row.end {
+          :top => well.joints.find_where(it => it == joint)
+          :bottom => well.joints.find_last_where(it => it == joint)
+        }
+
+        if nearest is some(at) { _ = well.joints.remove(at) } else { not_found.push(joint) }
+      }
+    }
+  }
+
+  var flag: Flag? = none
+  if not not_found.is_empty() { flag = :not_found(surplus(not_found, [])) }
+  if job.counted is not none and well.depth is some(expected) {
+    (missing, extra) = (surplus(had, well.joints), surplus(well.joints, had))
+    if missing.size + extra.size > 0 {
+      flag = :count_differs(Difference { expected, missing, extra })
+    }
+  }
+
+  well.steps.push(Step { number, depth: depth_of(well.joints), flag })
+  well.last_work = date
+  if job.counted is not none or job.rows.size > 0 { well.depth = depth_of(well.joints) }
+  if job.counted is not none { well.last_counted = date }
+  if job.pump is some(model) { well.pump = "Model {model}" }
+  if job.water is some(level) { well.water = WaterLevel { depth: Feet.units(level), date } }
+}
+
+test "a well's condition matches a model that goes through the calendar" (jobs: List<Job>) {
+  var expected = Condition { joints: [], steps: [], depth: none }
+  parts_of_day: List<Taken?> = [:coming_out, none, :going_in]
+  for today in 1..=3 {
+    for part in parts_of_day {
+      for i, job in jobs {
+        if job.day == today and job.counted == part and not job.is_struck {
+          do_job(edit expected, i + 1, job)
+        }
+      }
+    }
+  }
+
+  entries = entries_of(jobs)
+  expect Condition.after(standing_notes(entries)) == expected
+  expect count_open_flags(entries, expected.steps)
+    == expected.steps.count(it => it.flag is not none)
+}
