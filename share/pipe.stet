@@ -1,5 +1,6 @@
 // Pipe, and strings of it. A joint is one length of pipe, and a string is a list of joints, from
 // the wellhead down to the pump.
+part pipe_proofs
 
 pub type Feet = Decimal(2)
 
@@ -51,14 +52,39 @@ pub fn runs_of(joints: [Pipe]) -> List<Run> {
   runs
 }
 
+// What's left once the `count` joints of that kind that are nearest the top have been taken out.
+pub spec fn without_top(joints: [Pipe], kind: Pipe, count: Int) -> [Pipe] {
+  top = joints.first() else return []
+  if count <= 0 { return joints }
+  if top == kind { return without_top(joints[1..], kind, count - 1) }
+  [top] + without_top(joints[1..], kind, count)
+}
+
+pub spec fn without_bottom(joints: [Pipe], kind: Pipe, count: Int) -> [Pipe] {
+  bottom = joints.last() else return []
+  if count <= 0 { return joints }
+  above = joints[..joints.size - 1]
+  if bottom == kind { return without_bottom(above, kind, count - 1) }
+  without_bottom(above, kind, count) + [bottom]
+}
+
 // The joints that are left once each of `others` has taken away the first of its kind.
 pub fn left_over(joints: [Pipe], others: [Pipe]) -> List<Pipe> {
   claim every kind: Pipe {
     result.count_of(kind) == max(0, joints.count_of(kind) - others.count_of(kind))
   }
+  claim if others.first() is some(kind) and others.all(other => other == kind) {
+    result == without_top(joints, kind, others.size)
+  }
 
   var left = joints.list()
-  for other in others {
+  for done, other in others {
+    invariant if others.first() is some(kind) and others.all(it => it == kind) {
+      left == without_top(joints, kind, done)
+    }
+
+    proof the_first_is_nearest_the_top(left, other)
+    proof one_more_from_the_top(joints, other, done)
     if left.find(other) is some(at) { _ = left.remove(at) }
   }
 

@@ -4,7 +4,7 @@ part replay_proofs
 import time { Date }
 import ./flags { Flag }
 import ./pipe { Feet, length_of, Pipe }
-import ./report { Report, Work }
+import ./report { after_work, listed_in, Report, Work }
 
 // A well's notes are numbered in the order that they were first entered.
 pub data Note { key number: Int, report: Report }
@@ -43,7 +43,7 @@ pub fn in_work_order(notes: [Note]) -> List<Note> {
 // What's in a well that started empty, after these notes have been applied from first to last.
 pub spec fn string_after(ordered: [Note]) -> [Pipe] {
   last = ordered.last() else return []
-  last.report.work.applied_to(string_after(ordered[..ordered.size - 1])).joints
+  after_work(string_after(ordered[..ordered.size - 1]), last.report.work)
 }
 
 // A count is flagged just when earlier notes speak of pipe, and don't add up to the same joints.
@@ -52,7 +52,7 @@ spec fn is_rightly_flagged(step: Step, note: Note, earlier: [Note]) -> Bool {
     and if note.report.work is :count(count) {
       (step.flag is not none)
         == (earlier.any(is_about_pipe)
-          and not is_permutation(string_after(earlier), count.joints()))
+          and not is_permutation(string_after(earlier), listed_in(count)))
     } else {
       true
     }

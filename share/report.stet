@@ -1,6 +1,6 @@
 // What a service note says, and what that does to a string of pipe.
 import time { Date }
-import ./pipe { Feet, JointCount, left_over, Pipe }
+import ./pipe { Feet, JointCount, left_over, Pipe, without_bottom, without_top }
 
 pub const most_lines = 20
 
@@ -43,13 +43,60 @@ pub fn Count.joints(self) -> List<Pipe> { @lines.flat_map(line => line.joints())
 // A string after some work. `not_found` is the pipe that was to be removed, but wasn't in it.
 pub data Outcome { joints: List<Pipe>, not_found: List<Pipe> = [] }
 
+// What work does to a string, as NOTES.md has it. These call none of the code that they judge.
+pub spec fn after_work(joints: [Pipe], work: Work) -> [Pipe] {
+  match work {
+    :count(count) => listed_in(count)
+    :changes(changes) => after_changes(joints, changes)
+    :visit => joints
+  }
+}
+
+pub spec fn listed_in(count: Count) -> [Pipe] {
+  count.lines.flat_map(line => List.filled(line.count, line.pipe))
+}
+
+spec fn after_changes(joints: [Pipe], changes: [Change]) -> [Pipe] {
+  last = changes.last() else return joints
+  after_change(after_changes(joints, changes[..changes.size - 1]), last)
+}
+
+spec fn after_change(joints: [Pipe], change: Change) -> [Pipe] {
+  Line { count, pipe: kind } = change.line
+  match (change.action, change.end) {
+    (:added, :top) => List.filled(count, kind) + joints
+    (:added, :bottom) => joints + List.filled(count, kind)
+    (:removed, :top) => without_top(joints, kind, count)
+    (:removed, :bottom) => without_bottom(joints, kind, count)
+  }
+}
+
+// Whether some line removes more joints than the string has by then.
+pub spec fn removes_too_much(joints: [Pipe], changes: [Change]) -> Bool {
+  last = changes.last() else return false
+  earlier = changes[..changes.size - 1]
+  removes_too_much(joints, earlier)
+    or (last.action is :removed
+      and after_changes(joints, earlier).count_of(last.line.pipe) < last.line.count)
+}
+
 pub fn Work.applied_to(self, joints: [Pipe]) -> Outcome {
+  claim result.joints == after_work(joints, self)
+  claim (result.not_found.size > 0)
+    == (self is :changes(changes) and removes_too_much(joints, changes))
+
   match self {
     :count(count) => Outcome { joints: count.joints() }
     :visit => Outcome { joints }
     :changes(changes) => {
       var outcome = Outcome { joints }
-      for change in changes { outcome.apply(change) }
+      for at, change in changes {
+        invariant outcome.joints == after_changes(joints, changes[..at])
+        invariant (outcome.not_found.size > 0) == removes_too_much(joints, changes[..at])
+
+        outcome.apply(change)
+      }
+
       outcome
     }
   }
@@ -64,7 +111,14 @@ fn Outcome.apply(edit self, change: Change) {
       == if change.action is :added { had + named } else { max(0, had - named) }
   }
 
+  claim @joints == after_change(old @joints, change)
+  claim (@not_found.size > 0)
+    == ((old @not_found).size > 0
+      or (change.action is :removed
+        and (old @joints).count_of(change.line.pipe) < change.line.count))
+
   named = change.line.joints()
+  proof pipe.the_bottom_is_the_top_upside_down(@joints, change.line.pipe, change.line.count)
   if change.action is :removed { @not_found += left_over(named, @joints) }
   @joints = match (change.action, change.end) {
     (:added, :top) => named + @joints
