@@ -1,7 +1,9 @@
 // What a well's notes add up to.
 import time { Date }
 import ./pipe { Feet, Pipe }
-import ./replay { in_work_order, is_about_pipe, Note, Step }
+import ./replay {
+  in_work_order, is_about_pipe, is_right_step, Note, speaks_of_pipe, Step, string_after,
+}
 
 pub data WaterLevel { depth: Feet, date: Date }
 
@@ -18,10 +20,23 @@ pub data Condition {
 }
 
 pub fn Condition.after(notes: [Note]) -> Condition {
+  spec in_order = in_work_order(notes)
+  claim result.joints == string_after(in_order)
+  claim match result.depth {
+    some(depth) => speaks_of_pipe(notes) and depth.units == result.joints.sum(it => it.length.units)
+    none => not speaks_of_pipe(notes)
+  }
+
+  claim result.steps.size == in_order.size
+    and every i in 0..in_order.size { is_right_step(result.steps[i], in_order, i) }
+  claim is_latest_count(result.last_counted, notes)
+
   replayed = replay.replay(notes)
   depth: Feet? = if notes.any(is_about_pipe) { replayed.depth() } else { none }
   var found = Condition { joints: replayed.joints, steps: replayed.steps, depth }
-  for note in in_work_order(notes) {
+  for at, note in in_work_order(notes) {
+    invariant is_latest_count(found.last_counted, in_order[..at])
+
     date = note.report.date
     found.last_work = date
     if note.report.work is :count(_) { found.last_counted = date }
@@ -30,4 +45,12 @@ pub fn Condition.after(notes: [Note]) -> Condition {
   }
 
   found
+}
+
+spec fn is_latest_count(day: Date?, notes: [Note]) -> Bool {
+  latest = day else return every note in notes { note.report.work is not :count(_) }
+  (any note in notes { note.report.work is :count(_) and note.report.date == latest })
+    and every note in notes {
+      note.report.work is not :count(_) or note.report.date <= latest
+    }
 }

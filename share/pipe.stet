@@ -73,6 +73,7 @@ pub fn left_over(joints: [Pipe], others: [Pipe]) -> List<Pipe> {
   claim every kind: Pipe {
     result.count_of(kind) == max(0, joints.count_of(kind) - others.count_of(kind))
   }
+
   claim if others.first() is some(kind) and others.all(other => other == kind) {
     result == without_top(joints, kind, others.size)
   }

@@ -19,7 +19,8 @@ proof fn one_more_from_the_top(joints: [Pipe], kind: Pipe, count: Int) {
 }
 
 pub proof fn the_bottom_is_the_top_upside_down(joints: [Pipe], kind: Pipe, count: Int) {
-  claim without_top(joints.reversed(), kind, count).reversed() == without_bottom(joints, kind, count)
+  claim without_top(joints.reversed(), kind, count).reversed()
+    == without_bottom(joints, kind, count)
 
   if joints.last() is some(bottom) {
     above = joints[..joints.size - 1]

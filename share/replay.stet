@@ -4,7 +4,7 @@ part replay_proofs
 import time { Date }
 import ./flags { Flag }
 import ./pipe { Feet, length_of, Pipe }
-import ./report { after_work, listed_in, Report, Work }
+import ./report { after_work, listed_in, removes_too_much, Report, Work }
 
 // A well's notes are numbered in the order that they were first entered.
 pub data Note { key number: Int, report: Report }
@@ -31,9 +31,27 @@ pub fn applies_before(a: Note, b: Note) -> Bool {
     < (b.report.date, part_of_day(b.report.work), b.number)
 }
 
+// On one date, a count of what came out is first, and a count of what went in is last. Notes that
+// still tie go by their numbers.
+spec fn may_follow_that_day(first: Note, next: Note) -> Bool {
+  if first.report.date == next.report.date {
+    match (when_counted(first), when_counted(next)) {
+      (some(:coming_out), none | some(:going_in)) | (none, some(:going_in)) => true
+      (a, b) => a == b and first.number <= next.number
+    }
+  } else {
+    true
+  }
+}
+
+spec fn when_counted(note: Note) -> report.Taken? {
+  if note.report.work is :count(count) { count.taken } else { none }
+}
+
 pub fn in_work_order(notes: [Note]) -> List<Note> {
   claim is_permutation(result, notes) and result.sorted(applies_before)
   claim every i in 1..result.size { result[i - 1].report.date <= result[i].report.date }
+  claim every i in 1..result.size { may_follow_that_day(result[i - 1], result[i]) }
 
   var ordered = notes.list()
   ordered.sort_with(applies_before)
@@ -46,16 +64,26 @@ pub spec fn string_after(ordered: [Note]) -> [Pipe] {
   after_work(string_after(ordered[..ordered.size - 1]), last.report.work)
 }
 
-// A count is flagged just when earlier notes speak of pipe, and don't add up to the same joints.
-spec fn is_rightly_flagged(step: Step, note: Note, earlier: [Note]) -> Bool {
-  step.number == note.number
-    and if note.report.work is :count(count) {
-      (step.flag is not none)
-        == (earlier.any(is_about_pipe)
-          and not is_permutation(string_after(earlier), listed_in(count)))
-    } else {
-      true
-    }
+pub spec fn speaks_of_pipe(notes: [Note]) -> Bool {
+  any note in notes { note.report.work is :count(_) | :changes(_) }
+}
+
+// A count is flagged just when earlier notes speak of pipe, and don't add up to the same joints. A
+// change is flagged just when it removes pipe that they don't have.
+pub spec fn deserves_flag(work: Work, earlier: [Note]) -> Bool {
+  match work {
+    :count(count) =>
+      speaks_of_pipe(earlier) and not is_permutation(string_after(earlier), listed_in(count))
+    :changes(changes) => removes_too_much(string_after(earlier), changes)
+    :visit => false
+  }
+}
+
+// Whether this step has the right number, depth and flag for the note at that place in the order.
+pub spec fn is_right_step(step: Step, ordered: [Note], at: Int) -> Bool {
+  step.number == ordered[at].number
+    and step.depth.units == string_after(ordered[..at + 1]).sum(joint => joint.length.units)
+    and (step.flag is not none) == deserves_flag(ordered[at].report.work, ordered[..at])
 }
 
 pub fn is_about_pipe(note: Note) -> Bool { note.report.work is not :visit }
@@ -63,17 +91,13 @@ pub fn is_about_pipe(note: Note) -> Bool { note.report.work is not :visit }
 pub fn replay(notes: [Note]) -> Replay {
   spec in_order = in_work_order(notes)
   claim result.joints == string_after(in_order) and result.steps.size == in_order.size
-  claim every i in 0..in_order.size {
-    is_rightly_flagged(result.steps[i], in_order[i], in_order[..i])
-  }
+  claim every i in 0..in_order.size { is_right_step(result.steps[i], in_order, i) }
 
   ordered = in_work_order(notes)
   var so_far = Replay {}
   for at, note in ordered {
     invariant so_far.joints == string_after(ordered[..at]) and so_far.steps.size == at
-    invariant every i in 0..at {
-      is_rightly_flagged(so_far.steps[i], ordered[i], ordered[..i])
-    }
+    invariant every i in 0..at { is_right_step(so_far.steps[i], ordered, i) }
 
     outcome = note.report.work.applied_to(so_far.joints)
     flag = if note.report.work is :count(_) and ordered[..at].any(is_about_pipe) {
