@@ -1,4 +1,6 @@
 // A well's notes as a reader gets them, each with all of its versions.
+part logbook_proofs
+
 import ./flags { Flag }
 import ./replay { Note, Step }
 import ./report { Report }
@@ -25,18 +27,53 @@ pub fn Entry.revision(self) -> Int { @earlier.size + 1 }
 
 pub fn Entry.note(self) -> Note { Note { number: @number, report: @current.report } }
 
+pub spec fn are_in_number_order(entries: [Entry]) -> Bool {
+  every j in 0..entries.size {
+    every i in 0..j { entries[i].number < entries[j].number }
+  }
+}
+
+spec fn stands_as(entry: Entry, note: Note) -> Bool {
+  not entry.current.is_struck
+    and note.number == entry.number
+    and note.report == entry.current.report
+}
+
 // The notes to replay: the newest version of each one that isn't struck out.
 pub fn standing_notes(entries: [Entry]) -> List<Note> {
+  claim result.size == entries.count(entry => not entry.current.is_struck)
+  claim every entry in entries {
+    entry.current.is_struck or any note in result { stands_as(entry, note) }
+  }
+
+  claim every note in result {
+    any entry in entries { stands_as(entry, note) }
+  }
+
   entries.filter(entry => not entry.current.is_struck).map(entry => entry.note())
 }
 
 // An explanation covers just the flag that it was written for. If a late note or a correction
 // changes what's amiss, the flag is open again.
 pub fn Entry.explanation_of(self, flag: Flag) -> Explanation? {
+  claim match result {
+    some(found) => found.flag == flag and @explanations.has(found)
+    none => every other in @explanations { other.flag != flag }
+  }
+
   @explanations.first_where(it => it.flag == flag)
 }
 
 pub fn count_open_flags(entries: [Entry], steps: [Step]) -> Int {
+  // A well only looks in order if each of its flags has been explained, just as it now stands.
+  claim (result == 0) == every step in steps {
+    every entry in entries {
+      if entry.number == step.number and step.flag is some(flag) {
+        any explanation in entry.explanations { explanation.flag == flag }
+      }
+    }
+  }
+
   steps.count(step => {
     flag = step.flag else return false
     entries.any(entry => entry.number == step.number and entry.explanation_of(flag) is none)

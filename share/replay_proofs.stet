@@ -19,6 +19,7 @@ pub proof fn earlier_notes_never_change_the_depth(ours: List<Note>, theirs: List
   require has_count_on(day, ours),
     since(day, ours) == since(day, theirs),
     are_numbered_apart(theirs)
+  claim string_after(in_work_order(ours)) == string_after(in_work_order(theirs))
   claim replay(ours).joints == replay(theirs).joints
   claim replay(ours).depth() == replay(theirs).depth()
 
