@@ -124,6 +124,34 @@ pub State is saved_state.Stored {
     kept_signed = tx.keeps_rule("an explanation is signed by its writer", is_signed)
     proved require kept_signed
   }
+
+  // These hold of all the rows, even those from another release or a backup.
+  fn invariants(before: State, after: State, edit checks: saved_state.Checks) {
+    State { wells, versions, explanations, .. } = after
+
+    // Otherwise a note would be lost to its readers, or would stop them from opening another well.
+    is_filed = versions.all_changes(before.versions, (key, _, version) => {
+      version is none or (version?.owner == key.0 and wells.has(key.0))
+    })
+      and explanations.all_changes(before.explanations, (key, _, explanation) => {
+        explanation is none or (explanation?.owner == key.0 and wells.has(key.0))
+      })
+
+    kept_filed = checks.keeps_rule("a note is filed under the well that owns it", is_filed)
+    proved require kept_filed
+
+    // A version that was slipped in below the others would be shown as the original.
+    is_in_turn = versions.all_changes(before.versions, (key, _, version) => {
+      (well_id, number, revision) = key
+      if revision == 1 {
+        version is none or number == 1 or versions.has((well_id, number - 1, 1))
+      } else {
+        version is none or versions.has((well_id, number, revision - 1))
+      }
+    })
+
+    checks.guard_rule("notes and their versions are numbered from 1, with no gaps", is_in_turn)
+  }
 }
 
 // The server doesn't know the crew's time zone, so a day counts once it has begun anywhere.

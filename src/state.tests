@@ -1,5 +1,5 @@
-// These tests break each rule in `State.rules` on purpose. The mutations never do, so nothing else
-// would notice if a rule were weakened or removed.
+// These tests break each of State's rules and invariants on purpose. The mutations never do, so
+// nothing else would notice if a rule were weakened or removed.
 
 fn ranch_of(owner_ids: List<Text>) -> Ranch {
   Ranch { details: RanchDetails { name: "Bar K" }, owner_ids }
@@ -10,35 +10,40 @@ fn well_on(ranch_id: Str) -> Private<Well> {
 }
 
 // The tests' clock stands at the start of 1970.
-fn version_by(user_id: Str, year: time.Year = 1969) -> Private<Version> {
+fn version_by(user_id: Str, year: time.Year = 1969, well_id: Str = "house") -> Private<Version> {
   visit = Report { date: Date { year, month: 1, day: 2 }, work: :visit }
   signed = Signature { user_id, name: "Someone", at: Moment.epoch() }
-  Private("house", Version { report: visit, is_struck: false, reason: "", signed })
+  Private(well_id, Version { report: visit, is_struck: false, reason: "", signed })
 }
 
-fn explanation_by(user_id: Str) -> Private<Explanation> {
+fn explanation_by(user_id: Str, well_id: Str = "house") -> Private<Explanation> {
   signed = Signature { user_id, name: "Someone", at: Moment.epoch() }
-  Private("house", Explanation { number: 1, flag: :not_found([]), reason: "Lost", signed })
+  Private(well_id, Explanation { number: 1, flag: :not_found([]), reason: "Lost", signed })
 }
 
-// Ann owns one ranch, which has one well, which has one note.
+// Ann owns one ranch, which has one well, which has one note. The barn's well is on another.
 fn sample_state() -> State {
   var sample = State {}
   sample.ranches.insert("bar-k", ranch_of(["ann"]))
   sample.wells.insert("house", well_on("bar-k"))
   sample.versions.insert(("house", 1, 1), version_by("ann"))
   sample.ranches.insert("lazy-j", ranch_of([]))
+  sample.wells.insert("barn", well_on("lazy-j"))
   sample.explanations.insert(("house", "1"), explanation_by("ann"))
   sample
 }
 
-// Whether the rules let Ann make this edit to the sample, if she has that role.
-fn is_allowed(role: Role, make_edit: fn(edit State)) -> Bool {
+// The rule that stops Ann from making this edit to the sample, if she has that role.
+fn broken_rule(role: Role, make_edit: fn(edit State)) -> Text? {
   before = sample_state()
   var after = copy before, tx = saved_state.fake_tx("ann", Moment.epoch(), role.rank())
   make_edit(edit after)
   saved_state.run_rules(before, after, edit tx)
-  tx.broken_rule is none
+  tx.broken_rule.map(rule => Text(rule.text()))
+}
+
+fn is_allowed(role: Role, make_edit: fn(edit State)) -> Bool {
+  broken_rule(role, make_edit) is none
 }
 
 test "only the crew can set someone else's name" {
@@ -85,4 +90,21 @@ test "only the crew adds an explanation, in their own name, and it stays" {
   expect not is_allowed(:owner, db => db.explanations.put(("house", "2"), explanation_by("ann")))
   expect not is_allowed(:manager, db => db.explanations.put(("house", "2"), explanation_by("bo")))
   expect not is_allowed(:manager, db => db.explanations.remove(("house", "1")))
+}
+
+test "a note is filed under the well that owns it" {
+  rule: Text = "a note is filed under the well that owns it"
+  (filed_under, owner) = each(("barn", "house"), ("nowhere", "nowhere"))
+  (version, explanation) =
+    (version_by("ann", well_id: owner), explanation_by("ann", well_id: owner))
+  expect broken_rule(:manager, db => db.versions.put((filed_under, 1, 1), version)) == rule
+  expect broken_rule(:manager, db => db.explanations.put((filed_under, "1"), explanation)) == rule
+}
+
+test "notes and their versions are numbered from 1, with no gaps" {
+  (number, revision) = (each(-1..=3), each(-1..=3))
+  is_next = (number, revision) is (1, 2) | (2, 1)
+  is_saved = (number, revision) == (1, 1)
+  expect is_allowed(:manager, db => db.versions.put(("house", number, revision), version_by("ann")))
+    == (is_next or is_saved)
 }
