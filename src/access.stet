@@ -80,9 +80,34 @@ pub fn wells(db: State, user: User) -> List<OpenWell> {
   db.wells.all().keys().filter_map(id => open_well(db, user, id))
 }
 
-// Every version of the well's notes, each with its note's number, by number and then by revision.
-pub fn OpenWell.versions(self, db: State) -> List<(Int, Version)> {
-  db.versions.all().under(@id).map(row => (row.key().1, @contents(row.value())))
+pub data FiledVersion { number: Int, revision: Int, version: Version }
+
+// What the store has for that revision of that note.
+pub spec fn OpenWell.saved(self, db: State, number: Int, revision: Int) -> Version? {
+  stored = try db.versions.row((@id, number, revision))
+  copy try stored.read(@reader)
+}
+
+// Every version of the well's notes and no others, by number and then by revision.
+pub fn OpenWell.versions(self, db: State) -> List<FiledVersion> {
+  claim every filed in result { @saved(db, filed.number, filed.revision) == filed.version }
+  claim every number: Int, revision: Int {
+    if db.versions.row((@id, number, revision)) is not none {
+      any filed in result { filed.number == number and filed.revision == revision }
+    }
+  }
+
+  claim every j in 0..result.size {
+    every i in 0..j {
+      (result[i].number, result[i].revision) < (result[j].number, result[j].revision)
+    }
+  }
+
+  db.versions.all().under(@id).to_list().map(((key, stored)) => FiledVersion {
+    number: key.1,
+    revision: key.2,
+    version: @contents(stored),
+  })
 }
 
 pub fn OpenWell.explanations(self, db: State) -> List<Explanation> {

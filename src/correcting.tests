@@ -105,3 +105,15 @@ test "a flag is explained only by the crew, only as it stands, and only once" {
     expect ray.send(explaining) fails e and e.message == "That note isn't flagged any more."
   })
 }
+
+test "an explanation doesn't cover the same flag on another note" {
+  play(() => {
+    (ray, _, well) = house_well()
+    add_note(ray, well, changed("2020-01-01", [removed(2, pvc)]))
+    add_note(ray, well, changed("2021-01-01", [removed(2, pvc)]))
+    flag = Flag.not_found([Run { count: 2, pipe: pvc }])
+    ray.send(Server.notes.explain_flag(well, 2, Seen.of(flag), "No earlier papers"))
+    expect ray.send(Server.notes.list(well)).map(entry => entry.explanations.size) == [0, 1]
+    expect ray.send(Server.wells.list())[0].open_flags == 1
+  })
+}

@@ -86,27 +86,32 @@ export mutation explain_flag(
   db.explanations.insert((well_id, tx.new_id()), Private(well_id, explanation))
 }
 
+// Each entry's versions from the original to the newest, with its number.
+spec fn all_versions(listed: [Entry]) -> [(Int, logbook.Version)] {
+  last = listed.last() else return []
+  all_versions(listed[..listed.size - 1])
+    + last.earlier.map(version => (last.number, version))
+    + [(last.number, last.current)]
+}
+
 pub fn entries(db: State, well: OpenWell) -> List<Entry> {
+  claim all_versions(result) == well.versions(db).map(filed => (filed.number, shown(filed.version)))
+  claim logbook.are_in_number_order(result)
+
+  (versions, explanations) = (well.versions(db), well.explanations(db))
   var found = List<Entry>()
-  for (number, saved) in well.versions(db) {
+  for at, filed in versions {
+    invariant all_versions(found) == versions[..at].map(it => (it.number, shown(it.version)))
+    invariant logbook.are_in_number_order(found)
+    invariant found.last()?.number == versions[..at].last()?.number
+
+    (number, current) = (filed.number, shown(filed.version))
     if found.last()?.number == number {
       edit entry = found[found.size - 1]
       entry.earlier.push(entry.current)
-      entry.current = shown(saved)
+      entry.current = current
     } else {
-      found.push(Entry { number, current: shown(saved) })
-    }
-  }
-
-  for saved in well.explanations(db) {
-    Explanation { number, flag, reason, signed } = saved
-    if edit found.first_where(it => it.number == number) is some(entry) {
-      entry.explanations.push(logbook.Explanation {
-        flag,
-        reason,
-        author: signed.name,
-        entered: signed.at,
-      })
+      found.push(Entry { number, current, explanations: explanations_of(number, explanations) })
     }
   }
 
@@ -114,8 +119,21 @@ pub fn entries(db: State, well: OpenWell) -> List<Entry> {
 }
 
 fn shown(saved: Version) -> logbook.Version {
+  claim result.report == saved.report and result.is_struck == saved.is_struck
+  claim result.reason == saved.reason
+  claim result.author == saved.signed.name and result.entered == saved.signed.at
+
   Version { report, is_struck, reason, signed } = saved
   logbook.Version { report, is_struck, reason, author: signed.name, entered: signed.at }
+}
+
+fn explanations_of(number: Int, saved: [Explanation]) -> List<logbook.Explanation> {
+  saved.filter(it => it.number == number).map(it => logbook.Explanation {
+    flag: it.flag,
+    reason: it.reason,
+    author: it.signed.name,
+    entered: it.signed.at,
+  })
 }
 
 fn entry_as_seen(db: State, well: OpenWell, number: Int, revision: Seen<Int>) -> Entry {

@@ -36,6 +36,12 @@ export query list(user: User, db: State) -> List<ListedWell> {
 
 // Nothing that's worked out is saved, so it can't fall behind the notes.
 fn listed(db: State, well: OpenWell) -> ListedWell {
+  spec history = notes.entries(db, well)
+  spec condition = Condition.after(logbook.standing_notes(history))
+  claim result.id == well.id and result.depth == condition.depth
+  claim result.last_counted == condition.last_counted
+  claim result.open_flags == logbook.count_open_flags(history, condition.steps)
+
   entries = notes.entries(db, well)
   today = Condition.after(logbook.standing_notes(entries))
   ListedWell {
