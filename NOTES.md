@@ -11,6 +11,10 @@ The brief is silent on these, so each has an answer for now.
 - **Is a well empty before its first note?** Yes. So a first count is flagged if there are earlier
   changes and they don't add up to it, and isn't if nothing about pipe comes before it.
 - **Who may correct a note?** Any repairer, and not just its author.
+- **What is "someone else's name"?** One that another account has now, or has ever signed with,
+  going by its letters and digits without case or accents. Names that only look alike, such as
+  "Ray 0rtiz" and "Ray Ortiz", still count as two. Showing the writer's email address would settle
+  that, but owners aren't shown addresses.
 
 ## Who may do what
 | Person | May |
@@ -48,3 +52,8 @@ The brief is silent on these, so each has an answer for now.
 - Ranches have different names, and so do the wells on one ranch. Neither can be deleted.
 - Whoever owns a ranch now sees its wells' whole history, remarks included.
 - Anyone can change their own name. A note keeps the name that it was signed with.
+- Nobody on the crew can take someone else's name, or be invited or promoted to the crew with one.
+  Nor can their name have hidden characters, or mix Latin, Cyrillic and Greek letters. An owner may
+  have any name, since they sign nothing.
+- Whoever has a name that another account has signed with has to change it before they can sign. If
+  two accounts signed with one name before that was refused, both have to.

@@ -4,6 +4,7 @@ import server/backend { Password, Session, Tx, User }
 import ../share/joining { anyone_may_join }
 import ./access
 import ./account_mail
+import ./names
 import ./state { database, Signature, State }
 
 pub type UserName = state.UserName
@@ -12,7 +13,31 @@ pub type Rights = access.Rights
 pub fn name_of(db: State, user_id: Str) -> Text { db.names.get(user_id) else "" }
 
 pub fn signature(db: State, tx: Tx) -> Signature {
-  Signature { user_id: tx.user_id, name: name_of(db, tx.user_id), at: tx.now }
+  claim if succeeds { db.names.row(tx.user_id) == result.name }
+  claim if succeeds { result.user_id == tx.user_id and result.at == tx.now }
+  claim if succeeds { db.may_sign_as(result.name, tx.user_id) }
+
+  name = db.names.get(tx.user_id) else panic("every account has a name")
+  if not db.may_sign_as(name, tx.user_id) {
+    fail calls.invalid("Your name could be taken for someone else's. Change it under Account.")
+  }
+
+  Signature { user_id: tx.user_id, name, at: tx.now }
+}
+
+// For someone who is on the crew or is joining it. An owner signs nothing and may take any name,
+// since a refusal would tell them who else has an account.
+pub fn check_crew_name(db: State, user_id: Str, name: Str) {
+  if not names.is_plain(name) {
+    fail calls.invalid("A name on the crew can't mix alphabets, or have hidden characters.")
+  }
+
+  key = names.key_of(name)
+  is_taken =
+    db.names.all().to_list().any(((id, other)) => id != user_id and names.key_of(other) == key)
+  if is_taken or db.has_another_signer(name, user_id) {
+    fail calls.invalid("Someone else goes by that name, or has signed with it. Use a fuller one.")
+  }
 }
 
 export query my_name(user: User, db: State) -> UserName {
@@ -22,6 +47,7 @@ export query my_name(user: User, db: State) -> UserName {
 // Notes keep the name that they were signed with.
 export mutation rename(user: User, edit db: State, name: Edit<UserName>) -> UserName {
   chosen = name.over(db.names.get(user.id) else panic("every account has a name"))
+  if access.rights(user).is_crew { check_crew_name(db, user.id, chosen) }
   db.names.put(user.id, chosen)
   chosen
 }

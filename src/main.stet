@@ -18,8 +18,13 @@ import ./routes
 import ./state { database }
 
 // A well and its notes can only be read through `open_well`, which claims whom it lets in. The
-// rules look inside them too, and show nothing to anyone.
+// rules look inside them too, and the indexes take who signed each, but neither shows anything.
 claim never uses private_rows.read_as except [access.open_well, state.State.rules]
+
+claim never uses private_rows.Private.read_for_index except [
+  state.Signers.add_keys,
+  state.Explainers.add_keys,
+]
 
 fn main() {
   system.private_file_modes()  // so that this machine's other users can't read what it saves

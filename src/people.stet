@@ -67,6 +67,7 @@ Invitation is backend.Change {
     if @role is not :owner { access.check_manager(tx) }
     member = password_reset.invite(edit tx, @email, members.as_staff(staff), database)
     members.set_role(edit tx, member.id, @role.rank(), members.as_staff(staff), database)
+    if @role is not :owner { account.check_crew_name(db, member.id, @name) }
     db.names.put(member.id, @name)
   }
 }
@@ -77,8 +78,12 @@ export mutation withdraw(staff: Staff, edit db: State, edit tx: Tx, id: Text) {
   db.names.remove(id)
 }
 
-export mutation set_role(staff: Staff, edit _db: State, edit tx: Tx, id: Text, role: Role) {
+export mutation set_role(staff: Staff, edit db: State, edit tx: Tx, id: Text, role: Role) {
   access.check_manager(tx)
+  if role is not :owner and tx.members.get(id) is some(member) and not roles.is_crew(member.role) {
+    account.check_crew_name(db, id, account.name_of(db, id))
+  }
+
   members.set_role(edit tx, id, role.rank(), members.as_staff(staff), database)
 }
 

@@ -8,6 +8,7 @@ import server/store
 import ../share/flags { Flag }
 import ../share/places { RanchDetails, WellDetails }
 import ../share/report { Report }
+import ./names { is_plain, key_of }
 import ./roles { Role }
 
 // A form shows the message that follows each `where`.
@@ -28,6 +29,25 @@ pub data Version { report: Report, is_struck: Bool, reason: Text, signed: Signat
 // Why the note with that number had that flag.
 pub data Explanation { number: Int, flag: Flag, reason: Text, signed: Signature }
 
+// Finds what has been signed, by the key of the name and then by the account.
+pub data Signers { signer: store.Index<(Text, Text)> }
+
+pub Signers is store.Indexes<(Text, Int, Int), Private<Version>> {
+  fn add_keys(edit self, _key: (Text, Int, Int), row: Private<Version>) {
+    signed = row.read_for_index(@signer).signed
+    @signer.add((key_of(signed.name), signed.user_id))
+  }
+}
+
+pub data Explainers { signer: store.Index<(Text, Text)> }
+
+pub Explainers is store.Indexes<(Text, Text), Private<Explanation>> {
+  fn add_keys(edit self, _key: (Text, Text), row: Private<Explanation>) {
+    signed = row.read_for_index(@signer).signed
+    @signer.add((key_of(signed.name), signed.user_id))
+  }
+}
+
 pub type State {
   // By user id. Show these to others, and not email addresses.
   pub names: store.Table<Text, UserName> = store.Table(),
@@ -37,13 +57,29 @@ pub type State {
   pub wells: store.Table<Text, Private<Well>> = store.Table(),
 
   // By the well's id, the note's number and the revision. A row's `owner` is the id of its well.
-  pub versions: store.Table<(Text, Int, Int), Private<Version>> = store.Table(),
+  pub versions: store.Table<(Text, Int, Int), Private<Version>, store.InMemory, Signers> =
+    store.Table(),
 
   // By the well's id and then its own. These are owned by their well too.
-  pub explanations: store.Table<(Text, Text), Private<Explanation>> = store.Table(),
+  pub explanations: store.Table<(Text, Text), Private<Explanation>, store.InMemory, Explainers> =
+    store.Table(),
 }
 
 pub State is store.Tables
+
+// Whether some other account has signed a note or an explanation with that name, or one like it.
+pub fn State.has_another_signer(self, name: Str, user_id: Str) -> Bool {
+  key = key_of(name)
+  own = (key, Text(user_id))
+  @versions.all_by(it => it.signer).under(key).before(own).limit(1).count() > 0
+    or @versions.all_by(it => it.signer).under(key).after(own).limit(1).count() > 0
+    or @explanations.all_by(it => it.signer).under(key).before(own).limit(1).count() > 0
+    or @explanations.all_by(it => it.signer).under(key).after(own).limit(1).count() > 0
+}
+
+pub fn State.may_sign_as(self, name: Str, user_id: Str) -> Bool {
+  is_plain(name) and not @has_another_signer(name, user_id)
+}
 
 pub const database = saved_state.Database<State>.new()
 
@@ -106,23 +142,37 @@ pub State is saved_state.Stored {
     kept_reachable = tx.keeps_rule("a well never goes, or loses its ranch", none_removed)
     proved require kept_reachable
 
-    is_honest = versions.all_changes(before.versions, (_, _, added) => {
+    none_ahead = versions.all_changes(before.versions, (_, _, added) => {
       stored = added else return true
       stored.read(private_rows.read_as(stored.owner)) is some(version)
-        and version.signed.user_id == tx.user_id
         and not is_future(version.report.date, tx.now)
     })
 
-    kept_honest = tx.keeps_rule("a note is signed by its writer, and isn't dated ahead", is_honest)
-    proved require kept_honest
+    kept_dates = tx.keeps_rule("no note is dated in the future", none_ahead)
+    proved require kept_dates
 
-    is_signed = explanations.all_changes(before.explanations, (_, _, added) => {
+    // A reader sees just the name, so that has to be the writer's as well as the account.
+    name = before.names.get(tx.user_id) else ""
+    writer = Signature { user_id: tx.user_id, name, at: tx.now }
+    is_signed = versions.all_changes(before.versions, (_, _, added) => {
       stored = added else return true
-      stored.read(private_rows.read_as(stored.owner))?.signed.user_id == tx.user_id
+      stored.read(private_rows.read_as(stored.owner))?.signed == writer
     })
+      and explanations.all_changes(before.explanations, (_, _, added) => {
+        stored = added else return true
+        stored.read(private_rows.read_as(stored.owner))?.signed == writer
+      })
 
-    kept_signed = tx.keeps_rule("an explanation is signed by its writer", is_signed)
+    kept_signed = tx.keeps_rule("what's written is signed by its writer", is_signed)
     proved require kept_signed
+
+    signs_nothing = versions.all_changes(before.versions, (_, _, _) => false)
+      and explanations.all_changes(before.explanations, (_, _, _) => false)
+    kept_names_apart = tx.keeps_rule(
+      "nobody signs with another's name",
+      signs_nothing or before.may_sign_as(name, tx.user_id),
+    )
+    proved require kept_names_apart
   }
 
   // These hold of all the rows, even those from another release or a backup.

@@ -10,32 +10,36 @@ fn well_on(ranch_id: Str) -> Private<Well> {
 }
 
 // The tests' clock stands at the start of 1970.
-fn version_by(user_id: Str, year: time.Year = 1969, well_id: Str = "house") -> Private<Version> {
+const ann = Signature { user_id: "ann", name: "Ann Lee", at: Moment.epoch() }
+
+fn version_by(
+  signed: Signature,
+  year: time.Year = 1969,
+  well_id: Str = "house",
+) -> Private<Version> {
   visit = Report { date: Date { year, month: 1, day: 2 }, work: :visit }
-  signed = Signature { user_id, name: "Someone", at: Moment.epoch() }
   Private(well_id, Version { report: visit, is_struck: false, reason: "", signed })
 }
 
-fn explanation_by(user_id: Str, well_id: Str = "house") -> Private<Explanation> {
-  signed = Signature { user_id, name: "Someone", at: Moment.epoch() }
+fn explanation_by(signed: Signature, well_id: Str = "house") -> Private<Explanation> {
   Private(well_id, Explanation { number: 1, flag: :not_found([]), reason: "Lost", signed })
 }
 
 // Ann owns one ranch, which has one well, which has one note. The barn's well is on another.
 fn sample_state() -> State {
   var sample = State {}
+  sample.names.insert("ann", ann.name)
   sample.ranches.insert("bar-k", ranch_of(["ann"]))
   sample.wells.insert("house", well_on("bar-k"))
-  sample.versions.insert(("house", 1, 1), version_by("ann"))
+  sample.versions.insert(("house", 1, 1), version_by(ann))
   sample.ranches.insert("lazy-j", ranch_of([]))
   sample.wells.insert("barn", well_on("lazy-j"))
-  sample.explanations.insert(("house", "1"), explanation_by("ann"))
+  sample.explanations.insert(("house", "1"), explanation_by(ann))
   sample
 }
 
 // The rule that stops Ann from making this edit to the sample, if she has that role.
-fn broken_rule(role: Role, make_edit: fn(edit State)) -> Text? {
-  before = sample_state()
+fn broken_rule(role: Role, make_edit: fn(edit State), before: State = sample_state()) -> Text? {
   var after = copy before, tx = saved_state.fake_tx("ann", Moment.epoch(), role.rank())
   make_edit(edit after)
   saved_state.run_rules(before, after, edit tx)
@@ -57,7 +61,7 @@ test "only the crew changes the records" {
   may = role == :repairer
   expect is_allowed(role, db => db.ranches.put("new", ranch_of([]))) == may
   expect is_allowed(role, db => db.wells.put("new", well_on("bar-k"))) == may
-  expect is_allowed(role, db => db.versions.put(("house", 1, 2), version_by("ann"))) == may
+  expect is_allowed(role, db => db.versions.put(("house", 1, 2), version_by(ann))) == may
 }
 
 test "only a manager decides who sees a well" {
@@ -70,7 +74,10 @@ test "only a manager decides who sees a well" {
 }
 
 test "what a note said is never changed or lost" {
-  expect not is_allowed(:manager, db => db.versions.put(("house", 1, 1), version_by("ann", 1968)))
+  expect not is_allowed(
+    :manager,
+    db => db.versions.put(("house", 1, 1), version_by(ann, year: 1968)),
+  )
   expect not is_allowed(:manager, db => db.versions.remove(("house", 1, 1)))
 }
 
@@ -81,22 +88,31 @@ test "a well never goes, or loses its ranch" {
 }
 
 test "a note is signed by its writer, and isn't dated ahead" {
-  expect not is_allowed(:manager, db => db.versions.put(("house", 2, 1), version_by("bo")))
-  expect not is_allowed(:manager, db => db.versions.put(("house", 2, 1), version_by("ann", 1970)))
+  expect not is_allowed(:manager, db => db.versions.put(("house", 2, 1), version_by(Signature {
+    ..ann,
+    user_id: "bo",
+  })))
+
+  expect not is_allowed(
+    :manager,
+    db => db.versions.put(("house", 2, 1), version_by(ann, year: 1970)),
+  )
 }
 
 test "only the crew adds an explanation, in their own name, and it stays" {
-  expect is_allowed(:repairer, db => db.explanations.put(("house", "2"), explanation_by("ann")))
-  expect not is_allowed(:owner, db => db.explanations.put(("house", "2"), explanation_by("ann")))
-  expect not is_allowed(:manager, db => db.explanations.put(("house", "2"), explanation_by("bo")))
+  expect is_allowed(:repairer, db => db.explanations.put(("house", "2"), explanation_by(ann)))
+  expect not is_allowed(:owner, db => db.explanations.put(("house", "2"), explanation_by(ann)))
+  expect not is_allowed(
+    :manager,
+    db => db.explanations.put(("house", "2"), explanation_by(Signature { ..ann, user_id: "bo" })),
+  )
   expect not is_allowed(:manager, db => db.explanations.remove(("house", "1")))
 }
 
 test "a note is filed under the well that owns it" {
   rule: Text = "a note is filed under the well that owns it"
   (filed_under, owner) = each(("barn", "house"), ("nowhere", "nowhere"))
-  (version, explanation) =
-    (version_by("ann", well_id: owner), explanation_by("ann", well_id: owner))
+  (version, explanation) = (version_by(ann, well_id: owner), explanation_by(ann, well_id: owner))
   expect broken_rule(:manager, db => db.versions.put((filed_under, 1, 1), version)) == rule
   expect broken_rule(:manager, db => db.explanations.put((filed_under, "1"), explanation)) == rule
 }
@@ -105,6 +121,47 @@ test "notes and their versions are numbered from 1, with no gaps" {
   (number, revision) = (each(-1..=3), each(-1..=3))
   is_next = (number, revision) is (1, 2) | (2, 1)
   is_saved = (number, revision) == (1, 1)
-  expect is_allowed(:manager, db => db.versions.put(("house", number, revision), version_by("ann")))
+  expect is_allowed(:manager, db => db.versions.put(("house", number, revision), version_by(ann)))
     == (is_next or is_saved)
+}
+
+// Whether Ann may sign a new note like this, and whether she may sign an explanation.
+fn may_sign(before: State, signed: Signature) -> (Bool, Bool) {
+  (version, explanation) = (version_by(signed), explanation_by(signed))
+  (
+    broken_rule(:manager, db => db.versions.put(("house", 2, 1), version), before: before) is none,
+    broken_rule(:manager, db => db.explanations.put(("house", "2"), explanation), before: before)
+      is none,
+  )
+}
+
+test "a signature has its writer's own name, and the time that it was saved" {
+  expect may_sign(sample_state(), ann) == (true, true)
+  expect may_sign(sample_state(), Signature { ..ann, name: "Ray" }) == (false, false)
+  expect may_sign(sample_state(), Signature { ..ann, at: ann.at - 1s }) == (false, false)
+}
+
+test "nobody signs with a name that another account has signed with" {
+  var db = sample_state()
+  other = Signature {
+    ..ann,
+    user_id: each("al", "ann", "anna", "bo"),
+    name: each("Ray", "ray.", "Ray O"),
+  }
+
+  if each(true, false) {
+    db.versions.insert(("barn", 1, 1), version_by(other, well_id: "barn"))
+  } else {
+    db.explanations.insert(("barn", "1"), explanation_by(other, well_id: "barn"))
+  }
+
+  db.names.put("ann", "Ray")
+  may = other.user_id == "ann" or other.name == "Ray O"
+  expect may_sign(db, Signature { ..ann, name: "Ray" }) == (may, may)
+}
+
+test "nobody signs with a name in disguise" {
+  var db = sample_state()
+  db.names.put("ann", "R\u{430}y")
+  expect may_sign(db, Signature { ..ann, name: "R\u{430}y" }) == (false, false)
 }
