@@ -30,12 +30,31 @@ fn may_see(user: User, ranch: Ranch) -> Bool {
   roles.is_crew(user.role) or ranch.owner_ids.has(user.id)
 }
 
+// The claims ask this and not `may_see`, so that a slip there can't change the rule too.
+pub spec fn is_let_in(db: State, user: User, ranch_id: Str) -> Bool {
+  db.ranches.row(ranch_id) is some(saved)
+    and (roles.is_crew(user.role) or saved.owner_ids.has(user.id))
+}
+
+pub spec fn may_open(db: State, user: User, well_id: Str) -> Bool {
+  db.wells.row(well_id) is some(stored) and is_let_in(db, user, stored.owner)
+}
+
 // The ranches that the user may see, with their ids.
 pub fn ranches(db: State, user: User) -> List<(Text, Ranch)> {
+  claim every (id, saved) in result { is_let_in(db, user, id) and db.ranches.row(id) == saved }
+  claim every id: Text {
+    if is_let_in(db, user, id) {
+      any listed in result { listed.0 == id }
+    }
+  }
+
   db.ranches.all().to_list().filter(((_, saved)) => may_see(user, saved))
 }
 
 pub fn ranch(db: State, user: User, id: Str) -> Ranch {
+  claim succeeds == is_let_in(db, user, id)
+
   if db.ranches.get(id) is some(saved) and may_see(user, saved) { return saved }
   fail calls.not_found("There's no such ranch.")
 }
@@ -58,6 +77,8 @@ pub fn open_well(db: State, user: User, id: Str) -> OpenWell? {
       and (roles.is_crew(user.role) or home.owner_ids.has(user.id))
   }
 
+  claim (result is not none) == may_open(db, user, id)
+
   stored = try db.wells.get(id)
   its_ranch = try db.ranches.get(stored.owner)
   if not may_see(user, its_ranch) { return none }
@@ -73,10 +94,20 @@ pub fn open_well(db: State, user: User, id: Str) -> OpenWell? {
 
 // Someone else's well gets the same answer as one that doesn't exist.
 pub fn well(db: State, user: User, id: Str) -> OpenWell {
+  claim succeeds == may_open(db, user, id)
+  claim if succeeds { result.id == id }
+
   open_well(db, user, id) else fail calls.not_found("There's no such well, or it isn't yours.")
 }
 
 pub fn wells(db: State, user: User) -> List<OpenWell> {
+  claim every opened in result { may_open(db, user, opened.id) }
+  claim every id: Text {
+    if may_open(db, user, id) {
+      any opened in result { opened.id == id }
+    }
+  }
+
   db.wells.all().keys().filter_map(id => open_well(db, user, id))
 }
 

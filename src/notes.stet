@@ -11,6 +11,9 @@ import ./account
 import ./state { Explanation, State, Version }
 
 export query list(user: User, db: State, well_id: Text) -> List<Entry> {
+  claim succeeds == access.may_open(db, user, well_id)
+  claim if succeeds { result == entries(db, access.well(db, user, well_id)) }
+
   entries(db, access.well(db, user, well_id))
 }
 

@@ -165,3 +165,12 @@ test "nobody signs with a name in disguise" {
   db.names.put("ann", "R\u{430}y")
   expect may_sign(db, Signature { ..ann, name: "R\u{430}y" }) == (false, false)
 }
+
+// The rule and the mutations both ask `is_future`, so only this would notice a slip in it.
+test "a day begins 14 hours before it does in UTC, as it does on Kiritimati" {
+  day = Date { year: 2027, month: 3, day: 2 }
+  begins = time.parse("2027-03-01T10:00:00Z") else panic("that isn't a time")
+  expect is_future(day, begins - 1ms) and not is_future(day, begins)
+  expect is_future(Date { year: 9999, month: 12, day: 31 }, begins)
+  expect not is_future(Date { year: 1900, month: 1, day: 1 }, begins)
+}

@@ -15,6 +15,8 @@ import ./state { State }
 pub data Well { key id: Text, ranch_id: Text, ranch: RanchDetails, details: WellDetails }
 
 export query one(user: User, db: State, id: Text) -> Well {
+  claim succeeds == access.may_open(db, user, id)
+
   well = access.well(db, user, id)
   Well { id, ranch_id: well.ranch_id, ranch: well.ranch, details: well.details }
 }
@@ -31,6 +33,13 @@ pub data ListedWell {
 }
 
 export query list(user: User, db: State) -> List<ListedWell> {
+  claim succeeds and every well in result { access.may_open(db, user, well.id) }
+  claim succeeds and every id: Text {
+    if access.may_open(db, user, id) {
+      any well in result { well.id == id }
+    }
+  }
+
   access.wells(db, user).map(well => listed(db, well))
 }
 
