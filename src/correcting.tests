@@ -33,6 +33,31 @@ test "a correction changes just what was retyped, and the original stays" {
   })
 }
 
+test "a second correction starts from the first, and its preview leaves out struck notes" {
+  play(() => {
+    (ray, _, well) = house_well()
+    add_note(ray, well, counted("2020-01-01", [(10, pvc)]))
+    add_note(ray, well, counted("2021-01-01", [(3, pvc)]))
+    ray.send(
+      Server.notes.correct(
+        well,
+        1,
+        Seen.of(1),
+        counted("2020-01-01", [(1, pup), (12, pvc)]),
+        "Invoice",
+      )
+    )
+    ray.send(Server.notes.strike_out(well, 2, Seen.of(1), "Wrong well"))
+    tab = ray.open_tab("/wells/{well}/notes/1")
+    tab.type("Joints, line 1", "2")
+    tab.type("Why is it being corrected?", "Two pups")
+    expect tab.texts(css(".effect")) == ["Today's depth goes from 250.5 ft to 261 ft."]
+    tab.click("Save correction")
+    expect ray.send(Server.notes.list(well))[0].current.report
+      == counted("2020-01-01", [(2, pup), (12, pvc)])
+  })
+}
+
 test "a repairer is shown another's correction before theirs can replace it" {
   play(() => {
     (ray, _, well) = house_well()

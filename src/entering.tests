@@ -1,8 +1,10 @@
 // These scenes fill in the form for a note.
-import test_tabs { BrowserTab, css }
+import calls { Seen }
+import test_tabs { BrowserTab, css, open_blank_tab }
 import server/scenarios { wait }
-import ../share/pipe { pup, pvc, steel }
+import ../share/pipe { Pipe, pup, pvc, steel }
 import ../share/report { added, changed, counted, removed, Report }
+import ./account { sign_in_by_form }
 import ./helpers { add_note, house_well }
 import ./main { play }
 import ./notes
@@ -125,5 +127,62 @@ test "an owner is offered no form" {
     expect not tab.is_visible("New note") and not tab.is_visible("Edit well")
     tab.visit("/wells/{well}/new-note")
     expect tab.is_visible("Only the repair crew can enter notes.")
+    tab.visit("/wells/{well}/notes/1")
+    expect tab.is_visible("Only the repair crew can correct notes.")
+  })
+}
+
+// It's 09:00 on March 1 in UTC, so the server would take either date.
+test "today is the repairer's today, and not the server's" {
+  play(() => {
+    (ray, _, well) = house_well()
+    tab = open_blank_tab()
+    tab.set_time_zone("Pacific/Honolulu")
+    tab.visit("/wells/{well}/new-note")
+    sign_in_by_form(tab, "ray", "a-password")
+    expect tab.value("Date of the work") == "2027-02-28"
+    tab.type("Joints, line 1", "2")
+    tab.type("Date of the work", "2027-03-01")
+    tab.click("Save note")
+    expect tab.is_visible("The date of the work can't be in the future.")
+    expect ray.send(Server.notes.list(well)).is_empty()
+  })
+}
+
+test "a count can have 20 lines, and the line that's removed is the one that was chosen" {
+  play(() => {
+    (ray, _, well) = house_well()
+    tab = ray.open_tab("/wells/{well}/new-note")
+    tab.click("Made a full count")
+    for line in 1..=20 {
+      if line > 1 { tab.click("Add a line") }
+      tab.type("Joints, line {line}", "{line}")
+    }
+
+    expect tab.is_disabled("Add a line")
+    tab.click("Remove line 19")
+    tab.click("Add a line")
+    tab.type("Joints, line 20", "200")
+    tab.type("Size, line 20", "2 in")
+    tab.click("Save note")
+    runs = List.filled_by(18, i => (i + 1, steel))
+      + [(20, steel), (200, Pipe { ..steel, diameter: :two })]
+    expect ray.send(Server.notes.list(well))[0].current.report == counted("2027-03-01", runs)
+  })
+}
+
+test "the form goes by the notes that stand, and draws the string with the new one" {
+  play(() => {
+    (ray, _, well) = house_well()
+    add_note(ray, well, counted("2021-01-01", [(9, steel)]))
+    add_note(ray, well, counted("2020-01-01", [(1, pup), (3, pvc)]))
+    ray.send(Server.notes.strike_out(well, 1, Seen.of(1), "Wrong well"))
+    tab = ray.open_tab("/wells/{well}/new-note")
+    expect tab.value("Feet each, line 1") == "20.00" and tab.value("Material, line 1") == "pvc"
+    tab.type("Joints, line 1", "2")
+    expect tab.texts(css(".effect, .pump-depth"))
+      == ["Today's depth goes from 70.5 ft to 110.5 ft.", "Pump at 110.5 ft"]
+    tab.click("Left the pipe alone")
+    expect tab.texts(css(".effect")) == ["Today's depth stays 70.5 ft."]
   })
 }

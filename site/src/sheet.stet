@@ -46,6 +46,9 @@ fn Row.line(self) -> Line { Line { count: @count, pipe: @pipe } }
 fn Row.change(self) -> Change { Change { action: @action, line: @line(), end: @end } }
 
 pub fn Sheet.of(saved: Report) -> Sheet {
+  // A correction changes only what's retyped.
+  claim result.report() == saved
+
   Report { date, work, pump, water_level, remarks } = saved
   var sheet = Sheet { date, pump, water_level, remarks }
   match work {
