@@ -1,0 +1,92 @@
+// These scenes read a well's figures and its drawing, and the list's totals.
+import calls { Seen }
+import test_tabs { css }
+import server/scenarios
+import ../share/pipe { Pipe, pvc }
+import ../share/places { RanchDetails, WellDetails }
+import ../share/report { added, changed, counted, day, Depth, removed, Report }
+import ./helpers { add_note, add_ranch, add_well, house_well, repairer }
+import ./main { play }
+import ./notes
+import ./ranches
+import ./wells
+
+with scenarios, test_tabs
+
+test "the figures and the drawing leave out a struck note, and each date is its own note's" {
+  play(() => {
+    (ray, ann, well) = house_well()
+    add_note(ray, well, changed("2022-03-03", [added(1, pvc)]))
+    add_note(ray, well, Report { date: day("2021-02-02"), work: :visit, water_level: 30.0 })
+    add_note(ray, well, counted("2020-01-01", [(4, pvc)]))
+    add_note(ray, well, Report { ..counted("2023-04-04", [(9, pvc)]), water_level: 50.0 })
+    ray.send(Server.notes.strike_out(well, 4, Seen.of(1), "Wrong well"))
+    tab = ann.open_tab("/wells/{well}")
+    expect tab.texts(css(".stats dd, .pump-depth"))
+      == ["100 ft", "on 5 joints", "Jan 1, 2020", "30 ft", "measured Feb 2, 2021", "Pump at 100 ft"]
+  })
+}
+
+test "a pump that's level with the water is dry, and one at the very bottom isn't too deep" {
+  play(() => {
+    ray = repairer("ray")
+    details = WellDetails { name: "House", drilled_depth: 200.0 }
+    well = ray.send(Server.wells.add(add_ranch(ray, "Bar K"), details))
+    add_note(ray, well, Report { ..counted("2020-05-05", [(10, pvc)]), water_level: 200.0 })
+    expect ray.open_tab("/wells/{well}").texts(css(".alert"))
+      == ["The pump isn't under the last water level that was measured."]
+  })
+}
+
+test "a well with no pipe on record isn't drawn as one that's known to be empty" {
+  play(() => {
+    (ray, ann, well) = house_well()
+    tab = ann.open_tab("/wells/{well}")
+    expect tab.is_visible("No pipe is on record")
+    add_note(ray, well, Report { ..counted("2020-05-05", []), water_level: 20.0 })
+    tab.reload()
+    expect tab.is_visible("Nothing is in the well") and tab.texts(css(".depth, .alert")) == ["0 ft"]
+  })
+}
+
+// The ground is at 44 and the foot of the hole at 474, so at 430 ft deep, a foot is one unit.
+test "the drawing's scale fits the hole or the water, whichever is deepest" {
+  (drilled, water): (Depth?, Depth?) = each((some(430.0), none), (none, some(430.0)))
+  play(() => {
+    ray = repairer("ray")
+    ranch = ray.send(Server.ranches.add(RanchDetails { name: "Bar K", directions: "Route 9" }))
+    well = ray.send(Server.wells.add(ranch, WellDetails { name: "House", drilled_depth: drilled }))
+    count = counted("2020-05-05", [(1, pvc), (1, Pipe { ..pvc, length: 100.0, material: :poly })])
+    add_note(ray, well, Report { ..count, water_level: water })
+
+    tab = ray.open_tab("/wells/{well}")
+    expect tab.is_visible("Bar K · Route 9") and not tab.is_visible("Move")
+    coil = css(".joint.poly")
+    expect tab.attribute(coil, "y") == "64" and tab.attribute(coil, "height") == "100"
+    expect tab.attribute(css(".pump"), "y") == "164"
+    expect tab.texts(css(`.drawing > .faint[text-anchor="end"]`))
+      == ["100 ft", "200 ft", "300 ft", "400 ft"]
+    expect tab.is_visible("Drilled to 430 ft") == (drilled is not none)
+  })
+}
+
+test "the list counts every flag, trusts no well without a count, and leads to the right one" {
+  play(() => {
+    (ray, _, house) = house_well()
+    arrow = add_ranch(ray, "Arrow")
+    tank = add_well(ray, arrow, "Tank")
+    add_note(ray, house, changed("2020-01-01", [added(2, pvc)]))
+    add_note(ray, tank, changed("2020-01-01", [removed(1, pvc)]))
+    add_note(ray, tank, changed("2021-01-01", [removed(2, pvc)]))
+    add_note(ray, tank, changed("2022-01-01", [removed(3, pvc)]))
+
+    tab = ray.open_tab("/")
+    expect tab.texts(css(".stats dd")) == ["2", "3", "2"]
+    expect tab.texts(css("tbody .status")) == ["Needs checking", "Never counted"]
+    tab.click("Tank")
+    expect tab.address() == "/wells/{tank}"
+    tab.click("Ranches")
+    tab.click("House")
+    expect tab.address() == "/wells/{house}"
+  })
+}
