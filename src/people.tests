@@ -1,5 +1,6 @@
-import test_tabs { open_tab }
+import test_tabs { css, open_tab }
 import server/scenarios { TestClient, anonymous, checkpoint }
+import ./account
 import ./account { mailed_code, signed_in }
 import ./main { play }
 import ./people
@@ -14,7 +15,7 @@ pub fn invited(name: Str, role: Role = :owner) -> (TestClient, Text) {
   (signed_in(name), id_of(admin, name))
 }
 
-fn id_of(staff: TestClient, name: Str) -> Text {
+pub fn id_of(staff: TestClient, name: Str) -> Text {
   everyone = staff.send(Server.people.list())
   copy (everyone.first_where(it => it.email == "{name}@example.com") else panic("not listed")).id
 }
@@ -35,6 +36,21 @@ test "a manager invites a repairer, demotes them, and disables them" with scenar
     expect ann.send(Server.people.list()) fails e and e.kind is :forbidden
     office.click("Disable ann@example.com")
     expect ann.send(Server.people.list()) fails e and e.kind is :signed_out
+    office.click("Enable ann@example.com")
+    expect signed_in("ann").send(Server.account.my_name()) == "ann"
+  })
+}
+
+test "a repairer can only invite an owner, and can take that back" with scenarios, test_tabs {
+  play(() => {
+    (ray, _) = invited("ray", :repairer)
+    tab = ray.open_tab("/people")
+    expect tab.texts(css("option")) == ["owner"]
+    tab.type("Their name", "ann")
+    tab.type("Their email", "ann@example.com")
+    tab.click("Invite")
+    tab.click("Delete ann@example.com")
+    expect ray.send(Server.people.list()).map(person => person.name) == ["Admin", "ray"]
   })
 }
 

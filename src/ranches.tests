@@ -1,9 +1,10 @@
 import test_tabs { css }
-import server/scenarios
+import server/scenarios { becomes_true }
 import ./account { joined }
-import ./helpers { add_ranch, manager, owner_of, repairer }
+import ./helpers { add_ranch, house_well, manager, owner_of, repairer }
 import ./main { play }
 import ./people { invited }
+import ./wells
 
 test "a repairer adds ranches, but not the same name twice" with scenarios, test_tabs {
   play(() => {
@@ -63,5 +64,21 @@ test "a dialog that's out of date doesn't let a former owner back in" with scena
     tab.click("bo (bo@example.com)")
     tab.click("Save")
     expect tab.is_visible("Owned by bo") and ann.send(Server.ranches.list()).is_empty()
+  })
+}
+
+test "an owner whom a manager removes loses the well, even on an open screen"
+    with scenarios, test_tabs {
+  play(() => {
+    (ray, _, well) = house_well()
+    bo = owner_of(ray.send(Server.wells.one(well)).ranch_id, "bo")
+    (home, tab) = (bo.open_tab("/wells/{well}"), manager().open_tab("/ranches"))
+    expect tab.is_visible("Owned by ann and bo") and home.is_visible("House")
+    tab.click("Choose owners of Bar K")
+    tab.press_in("Owners", "backspace")
+    tab.click("Save")
+    expect tab.is_visible("Owned by ann")
+    expect becomes_true(15s, () => home.is_visible("There's no such well, or it isn't yours."))
+    expect not home.screen().contains("House")
   })
 }

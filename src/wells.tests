@@ -89,6 +89,7 @@ test "a manager adds a well, renames it and moves it" with test_tabs {
     _ = (add_ranch(office, "Bar K"), add_ranch(office, "Lazy J"))
     tab = office.open_tab("/")
     tab.click("New well")
+    expect tab.value("Ranch") == ""
     tab.type("Ranch", "Lazy J")
     tab.type("Name", "Hose")
     tab.click("Add well")
@@ -99,6 +100,7 @@ test "a manager adds a well, renames it and moves it" with test_tabs {
     tab.click("Save")
     expect tab.texts(css("h1")) == ["House"] and tab.is_visible("Lazy J · By the barn")
     tab.click("Move")
+    expect tab.texts(css("dialog option")) == ["Choose a ranch", "Bar K"]
     tab.type("Ranch", "Bar K")
     tab.click("Move well")
     expect tab.is_visible("Bar K · By the barn")
