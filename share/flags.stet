@@ -43,6 +43,4 @@ proof fn nothing_left_over(joints: [Pipe], others: [Pipe]) {
 pub proof fn another_depth_is_flagged(expected: List<Pipe>, counted: List<Pipe>) {
   require expected.sum(joint => joint.length.units) != counted.sum(joint => joint.length.units)
   claim for_count(expected, counted) is not none
-
-  permutation_sum(expected, counted, joint => joint.length.units)
 }

@@ -61,7 +61,7 @@ pub proof fn the_order_of_entry_makes_no_difference(ours: List<Note>, theirs: Li
   claim Condition.after(ours).depth == Condition.after(theirs).depth
 
   (a, b) = (in_work_order(ours), in_work_order(theirs))
-  permutation_map(a, ours, note => note.report)
+  permutation_map(a, ours, note => note.report)  // Sorting keeps each list's reports.
   permutation_map(b, theirs, note => note.report)
   permutation_sorted(
     a.map(note => note.report),

@@ -80,6 +80,7 @@ pub fn left_over(joints: [Pipe], others: [Pipe]) -> List<Pipe> {
 
   var left = joints.list()
   for done, other in others {
+    // While they're all of one kind, each takes the next one down.
     invariant if others.first() is some(kind) and others.all(it => it == kind) {
       left == without_top(joints, kind, done)
     }

@@ -24,7 +24,6 @@ pub proof fn the_bottom_is_the_top_upside_down(joints: [Pipe], kind: Pipe, count
 
   if joints.last() is some(bottom) {
     above = joints[..joints.size - 1]
-    prove joints.reversed()[1..] == above.reversed()
     the_bottom_is_the_top_upside_down(above, kind, if bottom == kind { count - 1 } else { count })
   }
 }

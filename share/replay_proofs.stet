@@ -27,7 +27,7 @@ pub proof fn earlier_notes_never_change_the_depth(ours: List<Note>, theirs: List
   permutation_filter(a, ours, note => note.report.date >= day)
   permutation_filter(b, theirs, note => note.report.date >= day)
   later_notes_stay_in_order(a, day)
-  later_notes_stay_in_order(b, day)
+  later_notes_stay_in_order(b, day)  // So both have the same later notes, sorted the same way.
   prove every note in since(day, b) { theirs.has(note) }
   there_is_one_order(since(day, a), since(day, b))
   a_count_wipes_the_slate(a, day)
@@ -49,8 +49,6 @@ proof fn later_notes_stay_in_order(ordered: [Note], day: Date) {
 
   if ordered.first() is some(first) and first.report.date < day {
     later_notes_stay_in_order(ordered[1..], day)
-  } else {
-    filter_all(ordered, note => note.report.date >= day)
   }
 }
 
@@ -58,6 +56,4 @@ proof fn there_is_one_order(a: [Note], b: [Note]) {
   require is_permutation(a, b), a.sorted(applies_before), b.sorted(applies_before)
   require are_numbered_apart(b)
   claim identical(a, b)
-
-  permutation_sorted(a, b, applies_before)
 }

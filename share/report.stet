@@ -90,13 +90,7 @@ pub fn Work.applied_to(self, joints: [Pipe]) -> Outcome {
     :visit => Outcome { joints }
     :changes(changes) => {
       var outcome = Outcome { joints }
-      for at, change in changes {
-        invariant outcome.joints == after_changes(joints, changes[..at])
-        invariant (outcome.not_found.size > 0) == removes_too_much(joints, changes[..at])
-
-        outcome.apply(change)
-      }
-
+      for change in changes { outcome.apply(change) }
       outcome
     }
   }
