@@ -12,6 +12,8 @@ import ./state { Explanation, State, Version }
 
 export query list(user: User, db: State, well_id: Text) -> List<Entry> {
   claim succeeds == access.may_open(db, user, well_id)
+
+  // So what `entries` claims is true of the reply too.
   claim if succeeds { result == entries(db, access.well(db, user, well_id)) }
 
   entries(db, access.well(db, user, well_id))
