@@ -2,7 +2,7 @@
 import calls { Edit }
 import tasks
 import test_tabs { css }
-import server/scenarios { TestClient, kill, start }
+import server/scenarios { TestClient, kill, start, wait }
 import ../share/pipe { pvc }
 import ../share/report { counted }
 import ./account { signed_in, UserName }
@@ -76,6 +76,23 @@ test "an owner may take a repairer's name, but that doesn't stop him, or get the
     office.send(Server.people.set_role(mal_id, :repairer))
     sign_a_note(mal, well)
     expect ray.send(Server.notes.list(well)).map(entry => entry.current.author) == ["ray", "Mal"]
+  })
+}
+
+test "an owner's change of name that arrives after their promotion is checked as the crew's" {
+  play(() => {
+    (_, (mal, mal_id), office) = (repairer("sue"), invited("mal"), manager())
+    renaming = Server.account.rename(Edit.of("mal", "sue"))
+    (reply, _) = tasks.all(
+      () => mal.with_slow_body(5s).post_call(renaming),
+      () => {
+        wait(2s)
+        office.send(Server.people.set_role(mal_id, :repairer))
+      },
+    )
+
+    expect reply.status() == 400 and reply.contains(taken)
+    expect mal.send(Server.account.my_name()) == "mal"
   })
 }
 
