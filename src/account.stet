@@ -32,10 +32,7 @@ pub fn check_crew_name(db: State, user_id: Str, name: Str) {
     fail calls.invalid("A name on the crew can't mix alphabets, or have hidden characters.")
   }
 
-  key = names.key_of(name)
-  is_taken =
-    db.names.all().to_list().any(((id, other)) => id != user_id and names.key_of(other) == key)
-  if is_taken or db.has_another_signer(name, user_id) {
+  if db.is_anothers_name(name, user_id) {
     fail calls.invalid("Someone else goes by that name, or has signed with it. Use a fuller one.")
   }
 }

@@ -81,6 +81,13 @@ pub fn State.may_sign_as(self, name: Str, user_id: Str) -> Bool {
   is_plain(name) and not @has_another_signer(name, user_id)
 }
 
+// Whether some other account has that name or one like it, or has signed with it.
+pub fn State.is_anothers_name(self, name: Str, user_id: Str) -> Bool {
+  key = key_of(name)
+  @names.all().to_list().any(((id, other)) => id != user_id and key_of(other) == key)
+    or @has_another_signer(name, user_id)
+}
+
 pub const database = saved_state.Database<State>.new()
 
 // Users sign in with an email address that they've shown is theirs. Their session is in a cookie.
@@ -106,6 +113,17 @@ pub State is saved_state.Stored {
 
     only_own_name = names.all_changes(before.names, (member_id, _, _) => member_id == tx.user_id)
     tx.guard_rule("only the crew can set someone else's name", only_own_name or is_crew)
+
+    // This goes by the account's role now. `tx.role` is from when the request began.
+    takes_own_name = names.all_changes(before.names, (member_id, old_name, new_name) => {
+      chosen = new_name else return true
+      old_name is none
+        or not roles.is_crew(tx.members.get(member_id)?.role else 0)
+        or (is_plain(chosen) and not before.is_anothers_name(chosen, member_id))
+    })
+
+    kept_own_name = tx.keeps_rule("nobody on the crew changes to another's name", takes_own_name)
+    proved require kept_own_name
 
     is_untouched = ranches.all_changes(before.ranches, (_, _, _) => false)
       and wells.all_changes(before.wells, (_, _, _) => false)

@@ -56,6 +56,21 @@ test "only the crew can set someone else's name" {
   expect is_allowed(:repairer, db => db.names.put("bo", "Bo"))
 }
 
+test "nobody on the crew changes to another's name" {
+  (role, name) = (each(Role.owner, Role.repairer), each("Mal B.", "ann lee", "M\u{430}l"))
+  var tx = saved_state.fake_tx("office", Moment.epoch(), Role.manager.rank())
+  id = members.add_account(edit tx, "mal", members.no_password(), database).id
+  members.set_role(edit tx, id, role.rank(), members.allowed_by_app(), database)
+
+  var before = State {}
+  before.names.insert("ann", ann.name)
+  before.names.insert(id, "Mal")
+  var after = copy before
+  after.names.put(id, UserName(name))
+  saved_state.run_rules(before, after, edit tx)
+  expect (tx.broken_rule is none) == (role == :owner or name == "Mal B.")
+}
+
 test "only the crew changes the records" {
   role = each(Role.owner, Role.repairer)
   may = role == :repairer
