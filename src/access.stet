@@ -14,6 +14,11 @@ pub fn rights(user: User) -> Rights {
   Rights { is_crew: roles.is_crew(user.role), is_manager: roles.is_manager(user.role) }
 }
 
+// Someone may have been promoted since their request began, which `user.role` wouldn't show.
+pub fn is_on_crew(tx: Tx, user_id: Str) -> Bool {
+  roles.is_crew(tx.members.get(user_id)?.role else 0)
+}
+
 pub fn check_crew(tx: Tx) {
   if not roles.is_crew(tx.role) {
     fail calls.forbidden("Only the repair crew can change these records.")

@@ -28,6 +28,8 @@ pub fn signature(db: State, tx: Tx) -> Signature {
 // For someone who is on the crew or is joining it. An owner signs nothing and may take any name,
 // since a refusal would tell them who else has an account.
 pub fn check_crew_name(db: State, user_id: Str, name: Str) {
+  claim succeeds == (names.is_plain(name) and not db.is_anothers_name(name, user_id))
+
   if not names.is_plain(name) {
     fail calls.invalid("A name on the crew can't mix alphabets, or have hidden characters.")
   }
@@ -37,15 +39,19 @@ pub fn check_crew_name(db: State, user_id: Str, name: Str) {
   }
 }
 
+pub fn set_name(edit db: State, tx: Tx, user_id: Str, name: UserName) {
+  if access.is_on_crew(tx, user_id) { check_crew_name(db, user_id, name) }
+  db.names.put(user_id, name)
+}
+
 export query my_name(user: User, db: State) -> UserName {
   db.names.get(user.id) else panic("every account has a name")
 }
 
 // Notes keep the name that they were signed with.
-export mutation rename(user: User, edit db: State, name: Edit<UserName>) -> UserName {
+export mutation rename(user: User, edit db: State, edit tx: Tx, name: Edit<UserName>) -> UserName {
   chosen = name.over(db.names.get(user.id) else panic("every account has a name"))
-  if access.rights(user).is_crew { check_crew_name(db, user.id, chosen) }
-  db.names.put(user.id, chosen)
+  set_name(edit db, tx, user.id, chosen)
   chosen
 }
 

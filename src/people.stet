@@ -67,8 +67,7 @@ Invitation is backend.Change {
     if @role is not :owner { access.check_manager(tx) }
     member = password_reset.invite(edit tx, @email, members.as_staff(staff), database)
     members.set_role(edit tx, member.id, @role.rank(), members.as_staff(staff), database)
-    if @role is not :owner { account.check_crew_name(db, member.id, @name) }
-    db.names.put(member.id, @name)
+    account.set_name(edit db, tx, member.id, @name)
   }
 }
 
