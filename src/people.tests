@@ -2,10 +2,12 @@ import test_tabs { css, open_tab }
 import server/scenarios { TestClient, anonymous, checkpoint }
 import ./account
 import ./account { mailed_code, signed_in }
+import ./helpers { house_well, manager }
 import ./main { play }
 import ./people
 import ./reset
 import ./roles { Role }
+import ./wells
 
 // Returns someone whom the admin has invited, and their account's id.
 pub fn invited(name: Str, role: Role = :owner) -> (TestClient, Text) {
@@ -62,6 +64,19 @@ test "a repairer can't give a role, or change their equals or a manager" with sc
     for person in ann.send(Server.people.list()) {
       expect ann.send(Server.people.set_disabled(person.id, true)) fails e and e.kind is :forbidden
     }
+  })
+}
+
+test "a repairer can disable an owner, but can't let one back in" with scenarios {
+  play(() => {
+    ((ray, _, _), office) = (house_well(), manager())
+    ann_id = id_of(office, "ann")
+    each(copy office, copy ray).send(Server.people.set_disabled(ann_id, true))
+    expect ray.send(Server.people.set_disabled(ann_id, false)) fails e and e.kind is :forbidden
+    expect anonymous().send(Server.account.sign_in("ann@example.com", "a-password")) fails _
+
+    office.send(Server.people.set_disabled(ann_id, false))
+    expect signed_in("ann").send(Server.wells.list()).size == 1
   })
 }
 
