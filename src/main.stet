@@ -10,6 +10,7 @@ import server/compression
 import server/config
 import server/earlier_pages
 import server/http
+import server/members
 import server/private_rows
 import server/saved_state
 import ./access
@@ -25,6 +26,11 @@ claim never uses private_rows.Private.read_for_index except [
   state.Signers.add_keys,
   state.Explainers.add_keys,
 ]
+
+// `State.rules` doesn't see accounts. These two changes to one can let it see more wells, so each
+// function that's listed claims who may make them.
+claim never uses members.enable except [people.set_disabled]
+claim never uses members.set_role except [people.set_role, people.Invitation.save]
 
 fn main() {
   system.private_file_modes()  // so that this machine's other users can't read what it saves

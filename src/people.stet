@@ -64,6 +64,8 @@ data Invitation { name: UserName, email: Text, role: Role }
 
 Invitation is backend.Change {
   fn save(self, staff: Staff, edit db: State, edit tx: Tx) {
+    claim if succeeds and @role is not :owner { roles.is_manager((old tx).role) }
+
     if @role is not :owner { access.check_manager(tx) }
     member = password_reset.invite(edit tx, @email, members.as_staff(staff), database)
     members.set_role(edit tx, member.id, @role.rank(), members.as_staff(staff), database)
@@ -78,6 +80,8 @@ export mutation withdraw(staff: Staff, edit db: State, edit tx: Tx, id: Text) {
 }
 
 export mutation set_role(staff: Staff, edit db: State, edit tx: Tx, id: Text, role: Role) {
+  claim if succeeds { roles.is_manager((old tx).role) }
+
   access.check_manager(tx)
   if role is not :owner and tx.members.get(id) is some(member) and not roles.is_crew(member.role) {
     account.check_crew_name(db, id, account.name_of(db, id))
@@ -94,6 +98,8 @@ export mutation set_disabled(
   id: Text,
   is_disabled: Bool,
 ) {
+  claim if members.enable called { roles.is_manager((old tx).role) }
+
   if is_disabled {
     members.disable(edit tx, id, members.as_staff(staff), database)
   } else {
