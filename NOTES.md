@@ -21,8 +21,8 @@ The brief is silent on these, so each has an answer for now.
 |-|-|
 | A visitor | Sign in, or create an account, which starts as an owner with no ranch |
 | An owner | Read the wells of their own ranches, with every note, correction and flag |
-| A repairer | Read every well. Add and edit ranches and wells. Enter, correct and strike out notes, and explain flags. Invite and disable owners |
-| A manager | All of that. Say who owns a ranch, move a well to another ranch, and give out roles |
+| A repairer | Read every well. Add and edit ranches and wells. Enter, correct and strike out notes, and explain flags. Invite and disable owners, and withdraw an owner's invitation |
+| A manager | All of that. Say who owns a ranch, move a well to another ranch, give out roles, and let a disabled account back in |
 
 ## Rules that must always hold
 1. Notes apply in order of the work date, whatever order they were entered in.

@@ -90,7 +90,8 @@ export mutation set_role(staff: Staff, edit db: State, edit tx: Tx, id: Text, ro
   members.set_role(edit tx, id, role.rank(), members.as_staff(staff), database)
 }
 
-// For someone who has left. They're signed out and can't sign in, and their rows stay.
+// For someone who has left. They're signed out and can't sign in, and their rows stay. Letting
+// them back in shows them their wells again, so that's for a manager.
 export mutation set_disabled(
   staff: Staff,
   edit _db: State,
@@ -103,6 +104,7 @@ export mutation set_disabled(
   if is_disabled {
     members.disable(edit tx, id, members.as_staff(staff), database)
   } else {
+    access.check_manager(tx)
     members.enable(edit tx, id, members.as_staff(staff), database)
   }
 }

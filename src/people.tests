@@ -67,13 +67,15 @@ test "a repairer can't give a role, or change their equals or a manager" with sc
   })
 }
 
-test "a repairer can disable an owner, but can't let one back in" with scenarios {
+test "a repairer can disable an owner, but can't let one back in" with scenarios, test_tabs {
   play(() => {
     ((ray, _, _), office) = (house_well(), manager())
     ann_id = id_of(office, "ann")
     each(copy office, copy ray).send(Server.people.set_disabled(ann_id, true))
     expect ray.send(Server.people.set_disabled(ann_id, false)) fails e and e.kind is :forbidden
     expect anonymous().send(Server.account.sign_in("ann@example.com", "a-password")) fails _
+    tab = ray.open_tab("/people")
+    expect tab.is_visible("owner, disabled") and not tab.is_visible("Enable ann@example.com")
 
     office.send(Server.people.set_disabled(ann_id, false))
     expect signed_in("ann").send(Server.wells.list()).size == 1

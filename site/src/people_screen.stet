@@ -47,6 +47,7 @@ view PersonRow(person: Person, is_manager: Bool) {
       <small>
         {person.role.name}
         if person.is_invited { ", invited" }
+        if person.is_disabled { ", disabled" }
       </small>
     </div>
     if person.may_change {
@@ -58,13 +59,15 @@ view PersonRow(person: Person, is_manager: Bool) {
           "Make {role.name}"
         </button>
       }
-      verb = if person.is_disabled { "Enable" } else { "Disable" }
-      <button
-        aria-label="{verb} {person.email}"
-        on.click={await Server.people.set_disabled(person.id, not person.is_disabled)}
-      >
-        {verb}
-      </button>
+      if is_manager or not person.is_disabled {
+        verb = if person.is_disabled { "Enable" } else { "Disable" }
+        <button
+          aria-label="{verb} {person.email}"
+          on.click={await Server.people.set_disabled(person.id, not person.is_disabled)}
+        >
+          {verb}
+        </button>
+      }
       if person.is_invited {
         <button
           aria-label="Delete {person.email}"
