@@ -1,3 +1,4 @@
+import calls { Edit }
 import test_tabs { css }
 import server/scenarios { becomes_true }
 import ./account { joined }
@@ -80,5 +81,33 @@ test "an owner whom a manager removes loses the well, even on an open screen"
     expect tab.is_visible("Owned by ann")
     expect becomes_true(15s, () => home.is_visible("There's no such well, or it isn't yours."))
     expect not home.screen().contains("House")
+  })
+}
+
+test "a stranger who puts Bo's address in his name isn't offered as Bo" with scenarios, test_tabs {
+  play(() => {
+    (office, mal, _) = (manager(), joined("mal"), invited("bo"))
+    _ = mal.send(Server.account.rename(Edit.of("mal", "Bo (bo@example.com)")))
+    _ = add_ranch(office, "Bar K")
+    tab = office.open_tab("/ranches")
+    tab.click("Choose owners of Bar K")
+    tab.type("Owners", "bo@example.com")
+    expect tab.count(css("[role=option]")) == 1
+    tab.click(css("[role=option]"))
+    tab.click("Save")
+    expect office.send(Server.ranches.list())[0].owners.map(it => it.name) == ["bo"]
+  })
+}
+
+test "a manager can tell apart two owners who have one name" with scenarios, test_tabs {
+  play(() => {
+    (ray, ann, well) = house_well()
+    mal = owner_of(ray.send(Server.wells.one(well)).ranch_id, "mal")
+    _ = mal.send(Server.account.rename(Edit.of("mal", "ann")))
+    tab = manager().open_tab("/ranches")
+    tab.click("Choose owners of Bar K")
+    tab.click(css(`dialog button[aria-label*="mal@example.com"]`))
+    tab.click("Save")
+    expect ann.send(Server.wells.list()).size == 1 and mal.send(Server.wells.list()).is_empty()
   })
 }
