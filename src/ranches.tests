@@ -106,7 +106,8 @@ test "a manager can tell apart two owners who have one name" with scenarios, tes
     _ = mal.send(Server.account.rename(Edit.of("mal", "ann")))
     tab = manager().open_tab("/ranches")
     tab.click("Choose owners of Bar K")
-    tab.click(css(`dialog button[aria-label*="mal@example.com"]`))
+    expect tab.texts(css(".chip")).map(chip => chip.contains("mal@example.com")) == [false, true]
+    tab.press_in("Owners", "backspace")
     tab.click("Save")
     expect ann.send(Server.wells.list()).size == 1 and mal.send(Server.wells.list()).is_empty()
   })
