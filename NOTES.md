@@ -57,3 +57,5 @@ The brief is silent on these, so each has an answer for now.
   have any name, since they sign nothing.
 - Whoever has a name that another account has signed with has to change it before they can sign. If
   two accounts signed with one name before that was refused, both have to.
+- The crew is shown each account by its address and then its name, with a warning if the address has
+  letters other than a to z. A search for an owner that has an @ looks only at addresses.

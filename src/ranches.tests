@@ -46,7 +46,7 @@ test "a manager says who owns a ranch, and a repairer can't" with scenarios, tes
     tab = manager().open_tab("/ranches")
     tab.click("Choose owners of Bar K")
     tab.type("Owners", "ann@")
-    tab.click("ann (ann@example.com)")
+    tab.click("ann@example.com (ann)")
     tab.click("Save")
     expect tab.is_visible("Owned by ann")
     expect ann.send(Server.ranches.list()).map(ranch => ranch.id) == [ranch_id]
@@ -62,7 +62,7 @@ test "a dialog that's out of date doesn't let a former owner back in" with scena
     tab.click("Choose owners of Bar K")
     office.send(Server.ranches.change_owners(ranch_id, [], [ann_id]))
     tab.type("Owners", "bo@")
-    tab.click("bo (bo@example.com)")
+    tab.click("bo@example.com (bo)")
     tab.click("Save")
     expect tab.is_visible("Owned by bo") and ann.send(Server.ranches.list()).is_empty()
   })

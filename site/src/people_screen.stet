@@ -3,6 +3,7 @@ import ../../src/account
 import ../../src/people { Person }
 import ../../src/roles { Role }
 import ./layout { Field, Shell }
+import ./wording { account_of }
 
 view PeopleScreen() at "/people" in Shell {
   live everyone = await Server.people.list()
@@ -43,7 +44,7 @@ view PeopleScreen() at "/people" in Shell {
 view PersonRow(person: Person, is_manager: Bool) {
   <li tabindex="-1">
     <div>
-      "{person.name} ({person.email})"
+      {account_of(person.email, person.name)}
       <small>
         {person.role.name}
         if person.is_invited { ", invited" }

@@ -3,10 +3,11 @@ import editing { Draft }
 import text_search
 import widgets/combobox { Option }
 import ../../share/places { RanchDetails }
-import ../../src/people
+import ../../src/people { Person }
 import ../../src/ranches { ListedRanch }
 import ./form_dialog { FormButtons, FormDialog }
 import ./layout { Field }
+import ./wording { account_of }
 
 pub view NewRanch(on.close) {
   var draft = Draft<RanchDetails>.blank()
@@ -58,9 +59,12 @@ pub view ChooseOwners(ranch: ListedRanch, on.close) {
   var search = ""
 
   // Anyone can take any name, so the confirmed address is what tells who they are.
-  live options = (@everyone else [])
-    .map(person => Option { value: person.id, label: "{person.name} ({person.email})" })
-    .filter(option => text_search.contains(option.label, @search))
+  live accounts = @everyone else []
+  live options = @accounts.filter(person => is_found(person, @search)).map(person => as_option(person))
+  live chips = @chosen.map(option => {
+    @accounts.first_where(it => it.id == option.value).map(person => as_option(person)) else option
+  })
+
   live ids = @chosen.map(option => option.value)
   live added = @ids.filter(id => not @ids_at_first.has(id))
   live removed = @ids_at_first.filter(id => not @ids.has(id))
@@ -77,7 +81,7 @@ pub view ChooseOwners(ranch: ListedRanch, on.close) {
       </p>
       <combobox.MultiSelect
         aria-label="Owners"
-        chosen={@chosen}
+        chosen={@chips}
         options={@options}
         no_options="Nobody matches. You can invite them under People."
         on.search={@search = value}
@@ -86,4 +90,14 @@ pub view ChooseOwners(ranch: ListedRanch, on.close) {
       <FormButtons save="Save" on.cancel={on.close()}/>
     </form>
   </FormDialog>
+}
+
+fn as_option(person: Person) -> Option {
+  Option { value: person.id, label: account_of(person.email, person.name) }
+}
+
+// An address isn't looked for in names, where anyone could have put it.
+fn is_found(person: Person, search: Str) -> Bool {
+  text_search.contains(person.email, search)
+    or (not search.has('@') and text_search.contains(person.name, search))
 }

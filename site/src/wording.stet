@@ -1,4 +1,4 @@
-// How lengths and pipe are written on the page.
+// How lengths, pipe and accounts are written on the page.
 import locale
 import ../../share/pipe { Feet, Pipe, Run }
 import ../../share/report { Change, Work }
@@ -28,4 +28,11 @@ pub fn change_made(change: Change) -> Text {
     :added => "Added {joints} at the {change.end.name}"
     :removed => "Removed {joints} from the {change.end.name}"
   }
+}
+
+// The address comes first, since a stranger's name could hide or garble whatever follows it. He
+// could also join with an address that only looks like someone's, by a letter of another alphabet.
+pub fn account_of(email: Str, name: Str) -> Text {
+  warning = if email.is_ascii() { "" } else { ", which has letters other than a to z" }
+  "{email}{warning} ({name})"
 }
