@@ -23,6 +23,15 @@ test "a repairer adds ranches, but not the same name twice" with scenarios, test
   })
 }
 
+test "an extra space doesn't make a second Bar K" with scenarios {
+  play(() => {
+    ray = repairer("ray")
+    _ = add_ranch(ray, "Bar K")
+    expect add_ranch(ray, "Bar  K") fails e
+      and e.message == "There's already a ranch with that name."
+  })
+}
+
 test "a repairer renames a ranch, and its owner stays" with scenarios, test_tabs {
   play(() => {
     ray = repairer("ray")
