@@ -49,7 +49,9 @@ The brief is silent on these, so each has an answer for now.
 - The page refuses a date after the device's today. The server refuses one that hasn't begun in any
   time zone.
 - A note has up to 20 lines, of up to 200 joints each. Lengths are in feet, to two decimals.
-- Ranches have different names, and so do the wells on one ranch. Neither can be deleted.
+- Ranches have different names, and so do the wells on one ranch. Case, extra spaces, hidden
+  characters and the style of an apostrophe or a dash don't make a name different. If two are alike
+  already, one has to be renamed before either can be edited. Neither can be deleted.
 - Whoever owns a ranch now sees its wells' whole history, remarks included.
 - Anyone can change their own name. A note keeps the name that it was signed with.
 - Nobody on the crew can take someone else's name, or be invited or promoted to the crew with one.

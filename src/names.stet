@@ -21,3 +21,19 @@ pub fn is_plain(name: Str) -> Bool {
   account.is_visible_name(unicode.trim(name))
     and look_alikes.count(script => letters.chars.any(it => unicode.script(it) == script)) <= 1
 }
+
+// For a ranch or a well, where "1-2" and "12" may be different places. This evens out only case,
+// spacing, hidden characters, and the apostrophes and dashes that a phone puts in.
+pub fn place_key(name: Str) -> Text {
+  var plain = ""
+  for letter in unicode.nfkc(name).chars {
+    if unicode.is_default_ignorable(letter) { continue }
+    plain.push_char(match letter {
+      '\u{2018}' | '\u{2019}' => '\''
+      '\u{2010}'..='\u{2015}' => '-'
+      else => letter
+    })
+  }
+
+  unicode.name_key(unicode.words(plain).join(" "))
+}

@@ -1,9 +1,9 @@
 // The ranches that the crew works on, and who owns each.
 import calls { Edit }
-import unicode
 import server/backend { Tx, User }
 import ../share/places { RanchDetails }
 import ./access
+import ./names { place_key }
 import ./state { Ranch, State }
 
 pub data Owner { key id: Text, name: Text }
@@ -15,7 +15,7 @@ export query list(user: User, db: State) -> List<ListedRanch> {
   listed = access.ranches(db, user)
     .map(((id, ranch)) => ListedRanch { id, details: ranch.details, owners: owners_of(db, ranch) })
 
-  listed.sorted_by(ranch => unicode.name_key(ranch.details.name))
+  listed.sorted_by(ranch => place_key(ranch.details.name))
 }
 
 // Someone whose invitation was withdrawn has no name or account any more, and is left out.
@@ -73,7 +73,7 @@ export mutation change_owners(
 // The crew picks a ranch by its name, so a second one could put a well in a stranger's list.
 fn check_name_is_free(db: State, user: User, id: Str, name: Str) {
   for (other_id, other) in access.ranches(db, user) {
-    if other_id != id and unicode.name_key(other.details.name) == unicode.name_key(name) {
+    if other_id != id and place_key(other.details.name) == place_key(name) {
       fail calls.invalid("There's already a ranch with that name.", field: "name")
     }
   }

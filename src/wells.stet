@@ -1,7 +1,6 @@
 // The wells, and what's known about each.
 import calls { Edit }
 import time { Date }
-import unicode
 import server/backend { Tx, User }
 import server/private_rows { Private }
 import ../share/condition { Condition }
@@ -9,6 +8,7 @@ import ../share/logbook
 import ../share/pipe { Feet }
 import ../share/places { RanchDetails, WellDetails }
 import ./access { OpenWell }
+import ./names { place_key }
 import ./notes
 import ./state { State }
 
@@ -115,7 +115,7 @@ fn check_fits_ranch(db: State, user: User, id: Str, ranch_id: Str, name: Str) {
   _ = access.ranch(db, user, ranch_id)
   for other in access.wells(db, user) {
     if other.id == id or other.ranch_id != ranch_id { continue }
-    if unicode.name_key(other.details.name) == unicode.name_key(name) {
+    if place_key(other.details.name) == place_key(name) {
       fail calls.invalid("That ranch already has a well with this name.")
     }
   }
