@@ -98,3 +98,18 @@ test "a flag lists every kind of pipe, and its explanation says who wrote it and
     ]
   })
 }
+
+test "an explanation can still be read once a late note has changed its flag" {
+  play(() => {
+    (ray, ann, well) = house_well()
+    add_note(ray, well, changed("2020-01-01", [removed(2, pvc)]))
+    flag = Flag.not_found([Run { count: 2, pipe: pvc }])
+    ray.send(Server.notes.explain_flag(well, 1, Seen.of(flag), "Another crew set it"))
+    add_note(ray, well, changed("2010-01-01", [added(1, pvc)]))
+
+    tab = ann.open_tab("/wells/{well}")
+    expect tab.texts(css("#note-1 .explanation"))
+      == ["An earlier flag was explained by ray on Mar 1, 2027: Another crew set it"]
+    expect tab.count(css(".flag:not(.explained)")) == 1
+  })
+}
