@@ -1,8 +1,10 @@
 // These scenes read back every word of a note, as its well's owner sees it.
 import calls { Seen }
 import test_tabs { css }
-import server/scenarios { wait }
+import server/scenarios { TestClient, wait }
+import ../share/condition { Condition }
 import ../share/flags { Flag }
+import ../share/logbook { Reason, standing_notes }
 import ../share/pipe { Pipe, pup, pvc, Run, steel }
 import ../share/report { added, changed, counted, day, removed, Report }
 import ./helpers { add_note, house_well, repairer }
@@ -111,5 +113,50 @@ test "an explanation can still be read once a late note has changed its flag" {
     expect tab.texts(css("#note-1 .explanation"))
       == ["An earlier flag was explained by ray on Mar 1, 2027: Another crew set it"]
     expect tab.count(css(".flag:not(.explained)")) == 1
+  })
+}
+
+type Deed = explain | late_note | correct | strike_out
+
+// Acts on the first note, which removes pipe. Returns false if there's nothing there to act on.
+fn try_deed(crew: TestClient, well: Str, deed: Deed, words: Reason) -> Bool {
+  entries = crew.send(Server.notes.list(well))
+  (first, steps) = (entries[0], Condition.after(standing_notes(entries)).steps)
+  revision = Seen.of(first.revision())
+  match deed {
+    :explain => {
+      flag = steps.first_where(step => step.number == 1)?.flag else return false
+      if first.explanation_of(flag) is not none { return false }
+      crew.send(Server.notes.explain_flag(well, 1, Seen.of(flag), words))
+    }
+    :late_note =>
+      add_note(crew, well, Report { ..changed("2010-01-01", [added(1, pvc)]), remarks: words })
+    :correct => {
+      more = changed("2020-01-01", [removed(2 + first.revision(), pvc)])
+      crew.send(Server.notes.correct(well, 1, revision, more, words))
+    }
+    :strike_out => {
+      if first.current.is_struck { return false }
+      crew.send(Server.notes.strike_out(well, 1, revision, words))
+    }
+  }
+
+  true
+}
+
+test "whatever the crew goes on to do, an owner can read all that they wrote, just once" {
+  set_time_limit(3m)
+  deeds = List.filled_by(3, _ => Deed.all[each(0..Deed.all.size)])
+  play(() => {
+    (ray, ann, well) = house_well()
+    add_note(ray, well, changed("2020-01-01", [removed(2, pvc)]))
+    var written = List<Text>()
+    for i, deed in deeds {
+      if try_deed(ray, well, deed, "Words {i}.") { written.push("Words {i}.") }
+    }
+
+    tab = ann.open_tab("/wells/{well}")
+    if tab.count(css("summary")) > 0 { tab.click(css("summary")) }
+    for words in written { expect tab.screen().count(words) == 1 }
   })
 }
