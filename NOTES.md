@@ -42,7 +42,7 @@ The brief is silent on these, so each has an answer for now.
   the bottom, and a removal takes the matching joints nearest the end that it names.
 - A count is compared with the history by how many joints of each kind it has, and not their order.
 - A repairer may explain a flag. It stays on the note but no longer needs checking, unless a later
-  entry changes what's amiss.
+  entry changes what's amiss. The explanation stays readable either way.
 - A note that's struck out stays readable and doesn't count. Correcting it puts it back.
 - The pump and the water level that are shown are those of the latest work that noted them. A well's
   screen warns if the pump isn't under that water, or is below the drilled depth.

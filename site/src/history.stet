@@ -3,7 +3,7 @@ import calls
 import icons { Icon }
 import locale
 import ../../share/flags { Flag }
-import ../../share/logbook { Entry, Version }
+import ../../share/logbook { Entry, Explanation, Version }
 import ../../share/pipe { Feet }
 import ../../share/replay { applies_before, Step }
 import ./note_dialogs { ExplainFlag, StrikeOut }
@@ -81,6 +81,9 @@ view NoteCard(well_id: Str, may_write: Bool, entry: Entry, step: Step?, on.draw)
         depth={applied.depth}
       />
     }
+    for i, explanation in entry.explanations if explanation.flag != step?.flag key i {
+      <p class="explanation muted">"An earlier flag was explained {what_was_found(explanation)}"</p>
+    }
     <footer>
       <p class="byline">"Note {entry.number} · {byline(entry.current)}"</p>
       if may_write { <NoteButtons well_id={well_id} entry={entry}/> }
@@ -97,9 +100,7 @@ view NoteFlag(well_id: Str, may_write: Bool, entry: Entry, flag: Flag, depth: Fe
   <div class="flag" class.explained={@explanation is not none}>
     <FlagText flag={flag} depth={depth}/>
     if @explanation is some(explanation) {
-      <p class="explanation">
-        "Explained by {explanation.author} on {locale.moment_date(explanation.entered)}: {explanation.reason}"
-      </p>
+      <p class="explanation">"Explained {what_was_found(explanation)}"</p>
     } else if may_write {
       <button
         class="small"
@@ -172,4 +173,8 @@ fn byline(version: Version) -> Text {
   signed = "by {version.author} on {locale.moment_date(version.entered)}"
   if version.reason.is_empty() { return "Entered {signed}" }
   "{if version.is_struck { "Struck out" } else { "Corrected" }} {signed}: {version.reason}"
+}
+
+fn what_was_found(explanation: Explanation) -> Text {
+  "by {explanation.author} on {locale.moment_date(explanation.entered)}: {explanation.reason}"
 }
