@@ -77,6 +77,26 @@ test "a repairer is shown another's correction before theirs can replace it" {
   })
 }
 
+test "a correction that adds a line outlasts a dead spot and a reload" {
+  play(() => {
+    (ray, _, well) = house_well()
+    add_note(ray, well, counted("2020-01-01", [(10, pvc)]))
+    tab = ray.open_tab("/wells/{well}/notes/1")
+    tab.click("Add a line")
+    tab.type("Joints, line 2", "7")
+    tab.type("Why is it being corrected?", "Missed a page")
+    tab.set_network(:offline)
+    tab.click("Save correction")
+    wait(2m)
+    tab.set_network(:ok)
+    tab.reload()
+    tab.click("Save correction")
+    saved = copy ray.send(Server.notes.list(well))[0].current
+    expect saved.report == counted("2020-01-01", [(10, pvc), (7, pvc)])
+      and saved.reason == "Missed a page"
+  })
+}
+
 test "a note is struck out and put back, but not by an owner" {
   play(() => {
     (ray, ann, well) = house_well()
