@@ -90,6 +90,17 @@ test "each mistake is explained, and a visit needs no lines" {
   })
 }
 
+test "a half-filled line is still there after a stray tap on another kind of note" {
+  play(() => {
+    (ray, _, well) = house_well()
+    tab = ray.open_tab("/wells/{well}/new-note")
+    type_line(tab, 1, "", "18.5", "PVC")
+    tab.click("Left the pipe alone")
+    tab.click("Added or removed pipe")
+    expect tab.count(css(".pipe-row")) == 1 and tab.value("Feet each, line 1") == "18.5"
+  })
+}
+
 test "pipe is added once, whatever the network does" {
   play(() => {
     (ray, _, well) = house_well()
