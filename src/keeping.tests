@@ -1,0 +1,60 @@
+// These scenes interrupt a repairer who is partway through a note or a correction.
+import test_tabs { BrowserTab, css }
+import server/scenarios
+import ../share/pipe { pup, pvc }
+import ../share/report { counted }
+import ./helpers { add_note, house_well }
+import ./main { play }
+
+with scenarios, test_tabs
+
+type Change = retype | add_line | remove_line | mistype
+type Interruption = reload | close | stray_tap
+
+// What's in each line's fields and in the remarks, and what the preview makes of it all.
+fn filled_in(tab: BrowserTab) -> List<Text> {
+  var values = [tab.value("Remarks")] + tab.texts(css(".effect"))
+  for line in 1..=tab.count(css(".pipe-row")) {
+    for field in ["Joints", "Feet each", "Material"] {
+      values.push(tab.value("{field}, line {line}"))
+    }
+  }
+
+  values
+}
+
+test "both forms keep what a repairer has filled in" {
+  set_time_limit(3m)
+  form = each("new-note", "notes/1")
+  change = each(Change.retype, :add_line, :remove_line, :mistype)
+  interruption = each(Interruption.reload, :close, :stray_tap)
+  play(() => {
+    (ray, _, well) = house_well()
+    add_note(ray, well, counted("2020-01-01", [(1, pup), (10, pvc)]))
+    var tab = ray.open_tab("/wells/{well}/{form}")
+    tab.click("Made a full count")
+    tab.type("Remarks", "New wire")
+    tab.type("Joints, line 1", "4")
+    match change {
+      :retype => tab.type("Material, line 1", "poly")
+      :add_line => tab.click("Add a line")
+      :remove_line => tab.click("Remove line 1")
+      :mistype => tab.type("Feet each, line 1", "20'")
+    }
+
+    before = filled_in(tab)
+    match interruption {
+      :reload => tab.reload()
+      :close => {
+        tab.close()
+        tab = ray.open_tab("/wells/{well}/{form}")
+      }
+      :stray_tap => {
+        tab.click("Left the pipe alone")
+        tab.click("Made a full count")
+      }
+    }
+
+    expect filled_in(tab) == before
+  })
+}
