@@ -90,7 +90,7 @@ test "each mistake is explained, and a visit needs no lines" {
   })
 }
 
-test "a half-filled line is still there after a stray tap on another kind of note" {
+test "a half-filled line outlasts a stray tap on another kind of note, and doesn't stop a visit" {
   play(() => {
     (ray, _, well) = house_well()
     tab = ray.open_tab("/wells/{well}/new-note")
@@ -98,6 +98,11 @@ test "a half-filled line is still there after a stray tap on another kind of not
     tab.click("Left the pipe alone")
     tab.click("Added or removed pipe")
     expect tab.count(css(".pipe-row")) == 1 and tab.value("Feet each, line 1") == "18.5"
+
+    tab.click("Left the pipe alone")
+    tab.reload()
+    tab.click("Save note")
+    expect tab.texts(css(".note .badge")) == ["Visit"]
   })
 }
 

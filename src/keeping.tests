@@ -51,6 +51,7 @@ test "both forms keep what a repairer has filled in" {
       }
       :stray_tap => {
         tab.click("Left the pipe alone")
+        if each(false, true) { tab.reload() }
         tab.click("Made a full count")
       }
     }

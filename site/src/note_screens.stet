@@ -37,7 +37,7 @@ view NewNote(well: Well, standing: [Note], number: Int) {
   var opened_on = today()
   var draft = Draft<Sheet>.blank().preset((edit new) => {
     new.date.set(@opened_on)
-    add_row(edit new.rows, 0, usual_pipe(standing))
+    add_row(edit new.lines.rows, 0, usual_pipe(standing))
   })
 
   fn save(sheet: Sheet) {

@@ -60,7 +60,8 @@ pub view ChooseOwners(ranch: ListedRanch, on.close) {
 
   // Anyone can take any name, so the confirmed address is what tells who they are.
   live accounts = @everyone else []
-  live options = @accounts.filter(person => is_found(person, @search)).map(person => as_option(person))
+  live options =
+    @accounts.filter(person => is_found(person, @search)).map(person => as_option(person))
   live chips = @chosen.map(option => {
     @accounts.first_where(it => it.id == option.value).map(person => as_option(person)) else option
   })

@@ -20,11 +20,14 @@ pub data Row {
   end: End = :top,
 }
 
+pub data Lines { rows: List<Row> = [] }
+
+// A visit switches `lines` off, which keeps a half-filled row without letting it stop the form.
 pub data Sheet {
   date: WorkDate,
   kind: Kind = :changes,
   taken: Taken = :coming_out,
-  rows: List<Row> = [],
+  lines: Lines? = Lines {},
   pump: PumpName = "",
   water_level: Depth? = none,
   remarks: Remarks = "",
@@ -32,10 +35,11 @@ pub data Sheet {
 
 // Returns none if it has too few rows, or too many.
 pub fn Sheet.report(self) -> Report? {
+  rows = if @kind is :visit { [] } else { try @lines?.rows }
   work: Work = match @kind {
-    :changes => :changes(try Changes.of(@rows.map(row => row.change())))
-    :count if @rows.size > most_lines => return none
-    :count => :count(Count { taken: @taken, lines: @rows.map(row => row.line()) })
+    :changes => :changes(try Changes.of(rows.map(row => row.change())))
+    :count if rows.size > most_lines => return none
+    :count => :count(Count { taken: @taken, lines: rows.map(row => row.line()) })
     :visit => :visit
   }
 
@@ -50,22 +54,20 @@ pub fn Sheet.of(saved: Report) -> Sheet {
   claim result.report() == saved
 
   Report { date, work, pump, water_level, remarks } = saved
-  var sheet = Sheet { date, pump, water_level, remarks }
+  var sheet = Sheet { date, pump, water_level, remarks }, rows = List<Row>()
   match work {
     :changes(changes) => {
       for id, change in changes {
         Change { action, line, end } = change
-        sheet.rows.push(Row { id, count: line.count, pipe: line.pipe, action, end })
+        rows.push(Row { id, count: line.count, pipe: line.pipe, action, end })
       }
     }
     :count(count) => {
       (sheet.kind, sheet.taken) = (:count, count.taken)
-      for id, line in count.lines {
-        sheet.rows.push(Row { id, count: line.count, pipe: line.pipe })
-      }
+      for id, line in count.lines { rows.push(Row { id, count: line.count, pipe: line.pipe }) }
     }
     :visit => sheet.kind = :visit
   }
 
-  sheet
+  Sheet { ..sheet, lines: Lines { rows } }
 }

@@ -11,11 +11,6 @@ import ./sheet { Kind, Row, Sheet }
 pub view SheetFields(edit sheet: Draft<Sheet>, usual: Pipe) {
   live kind = @sheet.kind.value() else :changes
 
-  // A half-filled row that's out of sight would stop the form.
-  fn drop_unfinished_rows() {
-    if @sheet.kind.value() is some(:visit) { @sheet.rows.retain(row => row.value() is not none) }
-  }
-
   <Field label="Date of the work" class="short" type="date" value={edit @sheet.date} required/>
   <fieldset class="choices">
     <legend>"What did you do?"</legend>
@@ -25,7 +20,7 @@ pub view SheetFields(edit sheet: Draft<Sheet>, usual: Pipe) {
           type="radio"
           value={choice.name}
           checked={edit @sheet.kind}
-          on.change={drop_unfinished_rows()}
+          on.change={@sheet.lines.switch(choice is not :visit)}
         />
         {choice.label}
       </label>
@@ -44,7 +39,7 @@ pub view SheetFields(edit sheet: Draft<Sheet>, usual: Pipe) {
     <p class="muted">"List all the pipe, from the top of the well down to the pump."</p>
   }
   if @kind is not :visit {
-    <PipeRows rows={edit @sheet.rows} is_count={@kind is :count} usual={usual}/>
+    <PipeRows rows={edit @sheet.lines.rows} is_count={@kind is :count} usual={usual}/>
   }
   <div class="columns">
     <Field
