@@ -61,3 +61,5 @@ The brief is silent on these, so each has an answer for now.
   two accounts signed with one name before that was refused, both have to.
 - The crew is shown each account by its address and then its name, with a warning if the address has
   letters other than a to z. A search for an owner that has an @ looks only at addresses.
+- A note or a correction that hasn't been saved stays on the device until it's saved or canceled. If
+  someone else has amended that note since, a kept correction is only shown to copy from.

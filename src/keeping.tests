@@ -1,10 +1,12 @@
 // These scenes interrupt a repairer who is partway through a note or a correction.
+import calls { Seen }
 import test_tabs { BrowserTab, css }
 import server/scenarios
 import ../share/pipe { pup, pvc }
 import ../share/report { counted }
-import ./helpers { add_note, house_well }
+import ./helpers { add_note, house_well, repairer }
 import ./main { play }
+import ./notes
 
 with scenarios, test_tabs
 
@@ -57,5 +59,41 @@ test "both forms keep what a repairer has filled in" {
     }
 
     expect filled_in(tab) == before
+  })
+}
+
+test "Cancel discards what was filled in" {
+  form = each("new-note", "notes/1")
+  play(() => {
+    (ray, _, well) = house_well()
+    add_note(ray, well, counted("2020-01-01", [(10, pvc)]))
+    tab = ray.open_tab("/wells/{well}/{form}")
+    at_first = filled_in(tab)
+    tab.type("Remarks", "New wire")
+    tab.click("Add a line")
+    tab.click("Cancel")
+    tab.visit("/wells/{well}/{form}")
+    expect filled_in(tab) == at_first and not tab.screen().contains("New wire")
+  })
+}
+
+test "a kept correction is only quoted if someone else has amended the note since" {
+  play(() => {
+    (ray, _, well) = house_well()
+    add_note(ray, well, counted("2020-01-01", [(10, pvc)]))
+    tab = repairer("sue").open_tab("/wells/{well}/notes/1")
+    tab.type("Joints, line 1", "11")
+    tab.type("Why is it being corrected?", "Miscounted")
+    if each(true, false) {
+      ray.send(Server.notes.strike_out(well, 1, Seen.of(1), "Wrong well"))
+    } else {
+      ray.send(
+        Server.notes.correct(well, 1, Seen.of(1), counted("2012-01-01", [(10, pvc)]), "Year")
+      )
+    }
+
+    tab.reload()
+    expect tab.value("Joints, line 1") == "10" and tab.value("Why is it being corrected?") == ""
+    expect tab.screen().contains("Miscounted")
   })
 }

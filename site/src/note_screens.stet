@@ -13,7 +13,6 @@ import ../../share/report { Report }
 import ../../src/account
 import ../../src/notes
 import ../../src/wells { Well }
-import ./form_dialog { FormButtons }
 import ./history { VersionText }
 import ./layout { Field, Shell }
 import ./note_preview { NotePreview }
@@ -93,14 +92,19 @@ view CorrectionScreen(id: Text, number: Int) at "/wells/{id}/notes/{number}" in 
   }
 }
 
+data Amendment { sheet: Sheet, reason: Reason }
+
 // Someone else's correction shows above the form and stops the next save. It isn't merged into the
-// form, since half of one count and half of another would be a count that nobody made.
+// form, since half of one count and half of another would be a count that nobody made. So a kept
+// draft only goes back on the revision that it began from, and is otherwise listed to copy.
 view Correction(well: Well, standing: [Note], entry: Entry) {
   var as_opened = Sheet.of(entry.current.report)
-  var draft = Draft<Sheet>.blank().preset((edit new) => new.set(@as_opened))
+  var opened_revision = entry.revision()
+  var draft = Draft<Amendment>.blank().preset((edit new) => new.sheet.set(@as_opened))
   live decision = calls.deciding_on(entry.revision())
 
-  fn save(sheet: Sheet, reason: Reason) {
+  fn save(amendment: Amendment) {
+    Amendment { sheet, reason } = amendment
     await Server.notes.correct(well.id, entry.number, @decision.seen, checked(sheet), reason)
     toasts.show("Note {entry.number} is corrected.", kind: :success)
   }
@@ -121,13 +125,25 @@ view Correction(well: Well, standing: [Note], entry: Entry) {
         </p>
         <VersionText version={entry.current}/>
       </div>
-      <SheetFields sheet={edit @draft} usual={usual_pipe(standing)}/>
-      <Field label="Why is it being corrected?" name="reason" required/>
-      <FormButtons save="Save correction" on.cancel={router.push("/wells/{well.id}")}/>
+      <SheetFields sheet={edit @draft.sheet} usual={usual_pipe(standing)}/>
+      <Field label="Why is it being corrected?" value={edit @draft.reason} required/>
+      <drafts.Autosave name="correction of version {@opened_revision}"/>
+      <footer>
+        <button class="primary">"Save correction"</button>
+        <button
+          type="button"
+          on.click={
+            form.reset()
+            router.push("/wells/{well.id}")
+          }
+        >
+          "Cancel"
+        </button>
+      </footer>
     </form>
     <NotePreview
       standing={standing}
-      typed={as_note(@draft, entry.number)}
+      typed={as_note(@draft.sheet, entry.number)}
       drilled={well.details.drilled_depth}
     />
   </div>
