@@ -19,8 +19,24 @@ export query list(user: User, db: State, well_id: Text) -> List<Entry> {
   entries(db, access.well(db, user, well_id))
 }
 
+// Whether the store has just this version under that well, note and revision.
+spec fn is_saved_as(
+  db: State,
+  place: (Text, Int, Int),
+  report: Report,
+  reason: Str,
+  is_struck: Bool,
+) -> Bool {
+  any signed: state.Signature {
+    db.versions.row(place) is some(row)
+      and identical(row, Private(place.0, Version { report, is_struck, reason, signed }))
+  }
+}
+
 // Returns the new note's number.
 export mutation add(user: User, edit db: State, edit tx: Tx, well_id: Text, report: Report) -> Int {
+  claim if succeeds { is_saved_as(db, (well_id, result, 1), report, "", false) }
+
   access.check_crew(tx)
   well = access.well(db, user, well_id)
   number = (entries(db, well).last()?.number else 0) + 1
@@ -39,6 +55,10 @@ export mutation correct(
   report: Report,
   reason: Reason,
 ) {
+  claim if succeeds {
+    is_saved_as(db, (well_id, number, revision.value + 1), report, reason, false)
+  }
+
   access.check_crew(tx)
   well = access.well(db, user, well_id)
   entry = entry_as_seen(db, well, number, revision)

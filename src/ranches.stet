@@ -11,6 +11,7 @@ pub data ListedRanch { key id: Text, details: RanchDetails, owners: List<Owner> 
 
 export query list(user: User, db: State) -> List<ListedRanch> {
   claim succeeds and every ranch in result { access.is_let_in(db, user, ranch.id) }
+  claim succeeds and result.size == access.ranches(db, user).size
 
   listed = access.ranches(db, user)
     .map(((id, ranch)) => ListedRanch { id, details: ranch.details, owners: owners_of(db, ranch) })

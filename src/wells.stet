@@ -40,6 +40,9 @@ export query list(user: User, db: State) -> List<ListedWell> {
     }
   }
 
+  // So what `listed` claims is true of the reply too.
+  claim succeeds and result == access.wells(db, user).map(well => listed(db, well))
+
   access.wells(db, user).map(well => listed(db, well))
 }
 
