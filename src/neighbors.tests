@@ -1,7 +1,8 @@
 // Each of these plays a scene twice, with and without something that's none of Ann's business. It
 // fails if any route then sends her, or a visitor, anything different.
 import calls { Edit, Seen }
-import server/scenarios { anonymous }
+import test_tabs
+import server/scenarios { anonymous, wait }
 import server/two_worlds
 import ../share/flags { Flag }
 import ../share/pipe { pvc, Run }
@@ -72,5 +73,21 @@ test "an owner can't tell what's done to a well once it has been moved away from
       _ = ray.send(Server.wells.update(house, renaming))
       office.post_call(Server.wells.move(house, Seen.of(lazy_j), arrow))
     })
+  })
+}
+
+// The tests above compare replies. This one is about what the server sends without being asked.
+test "an owner's open page is sent nothing when a neighbor's note is saved" with test_tabs {
+  play(() => {
+    (ray, ann, house) = house_well()
+    corrals = add_well(ray, add_ranch(ray, "Lazy J"), "Corrals")
+    tab = ann.open_tab("/")
+    for well in [corrals, house] {
+      wait(3s)
+      received = tab.received_text().size
+      add_note(ray, well, counted("2020-05-05", [(3, pvc)]))
+      wait(3s)
+      expect (tab.received_text().size > received) == (well == house)
+    }
   })
 }
