@@ -41,6 +41,14 @@ test "of two counts that tie, the one that was entered last stands" {
   expect entered(counts).depth() == 180.0
 }
 
+// Every list of wells replays every note, so one slow well would hold up the whole crew.
+test "the largest notes are replayed within a test's limits, even if their pipe isn't there" {
+  adding = changed("2020-01-01", List.filled(report.most_lines, added(200, steel)))
+  removing = changed("2021-01-01", List.filled(report.most_lines, removed(200, pvc, :bottom)))
+  well = entered(List.filled(10, adding) + List.filled(80, removing))
+  expect well.joints.size == 40_000 and well.steps.count(step => step.flag is not none) == 80
+}
+
 // ## Flags
 
 fn flagged(reports: [Report]) -> List<Int> {
