@@ -2,6 +2,8 @@
 // the wellhead down to the pump.
 part pipe_proofs
 
+import cost
+
 pub type Feet = Decimal(2)
 
 // Poly pipe comes on a coil, so one length of it may reach all the way down.
@@ -68,25 +70,39 @@ pub spec fn without_bottom(joints: [Pipe], kind: Pipe, count: Int) -> [Pipe] {
   without_bottom(above, kind, count) + [bottom]
 }
 
+pub fn pulled_from_top(joints: [Pipe], kind: Pipe, count: JointCount) -> List<Pipe> {
+  claim result == without_top(joints, kind, count)
+  claim result.size == joints.size - min(count, joints.count_of(kind))
+  claim every other: Pipe {
+    result.count_of(other) == max(0, joints.count_of(other) - if other == kind { count } else { 0 })
+  }
+
+  claim cost.steps() <= 10 * (joints.size + 1)
+
+  var left = List<Pipe>(), wanted: Int = count
+  for at, joint in joints {
+    invariant left + without_top(joints[at..], kind, wanted) == without_top(joints, kind, count)
+    invariant wanted == max(0, count - joints[..at].count_of(kind))
+      and left.size == at - (count - wanted)
+    invariant every other: Pipe {
+      left.count_of(other)
+        == joints[..at].count_of(other) - if other == kind { count - wanted } else { 0 }
+    }
+
+    if wanted > 0 and joint == kind { wanted -= 1 } else { left.push(joint) }
+  }
+
+  left
+}
+
 // The joints that are left once each of `others` has taken away the first of its kind.
 pub fn left_over(joints: [Pipe], others: [Pipe]) -> List<Pipe> {
   claim every kind: Pipe {
     result.count_of(kind) == max(0, joints.count_of(kind) - others.count_of(kind))
   }
 
-  claim if others.first() is some(kind) and others.all(other => other == kind) {
-    result == without_top(joints, kind, others.size)
-  }
-
   var left = joints.list()
-  for done, other in others {
-    // While they're all of one kind, each takes the next one down.
-    invariant if others.first() is some(kind) and others.all(it => it == kind) {
-      left == without_top(joints, kind, done)
-    }
-
-    proof the_first_is_nearest_the_top(left, other)
-    proof one_more_from_the_top(joints, other, done)
+  for other in others {
     if left.find(other) is some(at) { _ = left.remove(at) }
   }
 

@@ -1,7 +1,7 @@
 // What a service note says, and what that does to a string of pipe.
 import cost
 import time { Date }
-import ./pipe { Feet, JointCount, left_over, Pipe, without_bottom, without_top }
+import ./pipe { Feet, JointCount, Pipe, pulled_from_top, without_bottom, without_top }
 
 pub const most_lines = 20
 
@@ -115,13 +115,17 @@ fn Outcome.apply(edit self, change: Change) {
   // A line takes a few passes over the string, however many joints it names.
   claim cost.steps() <= 50 * ((old @joints).size + (old @not_found).size + change.line.count)
 
-  named = change.line.joints()
-  proof pipe.the_bottom_is_the_top_upside_down(@joints, change.line.pipe, change.line.count)
-  if change.action is :removed { @not_found += left_over(named, @joints) }
+  Line { count, pipe: kind } = change.line
+  proof pipe.the_bottom_is_the_top_upside_down(@joints, kind, count)
+  before = @joints.size
   @joints = match (change.action, change.end) {
-    (:added, :top) => named + @joints
-    (:added, :bottom) => @joints + named
-    (:removed, :top) => left_over(@joints, named)
-    (:removed, :bottom) => left_over(@joints.reversed(), named).reversed()
+    (:added, :top) => change.line.joints() + @joints
+    (:added, :bottom) => @joints + change.line.joints()
+    (:removed, :top) => pulled_from_top(@joints, kind, count)
+    (:removed, :bottom) => pulled_from_top(@joints.reversed(), kind, count).reversed()
+  }
+
+  if change.action is :removed {
+    @not_found += List.filled(count - (before - @joints.size), kind)
   }
 }
