@@ -9,12 +9,23 @@ The brief is silent on these, so each has an answer for now.
 - **What if a note removes pipe that the history doesn't have?** It's accepted, since the note that
   added the pipe may not have been entered yet. It takes out what matches, and is flagged.
 - **Is a well empty before its first note?** Yes. So a first count is flagged if there are earlier
-  changes and they don't add up to it, and isn't if nothing about pipe comes before it.
+  changes and they don't add up to it, and isn't if nothing about pipe comes before it. So
+  too, an old well whose only note adds two joints shows 42 ft, and one whose only note removes some
+  shows 0 ft. The other choice is to say "not known" until there's a full count.
 - **Who may correct a note?** Any repairer, and not just its author.
+- **Can an explanation be corrected or taken back?** No, so one that's put on the wrong flag leaves
+  that well "In order". The other choice is to give explanations versions, as notes have.
+- **May a repairer shut an owner out?** Yes, by disabling them or withdrawing their invitation. Only
+  a manager can undo that. Read strictly, rule 7 would leave both to a manager.
+- **Is there a limit on a well's pipe?** No, since notes can arrive in any order. A repairer who
+  added a million joints, in 250 notes, would slow the crew's list of wells by seconds until they
+  were struck out.
 - **What is "someone else's name"?** One that another account has now, or has ever signed with,
   going by its letters and digits without case or accents. Names that only look alike, such as
-  "Ray 0rtiz" and "Ray Ortiz", still count as two. Showing the writer's email address would settle
-  that, but owners aren't shown addresses.
+  "Ray 0rtiz" and "Ray Ortiz", or "Tom" with an Armenian o, still count as two. Showing the writer's
+  email address would settle that, but owners aren't shown addresses.
+- **May anyone create an account?** Yes. They see nothing, but they're listed under People, and the
+  crew can't take a name that they have. share/joining.stet can require an invitation instead.
 
 ## Who may do what
 | Person | May |

@@ -27,8 +27,8 @@ claim never uses private_rows.Private.read_for_index except [
   state.Explainers.add_keys,
 ]
 
-// `State.rules` doesn't see accounts. These two changes to one can let it see more wells, so each
-// function that's listed claims who may make them.
+// These are the two changes to an account that can let it see more wells. `State.rules` doesn't
+// cover them, so each function that's listed claims who may make them.
 claim never uses members.enable except [people.set_disabled]
 claim never uses members.set_role except [people.set_role, people.Invitation.save]
 
