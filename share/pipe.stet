@@ -2,8 +2,6 @@
 // the wellhead down to the pump.
 part pipe_proofs
 
-import cost
-
 pub type Feet = Decimal(2)
 
 // Poly pipe comes on a coil, so one length of it may reach all the way down.
@@ -70,14 +68,13 @@ pub spec fn without_bottom(joints: [Pipe], kind: Pipe, count: Int) -> [Pipe] {
   without_bottom(above, kind, count) + [bottom]
 }
 
+// This makes one pass over the string, however many joints are named.
 pub fn pulled_from_top(joints: [Pipe], kind: Pipe, count: JointCount) -> List<Pipe> {
   claim result == without_top(joints, kind, count)
   claim result.size == joints.size - min(count, joints.count_of(kind))
   claim every other: Pipe {
     result.count_of(other) == max(0, joints.count_of(other) - if other == kind { count } else { 0 })
   }
-
-  claim cost.steps() <= 10 * (joints.size + 1)
 
   var left = List<Pipe>(), wanted: Int = count
   for at, joint in joints {

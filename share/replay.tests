@@ -1,6 +1,6 @@
 import ./flags { Difference }
 import ./pipe { pup, pvc, Run, steel }
-import ./report { added, changed, counted, removed }
+import ./report { added, changed, counted, End, removed }
 
 // Replays reports that were entered in this order.
 fn entered(reports: [Report]) -> Replay {
@@ -42,11 +42,18 @@ test "of two counts that tie, the one that was entered last stands" {
 }
 
 // Every list of wells replays every note, so one slow well would hold up the whole crew.
-test "the largest notes are replayed within a test's limits, even if their pipe isn't there" {
+test "the largest notes are replayed within a test's limits, wherever their pipe is" {
+  (near, far) = each((End.top, End.bottom), (End.bottom, End.top))
+  is_there = each(false, true)
   adding = changed("2020-01-01", List.filled(report.most_lines, added(200, steel)))
-  removing = changed("2021-01-01", List.filled(report.most_lines, removed(200, pvc, :bottom)))
+  pair = [
+    if is_there { added(200, pvc, far) } else { removed(200, pvc, near) },
+    removed(200, pvc, near),
+  ]
+  removing = changed("2021-01-01", List.filled_by(report.most_lines, i => pair[i % 2]))
   well = entered(List.filled(10, adding) + List.filled(80, removing))
-  expect well.joints.size == 40_000 and well.steps.count(step => step.flag is not none) == 80
+  expect well.joints.size == 40_000
+  expect well.steps.count(step => step.flag is not none) == if is_there { 0 } else { 80 }
 }
 
 // ## Flags

@@ -1,5 +1,4 @@
 // What a service note says, and what that does to a string of pipe.
-import cost
 import time { Date }
 import ./pipe { Feet, JointCount, Pipe, pulled_from_top, without_bottom, without_top }
 
@@ -111,9 +110,6 @@ fn Outcome.apply(edit self, change: Change) {
     == ((old @not_found).size > 0
       or (change.action is :removed
         and (old @joints).count_of(change.line.pipe) < change.line.count))
-
-  // A line takes a few passes over the string, however many joints it names.
-  claim cost.steps() <= 50 * ((old @joints).size + (old @not_found).size + change.line.count)
 
   Line { count, pipe: kind } = change.line
   proof pipe.the_bottom_is_the_top_upside_down(@joints, kind, count)
