@@ -3,29 +3,14 @@
 ## Open questions
 The brief is silent on these, so each has an answer for now.
 
-- **Is a full count of what came out, or of what went back in?** The repairer says which. On one
-  date, a count of what came out applies first, then the changes, and then a count of what went
-  back in. Notes that still tie apply in the order that they were first entered.
-- **What if a note removes pipe that the history doesn't have?** It's accepted, since the note that
-  added the pipe may not have been entered yet. It takes out what matches, and is flagged.
 - **Is a well empty before its first note?** Yes. So a first count is flagged if there are earlier
   changes and they don't add up to it, and isn't if nothing about pipe comes before it. So
   too, an old well whose only note adds two joints shows 42 ft, and one whose only note removes some
   shows 0 ft. The other choice is to say "not known" until there's a full count.
-- **Who may correct a note?** Any repairer, and not just its author.
 - **Can an explanation be corrected or taken back?** No, so one that's put on the wrong flag leaves
   that well "In order". The other choice is to give explanations versions, as notes have.
 - **May a repairer shut an owner out?** Yes, by disabling them or withdrawing their invitation. Only
   a manager can undo that. Read strictly, rule 7 would leave both to a manager.
-- **Is there a limit on a well's pipe?** No, since notes can arrive in any order. A repairer who
-  added a million joints, in 250 notes, would slow the crew's list of wells by seconds until they
-  were struck out.
-- **What is "someone else's name"?** One that another account has now, or has ever signed with,
-  going by its letters and digits without case or accents. Names that only look alike, such as
-  "Ray 0rtiz" and "Ray Ortiz", or "Tom" with an Armenian o, still count as two. Showing the writer's
-  email address would settle that, but owners aren't shown addresses.
-- **May anyone create an account?** Yes. They see nothing, but they're listed under People, and the
-  crew can't take a name that they have. share/joining.stet can require an invitation instead.
 
 ## Who may do what
 | Person | May |
@@ -49,22 +34,34 @@ The brief is silent on these, so each has an answer for now.
 ## Other rules that a user would notice
 - The pump's depth is the length of all the pipe, from the wellhead to the top of the pump. It's
   "not known" until some note speaks of pipe.
+- The repairer says whether a full count is of what came out or of what went back in. On one date, a
+  count of what came out applies first, then the changes, and then a count of what went back in.
+  Notes that still tie apply in the order that they were first entered.
 - Joints are of one kind if their length, size and material all match. Pipe is added at the top or
   the bottom, and a removal takes the matching joints nearest the end that it names.
+- A note that removes pipe that the history doesn't have is accepted, since the note that added the
+  pipe may not have been entered yet. It takes out what matches, and is flagged.
 - A count is compared with the history by how many joints of each kind it has, and not their order.
 - A repairer may explain a flag. It stays on the note but no longer needs checking, unless a later
   entry changes what's amiss. The explanation stays readable either way.
+- Any repairer may correct a note, and not just its author.
 - A note that's struck out stays readable and doesn't count. Correcting it puts it back.
 - The pump and the water level that are shown are those of the latest work that noted them. A well's
   screen warns if the pump isn't under that water, or is below the drilled depth.
 - The page refuses a date after the device's today. The server refuses one that hasn't begun in any
   time zone.
-- A note has up to 20 lines, of up to 200 joints each. Lengths are in feet, to two decimals.
+- A note has up to 20 lines, of up to 200 joints each. Lengths are in feet, to two decimals. A
+  well's pipe has no limit.
 - Ranches have different names, and so do the wells on one ranch. Case, extra spaces, hidden
   characters and the style of an apostrophe or a dash don't make a name different. If two are alike
   already, one has to be renamed before either can be edited. Neither can be deleted.
 - Whoever owns a ranch now sees its wells' whole history, remarks included.
-- Anyone can change their own name. A note keeps the name that it was signed with.
+- Anyone may create an account. They see nothing, but they're listed under People, and the crew
+  can't take a name that they have.
+- Anyone can change their own name. A note keeps the name that it was signed with, and doesn't show
+  its writer's address.
+- "Someone else's name" is one that another account has now, or has ever signed with, going by its
+  letters and digits without case or accents. Names that only look alike count as two.
 - Nobody on the crew can take someone else's name, or be invited or promoted to the crew with one.
   Nor can their name have hidden characters, or mix Latin, Cyrillic and Greek letters. An owner may
   have any name, since they sign nothing.
