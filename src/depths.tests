@@ -1,0 +1,98 @@
+// These scenes read the pump's depth wherever it's given, before and after a full count.
+import calls { Edit, Seen }
+import test_tabs { css }
+import server/scenarios
+import ../share/pipe { steel }
+import ../share/places { WellDetails }
+import ../share/report { added, changed, counted, removed, Report }
+import ./helpers { add_note, house_well }
+import ./main { play }
+import ./notes
+import ./wells
+
+with scenarios, test_tabs
+
+const more_pipe = "There may be more pipe than the notes show. A full count will settle it."
+
+fn lowered(date: Str) -> Report {
+  Report { ..changed(date, [added(2, steel)]), water_level: 120.0 }
+}
+
+test "a well that has never been counted gives the least that its depth can be" {
+  play(() => {
+    (ray, ann, well) = house_well()
+    add_note(ray, well, lowered("2020-01-01"))
+    tab = ann.open_tab("/")
+    expect tab.texts(css("tbody td"))[2] == "at least 42 ft"
+    tab.click("House")
+    expect tab.texts(css(".stats dd"))[..2] == ["at least 42 ft", "on at least 2 joints"]
+    expect tab.texts(css(".run text, .pump-depth, .depth-after"))
+      == ["2 × 21 ft", "1¼ in galvanized", "Pump at least 42 ft", "at least 42 ft"]
+    expect tab.is_visible(more_pipe) and tab.count(css(".alert")) == 0
+
+    drilled = WellDetails { name: "House", drilled_depth: 40.0 }
+    _ = ray.send(Server.wells.update(well, Edit.of(WellDetails { name: "House" }, drilled)))
+    tab.reload()
+    expect tab.texts(css(".alert"))
+      == ["The notes put the pump below the bottom of the well, which was drilled to 40 ft."]
+
+    form = ray.open_tab("/wells/{well}/new-note")
+    form.type("Date of the work", "2020-06-01")
+    form.type("Joints, line 1", "1")
+    expect form.texts(css(".effect, .pump-depth"))
+      == ["Today's depth goes from at least 42 ft to at least 63 ft.", "Pump at least 63 ft"]
+  })
+}
+
+test "a well whose only note removes pipe has a depth that's not known, and no pump is drawn" {
+  play(() => {
+    (ray, ann, well) = house_well()
+    add_note(ray, well, changed("2020-01-01", [removed(1, steel)]))
+    tab = ann.open_tab("/")
+    expect tab.texts(css("tbody td"))[2] == "Not known"
+    tab.click("House")
+    expect tab.texts(css(".stats dd")) == ["Not known", "Never", "Not known"]
+    expect tab.texts(css(".depth-after")) == ["Not known"]
+    expect tab.is_visible("Pump depth not known") and tab.count(css(".pump")) == 0
+    expect tab.texts(css(".flag p")) == [
+      "This removes pipe that the earlier notes don't have.",
+      "Not taken off the depth: 1 × 21 ft of 1¼ in galvanized",
+    ]
+  })
+}
+
+test "a count of no pipe makes a later depth exact" {
+  play(() => {
+    (ray, ann, well) = house_well()
+    add_note(ray, well, counted("2020-01-01", []))
+    add_note(ray, well, lowered("2020-02-01"))
+    tab = ann.open_tab("/wells/{well}")
+    expect tab.texts(css(".depth, .pump-depth, .depth-after"))
+      == ["42 ft", "Pump at 42 ft", "42 ft", "0 ft"]
+    expect tab.texts(css(".alert"))
+      == ["The pump isn't under the last water level that was measured."]
+    expect not tab.is_visible(more_pipe)
+  })
+}
+
+test "a count settles the depth from then on, and only while it stands" {
+  play(() => {
+    (ray, _, well) = house_well()
+    add_note(ray, well, changed("2020-01-01", [added(2, steel)]))
+    add_note(ray, well, counted("2021-06-01", [(16, steel)]))
+    tab = ray.open_tab("/wells/{well}")
+    expect tab.texts(css(".depth, .depth-after")) == ["336 ft", "336 ft", "at least 42 ft"]
+    expect tab.is_visible("Extra: 14 × 21 ft of 1¼ in galvanized")
+    tab.click("Draw the string after note 1: at least 42 ft")
+    expect tab.texts(css(".depth, .pump-depth")) == ["336 ft", "Pump at least 42 ft"]
+
+    ray.send(Server.notes.strike_out(well, 2, Seen.of(1), "Wrong well"))
+    tab.reload()
+    expect tab.texts(css(".depth")) == ["at least 42 ft"]
+    tab.click("Put back note 2")
+    tab.type("Why is it being corrected?", "It was this well")
+    expect tab.texts(css(".effect")) == ["Today's depth goes from at least 42 ft to 336 ft."]
+    tab.click("Save correction")
+    expect tab.texts(css(".depth")) == ["336 ft"]
+  })
+}
