@@ -96,3 +96,73 @@ test "a count settles the depth from then on, and only while it stands" {
     expect tab.texts(css(".depth")) == ["336 ft"]
   })
 }
+
+type Job = add | remove | count | count_nothing | visit
+
+fn Job.on(self, year: Int) -> Report {
+  date = "{year}-01-01"
+  match self {
+    :add => lowered(date)
+    :remove => changed(date, [removed(2, steel)])
+    :count => counted(date, [(4, steel)])
+    :count_nothing => counted(date, [])
+    :visit => Report { date: report.day(date), work: :visit }
+  }
+}
+
+// What someone who had read just these notes would know.
+data Tally { feet: Int = 0, is_counted: Bool = false }
+
+fn Tally.after(self, job: Job) -> Tally {
+  match job {
+    :add => Tally { ..self, feet: @feet + 42 }
+    :remove => Tally { ..self, feet: max(0, @feet - 42) }
+    :count => Tally { feet: 84, is_counted: true }
+    :count_nothing => Tally { feet: 0, is_counted: true }
+    :visit => self
+  }
+}
+
+fn Tally.words(self) -> Text {
+  if @is_counted { return "{@feet} ft" }
+  if @feet > 0 { "at least {@feet} ft" } else { "Not known" }
+}
+
+// This reads the whole screen, so it also covers a place that's added later.
+fn Tally.is_overstated(self, screen: Str) -> Bool {
+  not @is_counted and @feet > 0 and screen.count("{@feet} ft") > screen.count(@words())
+}
+
+type Jobs = List<Job> where it.size <= 4
+
+test "no screen gives a depth as exact unless a full count stands behind it" (jobs: Jobs) {
+  set_time_limit(3m)
+  play(() => {
+    (ray, _, well) = house_well()
+    add_note(ray, well, counted("2000-01-01", [(9, steel)]))
+    ray.send(Server.notes.strike_out(well, 1, Seen.of(1), "Wrong well"))
+    for i, job in reverse jobs { add_note(ray, well, job.on(2010 + i)) }
+
+    var today = Tally {}, after_each = List<Text>()
+    for job in jobs {
+      today = today.after(job)
+      if job is not :visit { after_each.insert(0, today.words()) }
+    }
+
+    tab = ray.open_tab("/")
+    expect tab.texts(css("tbody td"))[2] == today.words()
+    tab.click("House")
+    expect tab.texts(css(".depth, .depth-after")) == [today.words()] + after_each
+    expect tab.count(css(".pump")) == if today.feet > 0 { 1 } else { 0 }
+    expect tab.is_visible(more_pipe) == not today.is_counted
+    is_dry = today.is_counted and jobs.has(:add) and 0 < today.feet <= 120
+    expect tab.count(css(".alert")) == if is_dry { 1 } else { 0 }
+    expect not today.is_overstated(tab.screen())
+
+    tab.click("New note")
+    tab.type("Joints, line 1", "2")
+    next = today.after(:add)
+    expect tab.has_text(css(".effect"), "{next.words()}.")
+    expect not today.is_overstated(tab.screen()) and not next.is_overstated(tab.screen())
+  })
+}
