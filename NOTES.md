@@ -3,10 +3,6 @@
 ## Open questions
 The brief is silent on these, so each has an answer for now.
 
-- **Is a well empty before its first note?** Yes. So a first count is flagged if there are earlier
-  changes and they don't add up to it, and isn't if nothing about pipe comes before it. So
-  too, an old well whose only note adds two joints shows 42 ft, and one whose only note removes some
-  shows 0 ft. The other choice is to say "not known" until there's a full count.
 - **Can an explanation be corrected or taken back?** No, so one that's put on the wrong flag leaves
   that well "In order". The other choice is to give explanations versions, as notes have.
 - **May a repairer shut an owner out?** Yes, by disabling them or withdrawing their invitation. Only
@@ -30,10 +26,16 @@ The brief is silent on these, so each has an answer for now.
 6. Only the crew changes the records, and nobody writes in someone else's name.
 7. Only a manager decides who sees a well.
 8. No note is dated in the future.
+9. A depth is given as exact only when a full count stands behind it.
 
 ## Other rules that a user would notice
-- The pump's depth is the length of all the pipe, from the wellhead to the top of the pump. It's
-  "not known" until some note speaks of pipe.
+- The pump's depth is the length of all the pipe, from the wellhead to the top of the pump.
+- Until a full count applies, the notes' sum is only the least that the depth can be. It's given as
+  "at least 42 ft", or if it's 0 as "not known", with no pump drawn. The drawing doesn't say where
+  each run ends, and the well's screen says that there may be more pipe. A count that's struck out
+  settles nothing. The list sorts by the sum either way.
+- A first count is flagged if there are earlier changes and they don't add up to it, and isn't if
+  nothing about pipe comes before it.
 - The repairer says whether a full count is of what came out or of what went back in. On one date, a
   count of what came out applies first, then the changes, and then a count of what went back in.
   Notes that still tie apply in the order that they were first entered.
@@ -47,7 +49,7 @@ The brief is silent on these, so each has an answer for now.
 - Any repairer may correct a note, and not just its author.
 - A note that's struck out stays readable and doesn't count. Correcting it puts it back.
 - The pump and the water level that are shown are those of the latest work that noted them. A well's
-  screen warns if the pump isn't under that water, or is below the drilled depth.
+  screen warns if the pump is below the drilled depth, or if an exact depth isn't under that water.
 - The page refuses a date after the device's today. The server refuses one that hasn't begun in any
   time zone.
 - A note has up to 20 lines, of up to 200 joints each. Lengths are in feet, to two decimals. A

@@ -2,7 +2,8 @@
 import time { Date }
 import ./pipe { Feet, Pipe }
 import ./replay {
-  in_work_order, is_about_pipe, is_right_step, Note, speaks_of_pipe, Step, string_after,
+  has_full_count, in_work_order, is_about_pipe, is_right_step, Note, PumpDepth, speaks_of_pipe,
+  Step, string_after,
 }
 
 pub data WaterLevel { depth: Feet, date: Date }
@@ -12,7 +13,7 @@ pub data WaterLevel { depth: Feet, date: Date }
 pub data Condition {
   joints: List<Pipe>,
   steps: List<Step>,
-  depth: Feet?,
+  depth: PumpDepth?,
   last_counted: Date? = none,
   last_work: Date? = none,
   pump: Text = "",
@@ -23,16 +24,25 @@ pub fn Condition.after(notes: [Note]) -> Condition {
   spec in_order = in_work_order(notes)
   claim result.joints == string_after(in_order)
   claim match result.depth {
-    some(depth) => speaks_of_pipe(notes) and depth.units == result.joints.sum(it => it.length.units)
+    some(depth) =>
+      speaks_of_pipe(notes) and depth.sum.units == result.joints.sum(it => it.length.units)
     none => not speaks_of_pipe(notes)
   }
+
+  claim (result.depth?.is_exact == true) == has_full_count(notes)
 
   claim result.steps.size == in_order.size
     and every i in 0..in_order.size { is_right_step(result.steps[i], in_order, i) }
   claim is_latest_count(result.last_counted, notes)
 
   replayed = replay.replay(notes)
-  depth: Feet? = if notes.any(is_about_pipe) { replayed.depth() } else { none }
+  is_exact = notes.any(note => note.report.work is :count(_))
+  depth: PumpDepth? = if notes.any(is_about_pipe) {
+    PumpDepth { sum: replayed.depth(), is_exact }
+  } else {
+    none
+  }
+
   var found = Condition { joints: replayed.joints, steps: replayed.steps, depth }
   for at, note in in_work_order(notes) {
     invariant is_latest_count(found.last_counted, in_order[..at])

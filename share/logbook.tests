@@ -3,6 +3,7 @@
 import ./condition { Condition, WaterLevel }
 import ./flags { Difference }
 import ./pipe { Feet, Pipe, pvc, Run, steel }
+import ./replay { PumpDepth }
 import ./report { Action, Change, Count, day, End, Line, Taken, Work }
 
 // Each of the others differs from `steel` in just one way. They're in the order that flags list.
@@ -98,17 +99,18 @@ fn do_job(edit well: Condition, number: Int, job: Job) {
 
   var flag: Flag? = none
   if not not_found.is_empty() { flag = :not_found(surplus(not_found, [])) }
-  if job.counted is not none and well.depth is some(expected) {
+  if job.counted is not none and well.depth?.sum is some(expected) {
     (missing, extra) = (surplus(had, well.joints), surplus(well.joints, had))
     if missing.size + extra.size > 0 {
       flag = :count_differs(Difference { expected, missing, extra })
     }
   }
 
-  well.steps.push(Step { number, depth: depth_of(well.joints), flag })
-  well.last_work = date
-  if job.counted is not none or job.rows.size > 0 { well.depth = depth_of(well.joints) }
   if job.counted is not none { well.last_counted = date }
+  depth = PumpDepth { sum: depth_of(well.joints), is_exact: well.last_counted is not none }
+  well.steps.push(Step { number, depth, flag })
+  well.last_work = date
+  if job.counted is not none or job.rows.size > 0 { well.depth = depth }
   if job.pump is some(model) { well.pump = "Model {model}" }
   if job.water is some(level) { well.water = WaterLevel { depth: Feet.units(level), date } }
 }

@@ -9,8 +9,12 @@ import ./report { after_work, listed_in, removes_too_much, Report, Work }
 // A well's notes are numbered in the order that they were first entered.
 pub data Note { key number: Int, report: Report }
 
+// `sum` is what the notes add up to. Until a full count applies, there may be pipe that they don't
+// mention, so it's only the least that the depth can be.
+pub data PumpDepth { sum: Feet, is_exact: Bool }
+
 // Where a note left the pump, and how it disagrees with the notes before it.
-pub data Step { key number: Int, depth: Feet, flag: Flag? }
+pub data Step { key number: Int, depth: PumpDepth, flag: Flag? }
 
 // The string as it hangs now, and a step for each note, in the order that they applied.
 pub data Replay { joints: List<Pipe> = [], steps: List<Step> = [] }
@@ -68,6 +72,10 @@ pub spec fn speaks_of_pipe(notes: [Note]) -> Bool {
   any note in notes { note.report.work is :count(_) | :changes(_) }
 }
 
+pub spec fn has_full_count(notes: [Note]) -> Bool {
+  any note in notes { note.report.work is :count(_) }
+}
+
 // A count is flagged just when earlier notes speak of pipe, and don't add up to the same joints. A
 // change is flagged just when it removes pipe that they don't have.
 pub spec fn deserves_flag(work: Work, earlier: [Note]) -> Bool {
@@ -82,7 +90,8 @@ pub spec fn deserves_flag(work: Work, earlier: [Note]) -> Bool {
 // Whether this step has the right number, depth and flag for the note at that place in the order.
 pub spec fn is_right_step(step: Step, ordered: [Note], at: Int) -> Bool {
   step.number == ordered[at].number
-    and step.depth.units == string_after(ordered[..at + 1]).sum(joint => joint.length.units)
+    and step.depth.sum.units == string_after(ordered[..at + 1]).sum(joint => joint.length.units)
+    and step.depth.is_exact == has_full_count(ordered[..at + 1])
     and (step.flag is not none) == deserves_flag(ordered[at].report.work, ordered[..at])
 }
 
@@ -94,10 +103,11 @@ pub fn replay(notes: [Note]) -> Replay {
   claim every i in 0..in_order.size { is_right_step(result.steps[i], in_order, i) }
 
   ordered = in_work_order(notes)
-  var so_far = Replay {}
+  var so_far = Replay {}, is_exact = false
   for at, note in ordered {
     invariant so_far.joints == string_after(ordered[..at]) and so_far.steps.size == at
     invariant every i in 0..at { is_right_step(so_far.steps[i], ordered, i) }
+    invariant is_exact == has_full_count(ordered[..at])
 
     outcome = note.report.work.applied_to(so_far.joints)
     flag = if note.report.work is :count(_) and ordered[..at].any(is_about_pipe) {
@@ -107,7 +117,9 @@ pub fn replay(notes: [Note]) -> Replay {
     }
 
     so_far.joints = outcome.joints
-    so_far.steps.push(Step { number: note.number, depth: so_far.depth(), flag })
+    if note.report.work is :count(_) { is_exact = true }
+    depth = PumpDepth { sum: so_far.depth(), is_exact }
+    so_far.steps.push(Step { number: note.number, depth, flag })
   }
 
   so_far

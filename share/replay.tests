@@ -18,7 +18,7 @@ test "the order of entry makes no difference to notes of different dates" {
   order = each([0, 1, 2], [0, 2, 1], [1, 0, 2], [1, 2, 0], [2, 0, 1], [2, 1, 0])
   well = entered(order.map(i => reports[i]))
   expect well.joints == [pup, steel, steel, pvc]
-  expect well.steps.map(step => step.depth) == [63.0, 82.0, 72.5]
+  expect well.steps.map(step => step.depth.sum) == [63.0, 82.0, 72.5]
 }
 
 test "a note dated before the latest count leaves the depth, and one dated after it doesn't" {
@@ -67,7 +67,8 @@ test "a flag says what's missing and what's extra" {
   well = entered([counted("2020-05-05", [(1, steel), (3, pvc)]), history])
   (missing, extra) = (Run { count: 3, pipe: steel }, Run { count: 2, pipe: pvc })
   difference = Difference { expected: 104.0, missing: [missing], extra: [extra] }
-  expect well.steps[1] == Step { number: 1, depth: 81.0, flag: :count_differs(difference) }
+  depth = PumpDepth { sum: 81.0, is_exact: true }
+  expect well.steps[1] == Step { number: 1, depth, flag: :count_differs(difference) }
 }
 
 test "other pipe is flagged even at the same depth, but the same pipe in another order isn't" {
@@ -125,5 +126,5 @@ test "depths and flags match a tally that's kept day by day" (jobs: List<(Few, J
   }
 
   well = entered(jobs.map(((day, job)) => report_of(day, job)))
-  expect well.steps.map(step => (step.depth.units / 100, step.flag is not none)) == expected
+  expect well.steps.map(step => (step.depth.sum.units / 100, step.flag is not none)) == expected
 }

@@ -12,7 +12,7 @@
 fieldset[name=code] { display: contents }
 
 :root { --font-heading: "Rockwell", "Roboto Slab", "Bitter", Georgia, serif; --radius: 6px }
-main > .stats { margin-bottom: 1rem }
+main > :is(.stats, .caveat) { margin-bottom: 1rem }
 form > p, .ranches article > *, .note > *, .note > :is(header, footer) > *, .flag > p, .version > * { margin: 0 }
 hgroup, article { overflow-wrap: anywhere }
 .form-dialog { width: 30rem }

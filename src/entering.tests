@@ -114,7 +114,8 @@ test "pipe is added once, whatever the network does" {
     tab.set_network(each(:lost_request(1), :lost_reply(1), :repeat(5s)))
     tab.click("Save note")
     wait(45s)
-    expect tab.texts(css(".depth")) == ["42 ft"] and ray.send(Server.notes.list(well)).size == 1
+    expect tab.texts(css(".depth")) == ["at least 42 ft"]
+      and ray.send(Server.notes.list(well)).size == 1
   })
 }
 

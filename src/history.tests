@@ -22,7 +22,7 @@ test "notes are listed by work date, each with the depth that it left" {
       "The notes below come before the latest full count, so they don't change today's depth."
     expect tab.texts(css(".note h3, .cutoff"))
       == ["Jul 4, 2022", "May 5, 2020", cutoff, "Mar 1, 2012"]
-    expect tab.texts(css(".depth-after")) == ["178.5 ft", "210 ft", "210 ft"]
+    expect tab.texts(css(".depth-after")) == ["178.5 ft", "210 ft", "at least 210 ft"]
     expect tab.texts(css("#note-2 li")) == [
       "Removed 2 × 21 ft of 1¼ in galvanized from the bottom",
       "Added 1 × 10.5 ft of 1¼ in galvanized at the top",

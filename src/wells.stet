@@ -5,8 +5,8 @@ import server/backend { Tx, User }
 import server/private_rows { Private }
 import ../share/condition { Condition }
 import ../share/logbook
-import ../share/pipe { Feet }
 import ../share/places { RanchDetails, WellDetails }
+import ../share/replay { PumpDepth }
 import ./access { OpenWell }
 import ./names { place_key }
 import ./notes
@@ -26,7 +26,7 @@ pub data ListedWell {
   name: Text,
   ranch_id: Text,
   ranch: Text,
-  depth: Feet?,
+  depth: PumpDepth?,
   last_counted: Date?,
   last_work: Date?,
   open_flags: Int,

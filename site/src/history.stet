@@ -5,10 +5,10 @@ import locale
 import ../../share/flags { Flag }
 import ../../share/logbook { Entry, Explanation, Version }
 import ../../share/pipe { Feet }
-import ../../share/replay { applies_before, Step }
+import ../../share/replay { applies_before, PumpDepth, Step }
 import ./note_dialogs { ExplainFlag, StrikeOut }
 import ./report_text { FlagText, ReportText }
-import ./wording { feet, title_of }
+import ./wording { depth_in_words, title_of }
 
 pub view History(well_id: Str, may_write: Bool, entries: [Entry], steps: [Step], on.draw: Int) {
   live listed = latest_first(entries)
@@ -58,14 +58,7 @@ view NoteCard(well_id: Str, may_write: Bool, entry: Entry, step: Step?, on.draw)
       <span class="badge" class.primary={@report.work is :count(_)}>{title_of(@report.work)}</span>
       if step is some(applied) {
         if @report.work is not :visit {
-          <button
-            class="small depth-after"
-            aria-label="Draw the {feet(applied.depth)} after note {entry.number}"
-            data-tip="Draw the string as this note left it"
-            on.click={on.draw()}
-          >
-            <Icon name={icons.arrow_down_to_line}/>{feet(applied.depth)}
-          </button>
+          <DepthAfter number={entry.number} depth={applied.depth} on.draw={on.draw()}/>
         }
       } else {
         <span class="badge danger">"Struck out"</span>
@@ -78,7 +71,7 @@ view NoteCard(well_id: Str, may_write: Bool, entry: Entry, step: Step?, on.draw)
         may_write={may_write}
         entry={entry}
         flag={flag}
-        depth={applied.depth}
+        depth={applied.depth.sum}
       />
     }
     for i, explanation in entry.explanations if explanation.flag != step?.flag key i {
@@ -90,6 +83,24 @@ view NoteCard(well_id: Str, may_write: Bool, entry: Entry, step: Step?, on.draw)
     </footer>
     if not entry.earlier.is_empty() { <EarlierVersions versions={entry.earlier}/> }
   </article>
+}
+
+view DepthAfter(number: Int, depth: PumpDepth, on.draw) {
+  words = depth_in_words(depth) else "Not known"
+  label = if depth.is_exact {
+    "Draw the {words} after note {number}"
+  } else {
+    "Draw the string after note {number}: {words}"
+  }
+
+  <button
+    class="small depth-after"
+    aria-label={label}
+    data-tip="Draw the string as this note left it"
+    on.click={on.draw()}
+  >
+    <Icon name={icons.arrow_down_to_line}/>{words}
+  </button>
 }
 
 view NoteFlag(well_id: Str, may_write: Bool, entry: Entry, flag: Flag, depth: Feet) {

@@ -4,7 +4,7 @@ import ../../share/pipe { Feet }
 import ../../share/replay { Note }
 import ./report_text { FlagText }
 import ./well_drawing { WellDrawing }
-import ./wording { feet }
+import ./wording { depth_in_words }
 
 // `typed` takes the place of any standing note with its number. It's none until it's complete.
 pub view NotePreview(standing: [Note], typed: Note?, drilled: Feet?) {
@@ -28,7 +28,7 @@ view Effects(note: Note, before: Condition, after: Condition) {
   <p class="effect" role="status">{effect_on_depth(note, before, after)}</p>
   if after.steps.first_where(step => step.number == note.number) is some(step)
       and step.flag is some(flag) {
-    <div class="flag"><FlagText flag={flag} depth={step.depth}/></div>
+    <div class="flag"><FlagText flag={flag} depth={step.depth.sum}/></div>
   }
 
   (were, will_be) = (others_flagged(before, note), others_flagged(after, note))
@@ -50,15 +50,12 @@ fn others_flagged(condition: Condition, note: Note) -> List<Int> {
 }
 
 fn effect_on_depth(note: Note, before: Condition, after: Condition) -> Text {
-  depth = after.depth else return "The pump's depth isn't known."
-  was = before.depth else return "Today's depth will be {feet(depth)}."
-  if depth != was {
-    return "Today's depth goes from {feet(was)} to {feet(depth)}."
-  }
-
+  depth = depth_in_words(after.depth) else return "The pump's depth is not known."
+  was = depth_in_words(before.depth) else return "Today's depth will be {depth}."
+  if depth != was { return "Today's depth goes from {was} to {depth}." }
   if after.last_counted is some(counted) and note.report.date < counted {
-    return "Today's depth stays {feet(depth)}, since there's a later full count."
+    return "Today's depth stays {depth}, since there's a later full count."
   }
 
-  "Today's depth stays {feet(depth)}."
+  "Today's depth stays {depth}."
 }

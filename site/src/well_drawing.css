@@ -17,4 +17,5 @@
 .leader { fill: none; stroke: #857a6c }
 text { fill: var(--foreground); font-size: 14px; font-weight: 600 }
 .faint { font-size: 12px; font-weight: 400; opacity: .85 }
-.pump-depth { font-size: 16px; font-weight: 700 }
+.pump-depth { font-weight: 700 }
+.pump-depth.exact { font-size: 16px }

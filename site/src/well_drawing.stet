@@ -2,13 +2,14 @@
 import ../../share/condition { Condition }
 import ../../share/pipe { Feet }
 import ./well_plan { ground, Label, PlacedJoint, Scale }
-import ./wording { feet, kind_of }
+import ./wording { depth_in_words, feet, kind_of }
 
 // The pipe hangs along this line.
 const center = 104.0
 
 pub view WellDrawing(condition: Condition, drilled: Feet?) {
-  live depth: Feet = condition.depth else 0.0
+  live depth: Feet = condition.depth?.sum else 0.0
+  live is_exact = condition.depth?.is_exact == true
   live scale = Scale.to_fit([@depth, drilled else 0.0, condition.water?.depth else 0.0])
   live labels = @scale.labels(condition.joints)
   live height = well_plan.height_for(@labels)
@@ -34,16 +35,18 @@ pub view WellDrawing(condition: Condition, drilled: Feet?) {
         <text class="faint" x="62" y={@scale.y(tick) + 4.0} text-anchor="end">{feet(tick)}</text>
       }
     }
-    if condition.joints.is_empty() {
-      <text x="150" y="90">
-        if condition.depth is none { "No pipe is on record" } else { "Nothing is in the well" }
-      </text>
+    if depth_in_words(condition.depth) is not some(words) {
+      <text x="150" y="90">"Pump depth not known"</text>
+      <text class="faint" x="150" y="107">"No pipe is on record"</text>
+    } else if condition.joints.is_empty() {
+      <text x="150" y="90">"Nothing is in the well"</text>
     } else {
       <path class="outlet" d="M{center} {ground}V24q0 -6 6 -6h44"/>
       for i, joint in @scale.joints(condition.joints) key i { <Joint joint={joint}/> }
-      for i, label in @labels key i { <RunLabel label={label}/> }
+      for i, label in @labels key i { <RunLabel label={label} is_exact={@is_exact}/> }
       <Pump
-        depth={@depth}
+        depth={words}
+        is_exact={@is_exact}
         top={@scale.y(@depth)}
         label_y={well_plan.pump_label_y(@labels, @scale.y(@depth))}
       />
@@ -73,19 +76,23 @@ view Joint(joint: PlacedJoint) {
   />
 }
 
-view RunLabel(label: Label) {
+// Pipe that isn't on record could be above a run, so only a count says where one ends.
+view RunLabel(label: Label, is_exact: Bool) {
   <path class="leader" d="M118 {label.middle}H134L146 {label.y}"/>
   <g class="run">
     <text x="150" y={label.y - 2.0}>"{label.run.count} × {feet(label.run.pipe.length)}"</text>
     <text class="faint" x="150" y={label.y + 13.0}>
-      "{kind_of(label.run.pipe)}, to {feet(label.to)}"
+      {kind_of(label.run.pipe)}
+      if is_exact { ", to {feet(label.to)}" }
     </text>
   </g>
 }
 
-view Pump(depth: Feet, top: F64, label_y: F64) {
+view Pump(depth: Str, is_exact: Bool, top: F64, label_y: F64) {
   <rect class="pump" x="90" y={top} width="28" height="32" rx="6"/>
   <path class="intake" d="M95 {top + 13.0}h18m0 4h-18m0 4h18"/>
   <path class="leader" d="M119 {top + 16.0}H134L146 {label_y}"/>
-  <text class="pump-depth" x="150" y={label_y + 5.0}>"Pump at {feet(depth)}"</text>
+  <text class="pump-depth" class.exact={is_exact} x="150" y={label_y + 5.0}>
+    if is_exact { "Pump at {depth}" } else { "Pump {depth}" }
+  </text>
 }

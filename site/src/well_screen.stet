@@ -11,7 +11,7 @@ import ./history { History }
 import ./layout { Shell }
 import ./well_dialogs { EditWell, MoveWell }
 import ./well_drawing { WellDrawing }
-import ./wording { feet }
+import ./wording { depth_in_words, feet }
 
 view WellScreen(id: Text, edit after: Int? = none) at "/wells/{id}" in Shell {
   live well = await Server.wells.one(id)
@@ -89,12 +89,18 @@ view Heading(well: Well, rights: Rights) {
 }
 
 view Figures(today: Condition) {
+  live depth = depth_in_words(today.depth)
+  live is_exact = today.depth?.is_exact == true
+
   <dl class="stats">
     <div>
       <dt>"Pump depth today"</dt>
-      <dd class="depth">{today.depth.map(depth => feet(depth)) else "Not known"}</dd>
-      if today.depth is not none {
-        <dd>"on {today.joints.size.with_noun("joint", "joints")}"</dd>
+      <dd class="depth">{@depth else "Not known"}</dd>
+      if @depth is not none {
+        joints = today.joints.size.with_noun("joint", "joints")
+        <dd>
+          if @is_exact { "on {joints}" } else { "on at least {joints}" }
+        </dd>
       }
     </div>
     <div>
@@ -107,17 +113,23 @@ view Figures(today: Condition) {
       if today.water is some(water) { <dd>"measured {locale.date(water.date)}"</dd> }
     </div>
   </dl>
+  if not @is_exact {
+    <p class="muted caveat">"There may be more pipe than the notes show. A full count will settle it."</p>
+  }
 }
 
 view Warnings(well: Well, today: Condition) {
   depth = today.depth else return
 
-  if well.details.drilled_depth is some(drilled) and depth > drilled {
+  if well.details.drilled_depth is some(drilled) and depth.sum > drilled {
     <p class="alert danger">
       "The notes put the pump below the bottom of the well, which was drilled to {feet(drilled)}."
     </p>
   }
-  if today.water is some(water) and depth <= water.depth and not today.joints.is_empty() {
+  if today.water is some(water)
+      and depth.is_exact
+      and depth.sum <= water.depth
+      and not today.joints.is_empty() {
     <p class="alert danger">"The pump isn't under the last water level that was measured."</p>
   }
 }

@@ -9,7 +9,7 @@ import ../../src/account
 import ../../src/wells { ListedWell }
 import ./layout { Shell }
 import ./well_dialogs { NewWell }
-import ./wording { feet }
+import ./wording { depth_in_words }
 
 view WellsScreen() at "/" in Shell {
   live listed = await Server.wells.list()
@@ -63,11 +63,13 @@ fn Standing.of(well: ListedWell) -> Standing {
   if well.last_counted is none { :uncounted } else { :sound }
 }
 
+// The table sorts by `depth`, which is the notes' sum, and shows `shown_depth`.
 data Row {
   id: Text,
   name: Text,
   ranch: Text,
   depth: Feet?,
+  shown_depth: Text?,
   last_counted: Date?,
   last_work: Date?,
   standing: Standing,
@@ -77,7 +79,16 @@ Row is fields.Fields
 
 fn Row.of(well: ListedWell) -> Row {
   ListedWell { id, name, ranch, depth, last_counted, last_work, .. } = well
-  Row { id, name, ranch, depth, last_counted, last_work, standing: Standing.of(well) }
+  Row {
+    id,
+    name,
+    ranch,
+    depth: depth?.sum,
+    shown_depth: depth_in_words(depth),
+    last_counted,
+    last_work,
+    standing: Standing.of(well),
+  }
 }
 
 view WellTable(listed: [ListedWell]) {
@@ -98,8 +109,8 @@ view WellTable(listed: [ListedWell]) {
     view cell(row, field) {
       match field {
         "name" => <a class="row-link" href="/wells/{row.id}"><strong>{row.name}</strong></a>
-        "depth" => if row.depth is some(depth) {
-          <strong>{feet(depth)}</strong>
+        "depth" => if row.shown_depth is some(depth) {
+          <strong>{depth}</strong>
         } else {
           "Not known"
         }

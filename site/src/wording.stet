@@ -1,9 +1,17 @@
 // How lengths, pipe and accounts are written on the page.
 import locale
 import ../../share/pipe { Feet, Pipe, Run }
+import ../../share/replay { PumpDepth }
 import ../../share/report { Change, Work }
 
 pub fn feet(length: Feet) -> Text { "{locale.number(length)} ft" }
+
+// Returns none if the depth isn't known.
+pub fn depth_in_words(depth: PumpDepth?) -> Text? {
+  PumpDepth { sum, is_exact } = try depth
+  if is_exact { return feet(sum) }
+  if sum > 0.0 { "at least {feet(sum)}" } else { none }
+}
 
 pub fn kind_of(pipe: Pipe) -> Text { "{pipe.diameter.label} {pipe.material.label}" }
 
