@@ -5,6 +5,7 @@ import ./account { mailed_code, signed_in }
 import ./helpers { add_ranch, house_well, manager }
 import ./main { play }
 import ./people
+import ./ranches
 import ./reset
 import ./roles { Role }
 import ./wells
@@ -79,6 +80,43 @@ test "a repairer can disable an owner, but can't let one back in" with scenarios
 
     office.send(Server.people.set_disabled(ann_id, false))
     expect signed_in("ann").send(Server.wells.list()).size == 1
+  })
+}
+
+test "only a manager can disable an owner or withdraw an invitation" with scenarios, test_tabs {
+  play(() => {
+    ((ray, ann, _), office, since) = (house_well(), manager(), checkpoint())
+    office.send(Server.people.invite("bo", "bo@example.com", :owner))
+    link = mailed_code("bo", since)
+    disabling = Server.people.set_disabled(id_of(ray, "ann"), true)
+    expect ray.send(disabling) fails e and e.kind is :forbidden
+    expect ray.send(Server.people.withdraw(id_of(ray, "bo"))) fails e and e.kind is :forbidden
+    tab = ray.open_tab("/people")
+    expect tab.count(css("main li")) == 4 and tab.count(css("main li button")) == 0
+    expect ann.send(Server.wells.list()).size == 1
+    anonymous().send(Server.reset.set_password(link, "a-password"))
+    expect signed_in("bo").send(Server.account.my_name()) == "bo"
+
+    ray.send(Server.people.invite("cy", "cy@example.com", :owner))
+    desk = office.open_tab("/people")
+    desk.click("Disable ann@example.com")
+    desk.click("Delete cy@example.com")
+    expect ann.send(Server.wells.list()) fails e and e.kind is :signed_out
+    expect ray.send(Server.people.list()).map(it => it.name) == ["Admin", "ray", "ann", "bo"]
+  })
+}
+
+// Inviting someone again ends the link that they were sent.
+test "a repairer can't end a ranch's owner's link by inviting them again" with scenarios {
+  play(() => {
+    ((ray, _), office, since) = (invited("ray", :repairer), manager(), checkpoint())
+    inviting = Server.people.invite("bo", "bo@example.com", :owner)
+    ray.send(inviting)
+    link = mailed_code("bo", since)
+    office.send(Server.ranches.change_owners(add_ranch(ray, "Bar K"), [id_of(ray, "bo")], []))
+    reply = ray.post_call(inviting)
+    anonymous().send(Server.reset.set_password(link, "a-password"))
+    expect reply.status() == 403
   })
 }
 
