@@ -45,6 +45,12 @@ pub spec fn may_open(db: State, user: User, well_id: Str) -> Bool {
   db.wells.row(well_id) is some(stored) and is_let_in(db, user, stored.owner)
 }
 
+pub spec fn owns_a_ranch(db: State, user_id: Str) -> Bool {
+  any id: Text {
+    db.ranches.row(id) is some(saved) and saved.owner_ids.has(user_id)
+  }
+}
+
 // The ranches that the user may see, with their ids.
 pub fn ranches(db: State, user: User) -> List<(Text, Ranch)> {
   claim every (id, saved) in result { is_let_in(db, user, id) and db.ranches.row(id) == saved }

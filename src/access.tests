@@ -50,7 +50,7 @@ test "an owner can't tell that a neighbor has a well, or a note" with scenarios 
 // What a repairer may use comes after `except`, so that a route that's added later is refused too.
 const only_for_managers = """
   /_calls/ranches/change_owners /_calls/wells/move /_calls/people/* except /_calls/people/list
-  /_calls/people/invite /_calls/people/withdraw /_calls/people/set_disabled
+  /_calls/people/invite
   """
 
 const only_for_the_crew: List<Text> = [

@@ -11,6 +11,7 @@ import server/config
 import server/earlier_pages
 import server/http
 import server/members
+import server/password_reset
 import server/private_rows
 import server/saved_state
 import ./access
@@ -27,9 +28,13 @@ claim never uses private_rows.Private.read_for_index except [
   state.Explainers.add_keys,
 ]
 
-// These are the two changes to an account that can let it see more wells. `State.rules` doesn't
+// These are the changes to an account that can let it see wells, or stop it. `State.rules` doesn't
 // cover them, so each function that's listed claims who may make them.
 claim never uses members.enable except [people.set_disabled]
+claim never uses members.disable except [people.set_disabled]
+claim never uses members.withdraw_invitation except [people.withdraw]
+claim never uses members.remove_account except [people.withdraw]
+claim never uses password_reset.invite except [people.Invitation.save]
 claim never uses members.set_role except [people.set_role, people.Invitation.save]
 
 fn main() {

@@ -65,6 +65,9 @@ data Invitation { name: UserName, email: Text, role: Role }
 Invitation is backend.Change {
   fn save(self, staff: Staff, edit db: State, edit tx: Tx) {
     claim if succeeds and @role is not :owner { roles.is_manager((old tx).role) }
+    claim if succeeds and last password_reset.invite returned invited {
+      roles.is_manager((old tx).role) or not access.owns_a_ranch(old db, invited.id)
+    }
 
     if @role is not :owner { access.check_manager(tx) }
     member = password_reset.invite(edit tx, @email, members.as_staff(staff), database)
@@ -75,6 +78,8 @@ Invitation is backend.Change {
 
 // Removes someone who hasn't accepted, which ends their link and frees their address.
 export mutation withdraw(staff: Staff, edit db: State, edit tx: Tx, id: Text) {
+  claim if succeeds { roles.is_manager((old tx).role) }
+
   members.withdraw_invitation(edit tx, id, members.as_staff(staff), database)
   db.names.remove(id)
 }
@@ -99,7 +104,7 @@ export mutation set_disabled(
   id: Text,
   is_disabled: Bool,
 ) {
-  claim if members.enable called { roles.is_manager((old tx).role) }
+  claim if succeeds { roles.is_manager((old tx).role) }
 
   if is_disabled {
     members.disable(edit tx, id, members.as_staff(staff), database)

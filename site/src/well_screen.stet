@@ -114,7 +114,9 @@ view Figures(today: Condition) {
     </div>
   </dl>
   if not @is_exact {
-    <p class="muted caveat">"There may be more pipe than the notes show. A full count will settle it."</p>
+    <p class="muted caveat">
+      "There may be more pipe than the notes show. A full count will settle it."
+    </p>
   }
 }
 
