@@ -5,16 +5,16 @@ The brief is silent on these, so each has an answer for now.
 
 - **Can an explanation be corrected or taken back?** No, so one that's put on the wrong flag leaves
   that well "In order". The other choice is to give explanations versions, as notes have.
-- **May a repairer shut an owner out?** Yes, by disabling them or withdrawing their invitation. Only
-  a manager can undo that. Read strictly, rule 7 would leave both to a manager.
+- **May a repairer invite someone again?** That ends the link that they have, and mails a new one.
+  So by rule 7, once they're named as a ranch's owner only a manager may. Until then a repairer may.
 
 ## Who may do what
 | Person | May |
 |-|-|
 | A visitor | Sign in, or create an account, which starts as an owner with no ranch |
 | An owner | Read the wells of their own ranches, with every note, correction and flag |
-| A repairer | Read every well. Add and edit ranches and wells. Enter, correct and strike out notes, and explain flags. Invite and disable owners, and withdraw an owner's invitation |
-| A manager | All of that. Say who owns a ranch, move a well to another ranch, give out roles, and let a disabled account back in |
+| A repairer | Read every well. Add and edit ranches and wells. Enter, correct and strike out notes, and explain flags. Invite owners |
+| A manager | All of that. Say who owns a ranch, move a well to another ranch, give out roles, disable an account or let it back in, and withdraw an invitation |
 
 ## Rules that must always hold
 1. Notes apply in order of the work date, whatever order they were entered in.
@@ -24,7 +24,7 @@ The brief is silent on these, so each has an answer for now.
 5. Nothing that was written in a note is ever changed or lost. A correction is a new version, and
    the original stays readable.
 6. Only the crew changes the records, and nobody writes in someone else's name.
-7. Only a manager decides who sees a well.
+7. Only a manager lets anyone see a well, or stops them.
 8. No note is dated in the future.
 9. A depth is given as exact only when a full count stands behind it.
 

@@ -31,6 +31,16 @@ pub fn check_manager(tx: Tx) {
   }
 }
 
+// Inviting someone again ends the link that they have, which could keep them from their wells.
+pub fn check_may_invite(db: State, tx: Tx, user_id: Str) {
+  claim succeeds == (roles.is_manager(tx.role) or not owns_a_ranch(db, user_id))
+
+  if roles.is_manager(tx.role) { return }
+  if db.ranches.all().to_list().any(((_, saved)) => saved.owner_ids.has(user_id)) {
+    fail calls.forbidden("They already own a ranch here, so only a manager can send a new link.")
+  }
+}
+
 fn may_see(user: User, ranch: Ranch) -> Bool {
   roles.is_crew(user.role) or ranch.owner_ids.has(user.id)
 }

@@ -1,6 +1,5 @@
-// What the crew does to other people's accounts. Each can change those of a lower rank, and
-// managers can also demote or disable each other. Nobody can change their own, so a manager is
-// always left.
+// What the crew does to other people's accounts. A repairer can only invite owners. A manager can
+// change any account but their own, so a manager is always left.
 //
 // Nothing here sets a password or an address, since whoever can do that can sign in as anyone, and
 // read what's private to them. People choose their own passwords, by a link that's mailed to them.
@@ -45,10 +44,7 @@ export query list(staff: Staff) -> List<Person> {
     role: roles.with_rank(member.role),
     is_invited: member.invited,
     is_disabled: member.disabled,
-    may_change: member.role < staff.role
-      or (member.role == staff.role
-        and staff.role >= Role.manager.rank()
-        and member.id != staff.id),
+    may_change: roles.is_manager(staff.role) and member.id != staff.id,
   })
 }
 
@@ -71,6 +67,7 @@ Invitation is backend.Change {
 
     if @role is not :owner { access.check_manager(tx) }
     member = password_reset.invite(edit tx, @email, members.as_staff(staff), database)
+    access.check_may_invite(db, tx, member.id)
     members.set_role(edit tx, member.id, @role.rank(), members.as_staff(staff), database)
     account.set_name(edit db, tx, member.id, @name)
   }
@@ -80,6 +77,7 @@ Invitation is backend.Change {
 export mutation withdraw(staff: Staff, edit db: State, edit tx: Tx, id: Text) {
   claim if succeeds { roles.is_manager((old tx).role) }
 
+  access.check_manager(tx)
   members.withdraw_invitation(edit tx, id, members.as_staff(staff), database)
   db.names.remove(id)
 }
@@ -95,8 +93,7 @@ export mutation set_role(staff: Staff, edit db: State, edit tx: Tx, id: Text, ro
   members.set_role(edit tx, id, role.rank(), members.as_staff(staff), database)
 }
 
-// For someone who has left. They're signed out and can't sign in, and their rows stay. Letting
-// them back in shows them their wells again, so that's for a manager.
+// For someone who has left. They're signed out and can't sign in, and their rows stay.
 export mutation set_disabled(
   staff: Staff,
   edit _db: State,
@@ -106,10 +103,10 @@ export mutation set_disabled(
 ) {
   claim if succeeds { roles.is_manager((old tx).role) }
 
+  access.check_manager(tx)
   if is_disabled {
     members.disable(edit tx, id, members.as_staff(staff), database)
   } else {
-    access.check_manager(tx)
     members.enable(edit tx, id, members.as_staff(staff), database)
   }
 }

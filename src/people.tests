@@ -44,7 +44,8 @@ test "a manager invites a repairer, demotes them, and disables them" with scenar
   })
 }
 
-test "a repairer can only invite an owner, and can take that back" with scenarios, test_tabs {
+test "a repairer can only invite an owner, and a manager can take that back"
+    with scenarios, test_tabs {
   play(() => {
     (ray, _) = invited("ray", :repairer)
     tab = ray.open_tab("/people")
@@ -52,7 +53,7 @@ test "a repairer can only invite an owner, and can take that back" with scenario
     tab.type("Their name", "ann")
     tab.type("Their email", "ann@example.com")
     tab.click("Invite")
-    tab.click("Delete ann@example.com")
+    manager().open_tab("/people").click("Delete ann@example.com")
     expect ray.send(Server.people.list()).map(person => person.name) == ["Admin", "ray"]
   })
 }
@@ -68,11 +69,11 @@ test "a repairer can't give a role, or change their equals or a manager" with sc
   })
 }
 
-test "a repairer can disable an owner, but can't let one back in" with scenarios, test_tabs {
+test "a repairer can't let a disabled owner back in" with scenarios, test_tabs {
   play(() => {
     ((ray, _, _), office) = (house_well(), manager())
     ann_id = id_of(office, "ann")
-    each(copy office, copy ray).send(Server.people.set_disabled(ann_id, true))
+    office.send(Server.people.set_disabled(ann_id, true))
     expect ray.send(Server.people.set_disabled(ann_id, false)) fails e and e.kind is :forbidden
     expect anonymous().send(Server.account.sign_in("ann@example.com", "a-password")) fails _
     tab = ray.open_tab("/people")
@@ -103,6 +104,25 @@ test "only a manager can disable an owner or withdraw an invitation" with scenar
     desk.click("Delete cy@example.com")
     expect ann.send(Server.wells.list()) fails e and e.kind is :signed_out
     expect ray.send(Server.people.list()).map(it => it.name) == ["Admin", "ray", "ann", "bo"]
+  })
+}
+
+test "a repairer can send a new link to someone with no ranch, and a manager to anyone"
+    with scenarios {
+  is_manager = each(false, true)
+  play(() => {
+    ((ray, _), office, at_first) = (invited("ray", :repairer), manager(), checkpoint())
+    inviting = Server.people.invite("bo", "bo@example.com", :owner)
+    ray.send(inviting)
+    _ = mailed_code("bo", at_first)
+    if is_manager {
+      office.send(Server.ranches.change_owners(add_ranch(ray, "Bar K"), [id_of(ray, "bo")], []))
+    }
+
+    since = checkpoint()
+    if is_manager { office.send(inviting) } else { ray.send(inviting) }
+    anonymous().send(Server.reset.set_password(mailed_code("bo", since), "a-password"))
+    expect signed_in("bo").send(Server.account.my_name()) == "bo"
   })
 }
 

@@ -12,9 +12,7 @@ view PeopleScreen() at "/people" in Shell {
   <title>"People"</title>
   <h1>"People"</h1>
   <ul class="list">
-    for person in @everyone {
-      <PersonRow person={person} is_manager={@rights.is_manager}/>
-    }
+    for person in @everyone { <PersonRow person={person}/> }
   </ul>
   <h2>"Invite someone"</h2>
   <form
@@ -41,7 +39,7 @@ view PeopleScreen() at "/people" in Shell {
   </form>
 }
 
-view PersonRow(person: Person, is_manager: Bool) {
+view PersonRow(person: Person) {
   <li tabindex="-1">
     <div>
       {account_of(person.email, person.name)}
@@ -52,7 +50,7 @@ view PersonRow(person: Person, is_manager: Bool) {
       </small>
     </div>
     if person.may_change {
-      for role in Role.all.filter(it => is_manager and it != person.role) key role {
+      for role in Role.all.filter(it => it != person.role) key role {
         <button
           aria-label="Make {person.email} {role.name}"
           on.click={await Server.people.set_role(person.id, role)}
@@ -60,15 +58,13 @@ view PersonRow(person: Person, is_manager: Bool) {
           "Make {role.name}"
         </button>
       }
-      if is_manager or not person.is_disabled {
-        verb = if person.is_disabled { "Enable" } else { "Disable" }
-        <button
-          aria-label="{verb} {person.email}"
-          on.click={await Server.people.set_disabled(person.id, not person.is_disabled)}
-        >
-          {verb}
-        </button>
-      }
+      verb = if person.is_disabled { "Enable" } else { "Disable" }
+      <button
+        aria-label="{verb} {person.email}"
+        on.click={await Server.people.set_disabled(person.id, not person.is_disabled)}
+      >
+        {verb}
+      </button>
       if person.is_invited {
         <button
           aria-label="Delete {person.email}"
