@@ -11,8 +11,17 @@ pub type Reason = Text
 // `reason` is blank for the original.
 pub data Version { report: Report, is_struck: Bool, reason: Text, author: Text, entered: Moment }
 
+// Why an explanation was taken back.
+pub data Retraction { reason: Text, author: Text, entered: Moment }
+
 // What a repairer found on looking into a flag.
-pub data Explanation { flag: Flag, reason: Text, author: Text, entered: Moment }
+pub data Explanation {
+  flag: Flag,
+  reason: Text,
+  author: Text,
+  entered: Moment,
+  taken_back: Retraction? = none,
+}
 
 // `earlier` begins with the original, if the note has been corrected.
 pub data Entry {
@@ -57,19 +66,22 @@ pub fn standing_notes(entries: [Entry]) -> List<Note> {
 // changes what's amiss, the flag is open again.
 pub fn Entry.explanation_of(self, flag: Flag) -> Explanation? {
   claim match result {
-    some(found) => found.flag == flag and @explanations.has(found)
-    none => every other in @explanations { other.flag != flag }
+    some(found) => found.flag == flag and found.taken_back is none and @explanations.has(found)
+    none => every other in @explanations { other.flag != flag or other.taken_back is not none }
   }
 
   @explanations.first_where(it => it.flag == flag)
 }
 
 pub fn count_open_flags(entries: [Entry], steps: [Step]) -> Int {
-  // A well only looks in order if each of its flags has been explained, just as it now stands.
+  // A well only looks in order if each of its flags has been explained, just as it now stands,
+  // in words that haven't been taken back.
   claim (result == 0) == every step in steps {
     every entry in entries {
       if entry.number == step.number and step.flag is some(flag) {
-        any explanation in entry.explanations { explanation.flag == flag }
+        any explanation in entry.explanations {
+          explanation.flag == flag and explanation.taken_back is none
+        }
       }
     }
   }
