@@ -16,6 +16,7 @@ pub data Retraction { reason: Text, author: Text, entered: Moment }
 
 // What a repairer found on looking into a flag.
 pub data Explanation {
+  key id: Text,
   flag: Flag,
   reason: Text,
   author: Text,
@@ -62,15 +63,15 @@ pub fn standing_notes(entries: [Entry]) -> List<Note> {
   entries.filter(entry => not entry.current.is_struck).map(entry => entry.note())
 }
 
-// An explanation covers just the flag that it was written for. If a late note or a correction
-// changes what's amiss, the flag is open again.
+// An explanation covers just the flag that it was written for, until it's taken back. If a late
+// note or a correction changes what's amiss, the flag is open again.
 pub fn Entry.explanation_of(self, flag: Flag) -> Explanation? {
   claim match result {
     some(found) => found.flag == flag and found.taken_back is none and @explanations.has(found)
     none => every other in @explanations { other.flag != flag or other.taken_back is not none }
   }
 
-  @explanations.first_where(it => it.flag == flag)
+  @explanations.first_where(it => it.flag == flag and it.taken_back is none)
 }
 
 pub fn count_open_flags(entries: [Entry], steps: [Step]) -> Int {

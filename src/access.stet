@@ -5,7 +5,7 @@ import server/backend { Tx, User }
 import server/private_rows { Reader }
 import ../share/places { RanchDetails, WellDetails }
 import ./roles
-import ./state { Explanation, Ranch, State, Version }
+import ./state { Explanation, Ranch, Retraction, State, Version }
 
 // What the page may offer someone.
 pub data Rights { is_crew: Bool, is_manager: Bool }
@@ -162,8 +162,22 @@ pub fn OpenWell.versions(self, db: State) -> List<FiledVersion> {
   })
 }
 
-pub fn OpenWell.explanations(self, db: State) -> List<Explanation> {
-  db.explanations.all().under(@id).map(row => @contents(row.value()))
+pub data FiledExplanation { id: Text, explanation: Explanation, retraction: Retraction? }
+
+pub spec fn OpenWell.is_taken_back(self, db: State, explanation_id: Text) -> Bool {
+  db.retractions.row((@id, explanation_id)) is not none
+}
+
+pub fn OpenWell.explanations(self, db: State) -> List<FiledExplanation> {
+  claim every filed in result {
+    (filed.retraction is not none) == @is_taken_back(db, filed.id)
+  }
+
+  db.explanations.all().under(@id).to_list().map(((key, stored)) => FiledExplanation {
+    id: key.1,
+    explanation: @contents(stored),
+    retraction: db.retractions.get((@id, key.1)).map(row => @contents(row)),
+  })
 }
 
 fn OpenWell.contents<T: Copy>(self, stored: private_rows.Private<T>) -> T {

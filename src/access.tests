@@ -58,6 +58,7 @@ const only_for_the_crew: List<Text> = [
   "/_calls/notes/correct",
   "/_calls/notes/explain_flag",
   "/_calls/notes/strike_out",
+  "/_calls/notes/take_back_explanation",
   "/_calls/people/*",
   "/_calls/ranches/add",
   "/_calls/ranches/update",

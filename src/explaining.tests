@@ -1,13 +1,19 @@
 // These scenes take back explanations.
+import calls { Edit, Seen }
+import tasks
 import test_tabs { BrowserTab, css }
 import server/scenarios { TestClient, kill, start, wait }
 import ../share/pipe { steel }
-import ../share/report { counted }
-import ./helpers { add_note, house_well, repairer }
+import ../share/report { added, changed, counted }
+import ./account
+import ./helpers { add_note, add_well, house_well, repairer }
 import ./main { play }
+import ./notes
 import ./wells
 
 with scenarios, test_tabs
+
+const already_taken_back = "That explanation has already been taken back."
 
 fn explain(tab: BrowserTab, words: Str) {
   tab.click("Explain the flag on note 2")
@@ -60,5 +66,66 @@ test "an explanation that's taken back stays readable, and its flag can be expla
     expect tab.texts(css(".flag.explained .explanation, .taken-back p"))
       == ["Explained by ray on Mar 2, 2027: Owner added a joint"] + taken_back
     expect tab.count(css(".flag button")) == 0
+  })
+}
+
+// ## By calls to the server
+
+fn newest_explanation(reader: TestClient, well: Str) -> Text {
+  explanations = copy reader.send(Server.notes.list(well))[1].explanations
+  copy explanations[explanations.size - 1].id
+}
+
+fn open_flags(reader: TestClient) -> Int { reader.send(Server.wells.list())[0].open_flags }
+
+test "an explanation is taken back only by the crew, and only while it covers its note's flag" {
+  play(() => {
+    (ray, ann, well) = explained_well()
+    id = newest_explanation(ann, well)
+    taking_back = Server.notes.take_back_explanation(well, 2, id, "Wrong well")
+    expect ann.send(taking_back) fails e and e.kind is :forbidden
+
+    barn = add_well(ray, ray.send(Server.wells.one(well)).ranch_id, "Barn")
+    expect ray.send(Server.notes.take_back_explanation(barn, 2, id, "Why")) fails e
+      and e.message == "There's no such note."
+    expect ray.send(Server.notes.take_back_explanation(well, 1, id, "Why")) fails e
+      and e.message == "That note isn't flagged any more."
+    add_note(ray, well, changed("2015-01-01", [added(3, steel)]))
+    expect ray.send(taking_back) fails e
+      and e.message == "That explanation doesn't cover the note's flag any more."
+
+    ray.send(Server.notes.strike_out(well, 3, Seen.of(1), "Wrong well"))
+    expect open_flags(ann) == 0
+    ray.send(taking_back)
+    expect open_flags(ann) == 1
+    expect ray.send(taking_back) fails e and e.message == already_taken_back
+  })
+}
+
+test "a name that has only taken an explanation back stays its signer's" {
+  play(() => {
+    ((ray, _, well), sue) = (explained_well(), repairer("sue"))
+    sue.send(Server.notes.take_back_explanation(well, 2, newest_explanation(sue, well), "Wrong"))
+    _ = sue.send(Server.account.rename(Edit.of("sue", "Susan")))
+    expect ray.send(Server.account.rename(Edit.of("ray", "sue"))) fails e
+      and e.message.contains("has signed with it")
+    expect ray.send(Server.notes.list(well))[1].explanations[0].taken_back?.author == "sue"
+  })
+}
+
+test "when three repairers take one explanation back at once, one of them does, and signs it" {
+  play(() => {
+    (ray, ann, well) = explained_well()
+    (crew, id) = ([copy ray, repairer("sue"), repairer("tom")], newest_explanation(ray, well))
+    simulate(only: [], () => {
+      replies = tasks.map_index(3, i => {
+        crew[i].post_call(Server.notes.take_back_explanation(well, 2, id, "Reason {i}"))
+      })
+
+      expect replies.count(reply => reply.contains(already_taken_back)) == 2
+      winner = replies.find_where(reply => reply.status() == 200) else panic("nobody did")
+      saved = copy ann.send(Server.notes.list(well))[1].explanations[0].taken_back
+      expect saved?.reason == "Reason {winner}" and saved?.author == ["ray", "sue", "tom"][winner]
+    })
   })
 }

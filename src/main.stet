@@ -26,6 +26,7 @@ claim never uses private_rows.read_as except [access.open_well, state.State.rule
 claim never uses private_rows.Private.read_for_index except [
   state.Signers.add_keys,
   state.Explainers.add_keys,
+  state.Retractors.add_keys,
 ]
 
 // These are the changes to an account that can let it see wells, or stop it. `State.rules` doesn't

@@ -55,6 +55,27 @@ test "an owner can't tell that a neighbor's note was corrected, struck out or ex
     })
 
     ray.send(Server.notes.correct(house, 1, Seen.of(1), count, "Misread"))
+    _ = ann.post_call(Server.notes.take_back_explanation(corrals, 1, "a-guess", "Mine"))
+  })
+}
+
+test "an owner can't tell that a neighbor's explanation was taken back" {
+  set_time_limit(5m)
+  two_worlds.run(play, worlds => {
+    (ray, ann, house) = house_well()
+    corrals = add_well(ray, add_ranch(ray, "Lazy J"), "Corrals")
+    flag = Seen.of(Flag.not_found([Run { count: 2, pipe: pvc }]))
+    for well in [house, corrals] {
+      add_note(ray, well, changed("2020-01-01", [removed(2, pvc)]))
+      ray.send(Server.notes.explain_flag(well, 1, flag, "No papers"))
+    }
+
+    id = copy ray.send(Server.notes.list(corrals))[0].explanations[0].id
+    _ = worlds.secretly(owner: ray, outsiders: [ann, anonymous()], () => {
+      ray.post_call(Server.notes.take_back_explanation(corrals, 1, id, "Wrong well"))
+    })
+
+    _ = ann.post_call(Server.notes.take_back_explanation(corrals, 1, id, "Mine"))
   })
 }
 
@@ -73,6 +94,8 @@ test "an owner can't tell what's done to a well once it has been moved away from
       _ = ray.send(Server.wells.update(house, renaming))
       office.post_call(Server.wells.move(house, Seen.of(lazy_j), arrow))
     })
+
+    _ = ann.post_call(Server.notes.take_back_explanation(house, 1, "a-guess", "Mine"))
   })
 }
 

@@ -6,9 +6,9 @@ import ../share/flags { Flag }
 import ../share/logbook { Entry, Reason }
 import ../share/replay
 import ../share/report { Report }
-import ./access { OpenWell }
+import ./access { FiledExplanation, OpenWell }
 import ./account
-import ./state { Explanation, State, Version }
+import ./state { Explanation, Retraction, State, Version }
 
 export query list(user: User, db: State, well_id: Text) -> List<Entry> {
   claim succeeds == access.may_open(db, user, well_id)
@@ -99,9 +99,7 @@ export mutation explain_flag(
 ) {
   access.check_crew(tx)
   all = entries(db, access.well(db, user, well_id))
-  steps = replay.replay(logbook.standing_notes(all)).steps
-  flag = steps.first_where(step => step.number == number)?.flag
-    else fail calls.invalid("That note isn't flagged any more.")
+  flag = flag_on(all, number) else fail calls.invalid("That note isn't flagged any more.")
   seen.check_unchanged(flag)
   if all.any(entry => entry.number == number and entry.explanation_of(flag) is not none) {
     fail calls.invalid("Someone has just explained that flag.")
@@ -109,6 +107,46 @@ export mutation explain_flag(
 
   explanation = Explanation { number, flag, reason, signed: account.signature(db, tx) }
   db.explanations.insert((well_id, tx.new_id()), Private(well_id, explanation))
+}
+
+// The flag needs checking again. This names the explanation, and not just its flag, so that a
+// screen that's out of date can't take back a newer one.
+export mutation take_back_explanation(
+  user: User,
+  edit db: State,
+  edit tx: Tx,
+  well_id: Text,
+  number: Int,
+  id: Text,
+  reason: Reason,
+) {
+  claim if succeeds { (old db).retractions.row((well_id, id)) is none }
+  claim if succeeds {
+    any signed: state.Signature {
+      db.retractions.row((well_id, id)) is some(row)
+        and identical(row, Private(well_id, Retraction { reason, signed }))
+    }
+  }
+
+  access.check_crew(tx)
+  all = entries(db, access.well(db, user, well_id))
+  if db.retractions.has((well_id, id)) {
+    fail calls.invalid("That explanation has already been taken back.")
+  }
+
+  entry =
+    all.first_where(it => it.number == number) else fail calls.not_found("There's no such note.")
+  flag = flag_on(all, number) else fail calls.invalid("That note isn't flagged any more.")
+  if entry.explanation_of(flag)?.id != id {
+    fail calls.invalid("That explanation doesn't cover the note's flag any more.")
+  }
+
+  retraction = Retraction { reason, signed: account.signature(db, tx) }
+  db.retractions.insert((well_id, id), Private(well_id, retraction))
+}
+
+fn flag_on(all: [Entry], number: Int) -> Flag? {
+  replay.replay(logbook.standing_notes(all)).steps.first_where(step => step.number == number)?.flag
 }
 
 // Each entry's versions from the original to the newest, with its number.
@@ -119,15 +157,21 @@ spec fn all_versions(listed: [Entry]) -> [(Int, logbook.Version)] {
     + [(last.number, last.current)]
 }
 
+spec fn marks_what_was_taken_back(db: State, well: OpenWell, entry: Entry) -> Bool {
+  every it in entry.explanations { (it.taken_back is not none) == well.is_taken_back(db, it.id) }
+}
+
 pub fn entries(db: State, well: OpenWell) -> List<Entry> {
   claim all_versions(result) == well.versions(db).map(filed => (filed.number, shown(filed.version)))
   claim logbook.are_in_number_order(result)
+  claim every entry in result { marks_what_was_taken_back(db, well, entry) }
 
   (versions, explanations) = (well.versions(db), well.explanations(db))
   var found = List<Entry>()
   for at, filed in versions {
     invariant all_versions(found) == versions[..at].map(it => (it.number, shown(it.version)))
     invariant logbook.are_in_number_order(found)
+    invariant every entry in found { marks_what_was_taken_back(db, well, entry) }
     invariant found.last()?.number == versions[..at].last()?.number
 
     (number, current) = (filed.number, shown(filed.version))
@@ -152,12 +196,18 @@ fn shown(saved: Version) -> logbook.Version {
   logbook.Version { report, is_struck, reason, author: signed.name, entered: signed.at }
 }
 
-fn explanations_of(number: Int, saved: [Explanation]) -> List<logbook.Explanation> {
-  saved.filter(it => it.number == number).map(it => logbook.Explanation {
-    flag: it.flag,
-    reason: it.reason,
-    author: it.signed.name,
-    entered: it.signed.at,
+fn explanations_of(number: Int, saved: [FiledExplanation]) -> List<logbook.Explanation> {
+  saved.filter(filed => filed.explanation.number == number).map(filed => logbook.Explanation {
+    id: filed.id,
+    flag: filed.explanation.flag,
+    reason: filed.explanation.reason,
+    author: filed.explanation.signed.name,
+    entered: filed.explanation.signed.at,
+    taken_back: filed.retraction.map(it => logbook.Retraction {
+      reason: it.reason,
+      author: it.signed.name,
+      entered: it.signed.at,
+    }),
   })
 }
 

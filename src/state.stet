@@ -29,6 +29,9 @@ pub data Version { report: Report, is_struck: Bool, reason: Text, signed: Signat
 // Why the note with that number had that flag.
 pub data Explanation { number: Int, flag: Flag, reason: Text, signed: Signature }
 
+// Why an explanation was taken back.
+pub data Retraction { reason: Text, signed: Signature }
+
 // Finds what has been signed, by the key of the name and then by the account.
 pub data Signers { signer: store.Index<(Text, Text)> }
 
@@ -43,6 +46,15 @@ pub data Explainers { signer: store.Index<(Text, Text)> }
 
 pub Explainers is store.Indexes<(Text, Text), Private<Explanation>> {
   fn add_keys(edit self, _key: (Text, Text), row: Private<Explanation>) {
+    signed = row.read_for_index(@signer).signed
+    @signer.add((key_of(signed.name), signed.user_id))
+  }
+}
+
+pub data Retractors { signer: store.Index<(Text, Text)> }
+
+pub Retractors is store.Indexes<(Text, Text), Private<Retraction>> {
+  fn add_keys(edit self, _key: (Text, Text), row: Private<Retraction>) {
     signed = row.read_for_index(@signer).signed
     @signer.add((key_of(signed.name), signed.user_id))
   }
@@ -63,11 +75,15 @@ pub type State {
   // By the well's id and then its own. These are owned by their well too.
   pub explanations: store.Table<(Text, Text), Private<Explanation>, store.InMemory, Explainers> =
     store.Table(),
+
+  // Each has the key and the owner of the explanation that it takes back.
+  pub retractions: store.Table<(Text, Text), Private<Retraction>, store.InMemory, Retractors> =
+    store.Table(),
 }
 
 pub State is store.Tables
 
-// Whether some other account has signed a note or an explanation with that name, or one like it.
+// Whether some other account has signed anything with that name, or one like it.
 pub fn State.has_another_signer(self, name: Str, user_id: Str) -> Bool {
   key = key_of(name)
   own = (key, Text(user_id))
@@ -75,6 +91,8 @@ pub fn State.has_another_signer(self, name: Str, user_id: Str) -> Bool {
     or @versions.all_by(it => it.signer).under(key).after(own).limit(1).count() > 0
     or @explanations.all_by(it => it.signer).under(key).before(own).limit(1).count() > 0
     or @explanations.all_by(it => it.signer).under(key).after(own).limit(1).count() > 0
+    or @retractions.all_by(it => it.signer).under(key).before(own).limit(1).count() > 0
+    or @retractions.all_by(it => it.signer).under(key).after(own).limit(1).count() > 0
 }
 
 pub fn State.may_sign_as(self, name: Str, user_id: Str) -> Bool {
@@ -108,7 +126,7 @@ pub State is saved_state.Stored {
   // This runs after every change, whichever mutation, job or sign-up made it. If a rule is broken,
   // nothing is saved, and `stet prove` shows that no mutation can break one.
   fn rules(before: State, after: State, edit tx: saved_state.Tx) {
-    State { names, ranches, wells, versions, explanations } = after
+    State { names, ranches, wells, versions, explanations, retractions } = after
     (is_crew, is_manager) = (roles.is_crew(tx.role), roles.is_manager(tx.role))
 
     only_own_name = names.all_changes(before.names, (member_id, _, _) => member_id == tx.user_id)
@@ -129,6 +147,7 @@ pub State is saved_state.Stored {
       and wells.all_changes(before.wells, (_, _, _) => false)
       and versions.all_changes(before.versions, (_, _, _) => false)
       and explanations.all_changes(before.explanations, (_, _, _) => false)
+      and retractions.all_changes(before.retractions, (_, _, _) => false)
     kept_crew = tx.keeps_rule("only the crew changes the records", is_crew or is_untouched)
     proved require kept_crew
 
@@ -148,6 +167,7 @@ pub State is saved_state.Stored {
 
     only_added = versions.all_old_rows(before.versions, _ => false)
       and explanations.all_old_rows(before.explanations, _ => false)
+      and retractions.all_old_rows(before.retractions, _ => false)
     kept_originals = tx.keeps_rule("what a note said is never changed or lost", only_added)
     proved require kept_originals
 
@@ -180,12 +200,17 @@ pub State is saved_state.Stored {
         stored = added else return true
         stored.read(private_rows.read_as(stored.owner))?.signed == writer
       })
+      and retractions.all_changes(before.retractions, (_, _, added) => {
+        stored = added else return true
+        stored.read(private_rows.read_as(stored.owner))?.signed == writer
+      })
 
     kept_signed = tx.keeps_rule("what's written is signed by its writer", is_signed)
     proved require kept_signed
 
     signs_nothing = versions.all_changes(before.versions, (_, _, _) => false)
       and explanations.all_changes(before.explanations, (_, _, _) => false)
+      and retractions.all_changes(before.retractions, (_, _, _) => false)
     kept_names_apart = tx.keeps_rule(
       "nobody signs with another's name",
       signs_nothing or before.may_sign_as(name, tx.user_id),
@@ -195,7 +220,7 @@ pub State is saved_state.Stored {
 
   // These hold of all the rows, even those from another release or a backup.
   fn invariants(before: State, after: State, edit checks: saved_state.Checks) {
-    State { wells, versions, explanations, .. } = after
+    State { wells, versions, explanations, retractions, .. } = after
 
     // Otherwise a note would be lost to its readers, or would stop them from opening another well.
     is_filed = versions.all_changes(before.versions, (key, _, version) => {
@@ -203,6 +228,9 @@ pub State is saved_state.Stored {
     })
       and explanations.all_changes(before.explanations, (key, _, explanation) => {
         explanation is none or (explanation?.owner == key.0 and wells.has(key.0))
+      })
+      and retractions.all_changes(before.retractions, (key, _, retraction) => {
+        retraction is none or (retraction?.owner == key.0 and wells.has(key.0))
       })
 
     kept_filed = checks.keeps_rule("a note is filed under the well that owns it", is_filed)

@@ -25,6 +25,10 @@ fn explanation_by(signed: Signature, well_id: Str = "house") -> Private<Explanat
   Private(well_id, Explanation { number: 1, flag: :not_found([]), reason: "Lost", signed })
 }
 
+fn retraction_by(signed: Signature, well_id: Str = "house") -> Private<Retraction> {
+  Private(well_id, Retraction { reason: "Wrong well", signed })
+}
+
 // Ann owns one ranch, which has one well, which has one note. The barn's well is on another.
 fn sample_state() -> State {
   var sample = State {}
@@ -124,12 +128,27 @@ test "only the crew adds an explanation, in their own name, and it stays" {
   expect not is_allowed(:manager, db => db.explanations.remove(("house", "1")))
 }
 
+test "only the crew takes an explanation back, and that stays as it was written" {
+  key: (Text, Text) = ("house", "1")
+  expect is_allowed(:repairer, db => db.retractions.put(key, retraction_by(ann)))
+  expect not is_allowed(:owner, db => db.retractions.put(key, retraction_by(ann)))
+
+  var before = sample_state()
+  before.retractions.insert(key, retraction_by(Signature { ..ann, user_id: "bo", name: "Bo" }))
+  rule: Text = "what a note said is never changed or lost"
+  expect broken_rule(:manager, db => db.retractions.remove(key), before: before) == rule
+  expect broken_rule(:manager, db => db.retractions.put(key, retraction_by(ann)), before: before)
+    == rule
+}
+
 test "a note is filed under the well that owns it" {
   rule: Text = "a note is filed under the well that owns it"
   (filed_under, owner) = each(("barn", "house"), ("nowhere", "nowhere"))
   (version, explanation) = (version_by(ann, well_id: owner), explanation_by(ann, well_id: owner))
   expect broken_rule(:manager, db => db.versions.put((filed_under, 1, 1), version)) == rule
   expect broken_rule(:manager, db => db.explanations.put((filed_under, "1"), explanation)) == rule
+  retraction = retraction_by(ann, well_id: owner)
+  expect broken_rule(:manager, db => db.retractions.put((filed_under, "1"), retraction)) == rule
 }
 
 test "notes and their versions are numbered from 1, with no gaps" {
@@ -140,20 +159,25 @@ test "notes and their versions are numbered from 1, with no gaps" {
     == (is_next or is_saved)
 }
 
-// Whether Ann may sign a new note like this, and whether she may sign an explanation.
-fn may_sign(before: State, signed: Signature) -> (Bool, Bool) {
+// Whether Ann may sign a new note like this, an explanation, and the taking back of one.
+fn may_sign(before: State, signed: Signature) -> (Bool, Bool, Bool) {
   (version, explanation) = (version_by(signed), explanation_by(signed))
   (
     broken_rule(:manager, db => db.versions.put(("house", 2, 1), version), before: before) is none,
     broken_rule(:manager, db => db.explanations.put(("house", "2"), explanation), before: before)
       is none,
+    broken_rule(
+      :manager,
+      db => db.retractions.put(("house", "1"), retraction_by(signed)),
+      before: before,
+    ) is none,
   )
 }
 
 test "a signature has its writer's own name, and the time that it was saved" {
-  expect may_sign(sample_state(), ann) == (true, true)
-  expect may_sign(sample_state(), Signature { ..ann, name: "Ray" }) == (false, false)
-  expect may_sign(sample_state(), Signature { ..ann, at: ann.at - 1s }) == (false, false)
+  expect may_sign(sample_state(), ann) == (true, true, true)
+  expect may_sign(sample_state(), Signature { ..ann, name: "Ray" }) == (false, false, false)
+  expect may_sign(sample_state(), Signature { ..ann, at: ann.at - 1s }) == (false, false, false)
 }
 
 test "nobody signs with a name that another account has signed with" {
@@ -164,21 +188,21 @@ test "nobody signs with a name that another account has signed with" {
     name: each("Ray", "ray.", "Ray O"),
   }
 
-  if each(true, false) {
-    db.versions.insert(("barn", 1, 1), version_by(other, well_id: "barn"))
-  } else {
-    db.explanations.insert(("barn", "1"), explanation_by(other, well_id: "barn"))
+  match each(0..3) {
+    0 => db.versions.insert(("barn", 1, 1), version_by(other, well_id: "barn"))
+    1 => db.explanations.insert(("barn", "1"), explanation_by(other, well_id: "barn"))
+    else => db.retractions.insert(("barn", "1"), retraction_by(other, well_id: "barn"))
   }
 
   db.names.put("ann", "Ray")
   may = other.user_id == "ann" or other.name == "Ray O"
-  expect may_sign(db, Signature { ..ann, name: "Ray" }) == (may, may)
+  expect may_sign(db, Signature { ..ann, name: "Ray" }) == (may, may, may)
 }
 
 test "nobody signs with a name in disguise" {
   var db = sample_state()
   db.names.put("ann", "R\u{430}y")
-  expect may_sign(db, Signature { ..ann, name: "R\u{430}y" }) == (false, false)
+  expect may_sign(db, Signature { ..ann, name: "R\u{430}y" }) == (false, false, false)
 }
 
 // The rule and the mutations both ask `is_future`, so only this would notice a slip in it.
