@@ -3,8 +3,8 @@
 ## Open questions
 The brief is silent on these, so each has an answer for now.
 
-- **Can an explanation be corrected or taken back?** No, so one that's put on the wrong flag leaves
-  that well "In order". The other choice is to give explanations versions, as notes have.
+- **Can an explanation be taken back while it covers no flag?** No, since it isn't hiding anything.
+  If its flag comes back, it covers that again, and can be taken back then.
 - **May a repairer invite someone again?** That ends the link that they have, and mails a new one.
   So by rule 7, once they're named as a ranch's owner only a manager may. Until then a repairer may.
 
@@ -13,7 +13,7 @@ The brief is silent on these, so each has an answer for now.
 |-|-|
 | A visitor | Sign in, or create an account, which starts as an owner with no ranch |
 | An owner | Read the wells of their own ranches, with every note, correction and flag |
-| A repairer | Read every well. Add and edit ranches and wells. Enter, correct and strike out notes, and explain flags. Invite owners |
+| A repairer | Read every well. Add and edit ranches and wells. Enter, correct and strike out notes, explain flags, and take explanations back. Invite owners |
 | A manager | All of that. Say who owns a ranch, move a well to another ranch, give out roles, disable an account or let it back in, and withdraw an invitation |
 
 ## Rules that must always hold
@@ -27,6 +27,8 @@ The brief is silent on these, so each has an answer for now.
 7. Only a manager lets anyone see a well, or stops them.
 8. No note is dated in the future.
 9. A depth is given as exact only when a full count stands behind it.
+10. A flag counts as explained only while an explanation of it hasn't been taken back, and nothing
+    that was written about it is lost.
 
 ## Other rules that a user would notice
 - The pump's depth is the length of all the pipe, from the wellhead to the top of the pump.
@@ -46,6 +48,10 @@ The brief is silent on these, so each has an answer for now.
 - A count is compared with the history by how many joints of each kind it has, and not their order.
 - A repairer may explain a flag. It stays on the note but no longer needs checking, unless a later
   entry changes what's amiss. The explanation stays readable either way.
+- Anyone on the crew may take back the explanation that covers a flag, with a reason of up to 300
+  characters, and that's signed as a note is. The flag then needs checking, and can be explained
+  anew. The old words stay, marked with who took them back, when and why, and never cover a flag
+  again. Taking one back twice is refused, even if there's a newer one.
 - Any repairer may correct a note, and not just its author.
 - A note that's struck out stays readable and doesn't count. Correcting it puts it back.
 - The pump and the water level that are shown are those of the latest work that noted them. A well's

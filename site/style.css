@@ -13,7 +13,7 @@ fieldset[name=code] { display: contents }
 
 :root { --font-heading: "Rockwell", "Roboto Slab", "Bitter", Georgia, serif; --radius: 6px }
 main > :is(.stats, .caveat) { margin-bottom: 1rem }
-form > p, .ranches article > *, .note > *, .note > :is(header, footer) > *, .flag > p, .version > * { margin: 0 }
+form > p, .ranches article > *, .note > *, .note > :is(header, footer) > *, .flag > p, .taken-back > p, .version > * { margin: 0 }
 hgroup, article { overflow-wrap: anywhere }
 .form-dialog { width: 30rem }
 .form-dialog > h2 { margin-bottom: 1rem }
@@ -49,6 +49,7 @@ hgroup, article { overflow-wrap: anywhere }
 .flag.explained { border-color: var(--input); background: var(--muted) }
 .flag > :is(button, .explanation) { margin-top: .3rem }
 .explanation { font-style: italic }
+.taken-back { padding-inline-start: .85rem; border-inline-start: 4px solid var(--border); font-size: .9rem }
 
 /* The drawing stays in view beside the notes, where there's room. */
 .with-drawing, .with-preview { display: grid; gap: 1.5rem 2.5rem; grid-template-columns: minmax(0, 1fr); align-items: start }

@@ -69,6 +69,68 @@ test "an explanation that's taken back stays readable, and its flag can be expla
   })
 }
 
+test "taking back needs a reason, of up to 300 characters" {
+  play(() => {
+    (ray, _, well) = explained_well()
+    id = newest_explanation(ray, well)
+    tab = ray.open_tab("/wells/{well}")
+    tab.click("Take back the explanation on note 2")
+    for reason in [Text("  "), "é".repeat(301)] {
+      tab.type("Why?", reason)
+      tab.click("Take it back")
+      expect tab.is_visible("Say why, in up to 300 characters.")
+      body = "\{\"well_id\":\"{well}\",\"number\":2,\"id\":\"{id}\",\"reason\":\"{reason}\"}"
+      reply = ray.post("/_calls/notes/take_back_explanation", body)
+      expect reply.status() == 400 and reply.contains("Say why")
+    }
+
+    expect open_flags(ray) == 0
+    tab.type("Why?", "é".repeat(300))
+    tab.click("Take it back")
+    expect open_flags(ray) == 1
+  })
+}
+
+test "a repairer can't take back a newer explanation than the one that he saw" {
+  play(() => {
+    (ray, ann, well) = explained_well()
+    (his, hers) = (ray.open_tab("/wells/{well}"), repairer("sue").open_tab("/wells/{well}"))
+    his.click("Take back the explanation on note 2")
+    his.type("Why?", "Found the ticket")
+    take_back(hers, "Wrong well")
+    explain(hers, "Owner added a joint")
+    wait(each(0s, 15s))
+    expect his.texts(css("dialog .explanation")) == ["ray: Ticket lost"]
+    his.click("Take it back")
+    expect his.has_text(css("body"), already_taken_back)
+    expect ann.open_tab("/wells/{well}").texts(css(".flag.explained .explanation"))
+      == ["Explained by sue on Mar 1, 2027: Owner added a joint"]
+    expect open_flags(ann) == 0
+  })
+}
+
+test "when a flag comes back, an explanation covers it again unless it was taken back" {
+  play(() => {
+    ((ray, ann, well), sue) = (explained_well(), repairer("sue"))
+    late = changed("2015-01-01", [added(3, steel)])
+    add_note(ray, well, late)
+    explain(ray.open_tab("/wells/{well}"), "Two were dropped")
+    take_back(sue.open_tab("/wells/{well}"), "A guess")
+    sue.send(Server.notes.strike_out(well, 3, Seen.of(1), "Wrong well"))
+    expect as_listed(ann) == ["336 ft", "In order"]
+    expect ann.open_tab("/wells/{well}").texts(css(".flag.explained .explanation"))
+      == ["Explained by ray on Mar 1, 2027: Ticket lost"]
+
+    sue.send(Server.notes.correct(well, 3, Seen.of(2), late, "It was this well"))
+    expect as_listed(ann) == ["336 ft", "Needs checking"]
+    expect ann.open_tab("/wells/{well}").texts(css(".explanation, .taken-back p")) == [
+      "An earlier flag was explained by ray on Mar 1, 2027: Ticket lost",
+      "Explained by ray on Mar 1, 2027: Two were dropped",
+      "Taken back by sue on Mar 1, 2027: A guess",
+    ]
+  })
+}
+
 // ## By calls to the server
 
 fn newest_explanation(reader: TestClient, well: Str) -> Text {

@@ -116,7 +116,7 @@ test "an explanation can still be read once a late note has changed its flag" {
   })
 }
 
-type Deed = explain | late_note | correct | strike_out
+type Deed = explain | take_back | late_note | correct | strike_out
 
 // Acts on the first note, which removes pipe. Returns false if there's nothing there to act on.
 fn try_deed(crew: TestClient, well: Str, deed: Deed, words: Reason) -> Bool {
@@ -128,6 +128,11 @@ fn try_deed(crew: TestClient, well: Str, deed: Deed, words: Reason) -> Bool {
       flag = steps.first_where(step => step.number == 1)?.flag else return false
       if first.explanation_of(flag) is not none { return false }
       crew.send(Server.notes.explain_flag(well, 1, Seen.of(flag), words))
+    }
+    :take_back => {
+      flag = steps.first_where(step => step.number == 1)?.flag else return false
+      covering = first.explanation_of(flag) else return false
+      crew.send(Server.notes.take_back_explanation(well, 1, covering.id, words))
     }
     :late_note =>
       add_note(crew, well, Report { ..changed("2010-01-01", [added(1, pvc)]), remarks: words })

@@ -6,7 +6,7 @@ import ../../share/flags { Flag }
 import ../../share/logbook { Entry, Explanation, Version }
 import ../../share/pipe { Feet }
 import ../../share/replay { applies_before, PumpDepth, Step }
-import ./note_dialogs { ExplainFlag, StrikeOut }
+import ./note_dialogs { ExplainFlag, StrikeOut, TakeBack }
 import ./report_text { FlagText, ReportText }
 import ./wording { depth_in_words, title_of }
 
@@ -74,8 +74,18 @@ view NoteCard(well_id: Str, may_write: Bool, entry: Entry, step: Step?, on.draw)
         depth={applied.depth.sum}
       />
     }
-    for i, explanation in entry.explanations if explanation.flag != step?.flag key i {
-      <p class="explanation muted">"An earlier flag was explained {what_was_found(explanation)}"</p>
+    for explanation in entry.explanations {
+      if explanation.taken_back is some(retraction) {
+        <div class="taken-back">
+          <p class="explanation muted">"Explained {what_was_found(explanation)}"</p>
+          <p>
+            <strong>"Taken back"</strong>
+            " {signed_by(retraction.author, retraction.entered)}: {retraction.reason}"
+          </p>
+        </div>
+      } else if explanation.flag != step?.flag {
+        <p class="explanation muted">"An earlier flag was explained {what_was_found(explanation)}"</p>
+      }
     }
     <footer>
       <p class="byline">"Note {entry.number} · {byline(entry.current)}"</p>
@@ -108,10 +118,22 @@ view NoteFlag(well_id: Str, may_write: Bool, entry: Entry, flag: Flag, depth: Fe
   live decision = calls.deciding_on(flag)
   var is_explaining = false
 
+  // This stays the one that was chosen, even if another takes its place while the dialog is open.
+  var taking_back: Explanation? = none
+
   <div class="flag" class.explained={@explanation is not none}>
     <FlagText flag={flag} depth={depth}/>
     if @explanation is some(explanation) {
       <p class="explanation">"Explained {what_was_found(explanation)}"</p>
+      if may_write {
+        <button
+          class="small"
+          aria-label="Take back the explanation on note {entry.number}"
+          on.click={@taking_back = explanation}
+        >
+          "Take back"
+        </button>
+      }
     } else if may_write {
       <button
         class="small"
@@ -129,6 +151,9 @@ view NoteFlag(well_id: Str, may_write: Bool, entry: Entry, flag: Flag, depth: Fe
       flag={@decision.seen}
       on.close={@is_explaining = false}
     />
+  }
+  if @taking_back is some(chosen) {
+    <TakeBack well_id={well_id} number={entry.number} explanation={chosen} on.close={@taking_back = none}/>
   }
 }
 
@@ -181,11 +206,13 @@ pub view VersionText(version: Version) {
 }
 
 fn byline(version: Version) -> Text {
-  signed = "by {version.author} on {locale.moment_date(version.entered)}"
+  signed = signed_by(version.author, version.entered)
   if version.reason.is_empty() { return "Entered {signed}" }
   "{if version.is_struck { "Struck out" } else { "Corrected" }} {signed}: {version.reason}"
 }
 
 fn what_was_found(explanation: Explanation) -> Text {
-  "by {explanation.author} on {locale.moment_date(explanation.entered)}: {explanation.reason}"
+  "{signed_by(explanation.author, explanation.entered)}: {explanation.reason}"
 }
+
+fn signed_by(author: Str, entered: Moment) -> Text { "by {author} on {locale.moment_date(entered)}" }

@@ -1,6 +1,7 @@
 // The dialogs that a note in the history opens.
 import calls { Seen }
 import ../../share/flags { Flag }
+import ../../share/logbook { Explanation }
 import ../../src/notes
 import ./form_dialog { FormButtons, FormDialog }
 import ./layout { Field }
@@ -35,6 +36,22 @@ pub view ExplainFlag(well_id: Str, number: Int, flag: Seen<Flag>, on.close) {
       </p>
       <Field label="What did you find?" name="reason" required/>
       <FormButtons save="Mark as explained" on.cancel={on.close()}/>
+    </form>
+  </FormDialog>
+}
+
+pub view TakeBack(well_id: Str, number: Int, explanation: Explanation, on.close) {
+  <FormDialog title="Take back this explanation?" on.close={on.close()}>
+    <form
+      on.submit={
+        await Server.notes.take_back_explanation(well_id, number, explanation.id, form)
+        on.close()
+      }
+    >
+      <p class="explanation">"{explanation.author}: {explanation.reason}"</p>
+      <p class="muted">"It will stay readable, and the flag on note {number} will need checking again."</p>
+      <Field label="Why?" name="reason" placeholder="Written about another well" required/>
+      <FormButtons save="Take it back" on.cancel={on.close()}/>
     </form>
   </FormDialog>
 }
