@@ -5,7 +5,7 @@ import server/scenarios { TestClient }
 import ../share/condition { Condition }
 import ../share/logbook { standing_notes }
 import ../share/pipe { steel }
-import ../share/report { counted }
+import ../share/report { added, changed, counted, removed }
 import ./helpers { add_note, house_well }
 import ./main { play }
 import ./notes
@@ -40,5 +40,58 @@ test "the form says when a note would reopen an explained flag, and not when it 
     expect tab.texts(css(".effect")) == [stays, "It reopens the explained flag on 1 other note."]
     tab.type("Joints, line 1", "1")
     expect tab.texts(css(".effect")) == [stays, "It clears the flag on 1 other note."]
+  })
+}
+
+// With `both_ways`, the flags that one more joint in 2008 would bring are explained as well.
+type Explained = not_at_all | as_they_stand | then_taken_back | both_ways
+
+// The numbers of the notes that show such a flag.
+fn notes_with(tab: BrowserTab, flag: Str) -> List<Int> {
+  [1, 2, 3, 4, 5].filter(number => tab.count(css("#note-{number} {flag}")) > 0)
+}
+
+test "either form counts just the explained flags that turn out to need checking once it's saved" {
+  set_time_limit(3m)
+  explained = Explained.all[each(0..Explained.all.size)]
+  (form, save, number) = each(
+    ("new-note", "Save note", 5),
+    ("notes/1", "Save correction", 1),
+    ("notes/2", "Save correction", 2),
+  )
+  (joints, material) =
+    each(("1", "galvanized"), ("2", "galvanized"), ("4", "galvanized"), ("1", "PVC"))
+  play(() => {
+    (ray, _, well) = house_well()
+    add_note(ray, well, changed("2005-01-01", [added(1, steel)]))
+    add_note(ray, well, changed("2012-01-01", [removed(3, steel)]))
+    add_note(ray, well, counted("2020-01-01", [(2, steel)]))
+    if explained is not :not_at_all { explain_open_flags(ray, well) }
+    add_note(ray, well, changed("2008-01-01", [added(1, steel)]))
+    if explained is :both_ways { explain_open_flags(ray, well) }
+    ray.send(Server.notes.strike_out(well, 4, Seen.of(1), "Wrong well"))
+    if explained is :then_taken_back {
+      id = copy ray.send(Server.notes.list(well))[1].explanations[0].id
+      ray.send(Server.notes.take_back_explanation(well, 2, id, "A guess"))
+    }
+
+    tab = ray.open_tab("/wells/{well}")
+    were_explained = notes_with(tab, ".flag.explained")
+    tab.visit("/wells/{well}/{form}")
+    tab.type("Date of the work", "2008-01-01")
+    tab.type("Joints, line 1", joints)
+    tab.type("Material, line 1", material)
+    if form != "new-note" { tab.type("Why is it being corrected?", "Misread") }
+    said = tab.texts(css(".effect")).filter(text => text.contains("reopens"))
+    tab.click(save)
+
+    expect tab.address() == "/wells/{well}"
+    reopened =
+      notes_with(tab, ".flag:not(.explained)").count(it => it != number and were_explained.has(it))
+    expect said == match reopened {
+      0 => List<Text>()
+      1 => ["It reopens the explained flag on 1 other note."]
+      else => ["It reopens the explained flag on {reopened} other notes."]
+    }
   })
 }
