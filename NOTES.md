@@ -52,6 +52,8 @@ The brief is silent on these, so each has an answer for now.
   characters, and that's signed as a note is. The flag then needs checking, and can be explained
   anew. The old words stay, marked with who took them back, when and why, and never cover a flag
   again. Taking one back twice is refused, even if there's a newer one.
+- The form for a note or a correction says how many other notes' explained flags it would reopen. A
+  flag that it clears, or changes to one that's also explained, isn't counted.
 - Any repairer may correct a note, and not just its author.
 - A note that's struck out stays readable and doesn't count. Correcting it puts it back.
 - The pump and the water level that are shown are those of the latest work that noted them. A well's

@@ -1,5 +1,7 @@
 // Shows what a note would do, while it's being written.
 import ../../share/condition { Condition }
+import ../../share/flags { Flag }
+import ../../share/logbook { Entry, standing_notes }
 import ../../share/pipe { Feet }
 import ../../share/replay { Note }
 import ./report_text { FlagText }
@@ -7,10 +9,11 @@ import ./well_drawing { WellDrawing }
 import ./wording { depth_in_words }
 
 // `typed` takes the place of any standing note with its number. It's none until it's complete.
-pub view NotePreview(standing: [Note], typed: Note?, drilled: Feet?) {
-  live before = Condition.after(standing)
+pub view NotePreview(entries: [Entry], typed: Note?, drilled: Feet?) {
+  live standing = standing_notes(entries)
+  live before = Condition.after(@standing)
   live after = if typed is some(note) {
-    Condition.after(standing.filter(other => other.number != note.number) + [note])
+    Condition.after(@standing.filter(other => other.number != note.number) + [note])
   } else {
     @before
   }
@@ -19,12 +22,12 @@ pub view NotePreview(standing: [Note], typed: Note?, drilled: Feet?) {
     <h2>
       if typed is none { "In the well today" } else { "With this note" }
     </h2>
-    if typed is some(note) { <Effects note={note} before={@before} after={@after}/> }
+    if typed is some(note) { <Effects entries={entries} note={note} before={@before} after={@after}/> }
     <WellDrawing condition={@after} drilled={drilled}/>
   </aside>
 }
 
-view Effects(note: Note, before: Condition, after: Condition) {
+view Effects(entries: [Entry], note: Note, before: Condition, after: Condition) {
   <p class="effect" role="status">{effect_on_depth(note, before, after)}</p>
   if after.steps.first_where(step => step.number == note.number) is some(step)
       and step.flag is some(flag) {
@@ -34,9 +37,13 @@ view Effects(note: Note, before: Condition, after: Condition) {
   (were, will_be) = (others_flagged(before, note), others_flagged(after, note))
   raised = will_be.count(number => not were.has(number))
   cleared = were.count(number => not will_be.has(number))
+  reopened = entries.count(it => it.number != note.number and is_reopened(it, before, after))
 
   if raised > 0 {
     <p class="effect">"It puts a flag on {raised.with_noun("other note", "other notes")}."</p>
+  }
+  if reopened > 0 {
+    <p class="effect">"It reopens the explained flag on {reopened.with_noun("other note", "other notes")}."</p>
   }
   if cleared > 0 {
     <p class="effect">"It clears the flag on {cleared.with_noun("other note", "other notes")}."</p>
@@ -47,6 +54,18 @@ fn others_flagged(condition: Condition, note: Note) -> List<Int> {
   condition.steps
     .filter(step => step.flag is not none and step.number != note.number)
     .map(step => step.number)
+}
+
+fn is_reopened(entry: Entry, before: Condition, after: Condition) -> Bool {
+  not entry.explanations.is_empty()
+    and flag_on(entry, before) is some(was)
+    and entry.explanation_of(was) is not none
+    and flag_on(entry, after) is some(will_be)
+    and entry.explanation_of(will_be) is none
+}
+
+fn flag_on(entry: Entry, condition: Condition) -> Flag? {
+  condition.steps.first_where(step => step.number == entry.number)?.flag
 }
 
 fn effect_on_depth(note: Note, before: Condition, after: Condition) -> Text {

@@ -26,17 +26,17 @@ view NewNoteScreen(id: Text) at "/wells/{id}/new-note" in Shell {
 
   <Heading title="New note" well={@well}/>
   if @rights.is_crew {
-    <NewNote well={@well} standing={standing_notes(@entries)} number={@entries.size + 1}/>
+    <NewNote well={@well} entries={@entries}/>
   } else {
     <p class="empty">"Only the repair crew can enter notes."</p>
   }
 }
 
-view NewNote(well: Well, standing: [Note], number: Int) {
+view NewNote(well: Well, entries: [Entry]) {
   var opened_on = today()
   var draft = Draft<Sheet>.blank().preset((edit new) => {
     new.date.set(@opened_on)
-    add_row(edit new.lines.rows, 0, usual_pipe(standing))
+    add_row(edit new.lines.rows, 0, usual_pipe(entries))
   })
 
   fn save(sheet: Sheet) {
@@ -54,7 +54,7 @@ view NewNote(well: Well, standing: [Note], number: Int) {
         router.push("/wells/{well.id}")
       }
     >
-      <SheetFields sheet={edit @draft} usual={usual_pipe(standing)}/>
+      <SheetFields sheet={edit @draft} usual={usual_pipe(entries)}/>
       <drafts.Autosave name="new note"/>
       <footer>
         <button class="primary">"Save note"</button>
@@ -70,8 +70,8 @@ view NewNote(well: Well, standing: [Note], number: Int) {
       </footer>
     </form>
     <NotePreview
-      standing={standing}
-      typed={as_note(@draft, number)}
+      entries={entries}
+      typed={as_note(@draft, entries.size + 1)}
       drilled={well.details.drilled_depth}
     />
   </div>
@@ -86,7 +86,7 @@ view CorrectionScreen(id: Text, number: Int) at "/wells/{id}/notes/{number}" in 
   if not @rights.is_crew {
     <p class="empty">"Only the repair crew can correct notes."</p>
   } else if @entries.first_where(it => it.number == number) is some(entry) {
-    <Correction key={number} well={@well} standing={standing_notes(@entries)} entry={entry}/>
+    <Correction key={number} well={@well} entries={@entries} entry={entry}/>
   } else {
     <p class="empty">"There's no such note."</p>
   }
@@ -97,7 +97,7 @@ data Amendment { sheet: Sheet, reason: Reason }
 // Someone else's correction shows above the form and stops the next save. It isn't merged into the
 // form, since half of one count and half of another would be a count that nobody made. So a kept
 // draft only goes back on the revision that it began from, and is otherwise listed to copy.
-view Correction(well: Well, standing: [Note], entry: Entry) {
+view Correction(well: Well, entries: [Entry], entry: Entry) {
   var as_opened = Sheet.of(entry.current.report)
   var opened_revision = entry.revision()
   var draft = Draft<Amendment>.blank().preset((edit new) => new.sheet.set(@as_opened))
@@ -125,7 +125,7 @@ view Correction(well: Well, standing: [Note], entry: Entry) {
         </p>
         <VersionText version={entry.current}/>
       </div>
-      <SheetFields sheet={edit @draft.sheet} usual={usual_pipe(standing)}/>
+      <SheetFields sheet={edit @draft.sheet} usual={usual_pipe(entries)}/>
       <Field label="Why is it being corrected?" value={edit @draft.reason} required/>
       <drafts.Autosave name="correction of version {@opened_revision}"/>
       <footer>
@@ -142,7 +142,7 @@ view Correction(well: Well, standing: [Note], entry: Entry) {
       </footer>
     </form>
     <NotePreview
-      standing={standing}
+      entries={entries}
       typed={as_note(@draft.sheet, entry.number)}
       drilled={well.details.drilled_depth}
     />
@@ -172,7 +172,7 @@ fn as_note(draft: Draft<Sheet>, number: Int) -> Note? {
   Note { number, report: try (try draft.value()).report() }
 }
 
-fn usual_pipe(standing: [Note]) -> Pipe {
-  runs_of(replay.replay(standing).joints).max_by(run => run.count)?.pipe
+fn usual_pipe(entries: [Entry]) -> Pipe {
+  runs_of(replay.replay(standing_notes(entries)).joints).max_by(run => run.count)?.pipe
     else Pipe { length: 21.0, diameter: :one_and_a_quarter, material: :galvanized }
 }
