@@ -43,6 +43,27 @@ test "the form says when a note would reopen an explained flag, and not when it 
   })
 }
 
+test "on a phone, all that a note would do is above the button that saves it" {
+  is_new = each(true, false)
+  play(() => {
+    tab = late_note_of("3")
+    tab.resize(390, 800)
+    if not is_new {
+      tab.click("Save note")
+      tab.click("Correct note 3")
+    }
+
+    tab.click("Add a line")
+    tab.type("Action, line 2", "removed")
+    tab.type("Joints, line 2", "1")
+    tab.type("Material, line 2", "PVC")
+    button = tab.bounding_box(if is_new { "Save note" } else { "Save correction" })
+    sentences = tab.bounding_boxes(css(".effect, .flag"))
+    expect sentences.size == if is_new { 3 } else { 2 }
+    expect sentences.all(box => box.y + box.height <= button.y)
+  })
+}
+
 // With `both_ways`, the flags that one more joint in 2008 would bring are explained as well.
 type Explained = not_at_all | as_they_stand | then_taken_back | both_ways
 

@@ -9,25 +9,33 @@ import ./well_drawing { WellDrawing }
 import ./wording { depth_in_words }
 
 // `typed` takes the place of any standing note with its number. It's none until it's complete.
-pub view NotePreview(entries: [Entry], typed: Note?, drilled: Feet?) {
+pub helper note_preview(entries: [Entry], typed: Note?) {
   live standing = standing_notes(entries)
-  live before = Condition.after(@standing)
-  live after = if typed is some(note) {
-    Condition.after(@standing.filter(other => other.number != note.number) + [note])
+  pub live note = typed
+  pub live before = Condition.after(@standing)
+  pub live after = if typed is some(new) {
+    Condition.after(@standing.filter(other => other.number != new.number) + [new])
   } else {
     @before
   }
 
+  pub live reopened = entries.count(it => it.number != typed?.number and is_reopened(it, @before, @after))
+}
+
+pub view PreviewDrawing(preview: note_preview, drilled: Feet?) {
   <aside class="stack preview">
     <h2>
-      if typed is none { "In the well today" } else { "With this note" }
+      if preview.note is none { "In the well today" } else { "With this note" }
     </h2>
-    if typed is some(note) { <Effects entries={entries} note={note} before={@before} after={@after}/> }
-    <WellDrawing condition={@after} drilled={drilled}/>
+    <WellDrawing condition={preview.after} drilled={drilled}/>
   </aside>
 }
 
-view Effects(entries: [Entry], note: Note, before: Condition, after: Condition) {
+// This goes above the form's button, so that it's read before the note is saved.
+pub view Effects(preview: note_preview) {
+  note = preview.note else return
+  (before, after) = (preview.before, preview.after)
+
   <p class="effect" role="status">{effect_on_depth(note, before, after)}</p>
   if after.steps.first_where(step => step.number == note.number) is some(step)
       and step.flag is some(flag) {
@@ -37,13 +45,12 @@ view Effects(entries: [Entry], note: Note, before: Condition, after: Condition) 
   (were, will_be) = (others_flagged(before, note), others_flagged(after, note))
   raised = will_be.count(number => not were.has(number))
   cleared = were.count(number => not will_be.has(number))
-  reopened = entries.count(it => it.number != note.number and is_reopened(it, before, after))
 
   if raised > 0 {
     <p class="effect">"It puts a flag on {raised.with_noun("other note", "other notes")}."</p>
   }
-  if reopened > 0 {
-    <p class="effect">"It reopens the explained flag on {reopened.with_noun("other note", "other notes")}."</p>
+  if preview.reopened > 0 {
+    <p class="effect">"It reopens the explained flag on {preview.reopened.with_noun("other note", "other notes")}."</p>
   }
   if cleared > 0 {
     <p class="effect">"It clears the flag on {cleared.with_noun("other note", "other notes")}."</p>

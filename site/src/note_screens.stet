@@ -15,7 +15,7 @@ import ../../src/notes
 import ../../src/wells { Well }
 import ./history { VersionText }
 import ./layout { Field, Shell }
-import ./note_preview { NotePreview }
+import ./note_preview { Effects, note_preview, PreviewDrawing }
 import ./sheet { Sheet }
 import ./sheet_fields { add_row, SheetFields }
 
@@ -38,6 +38,7 @@ view NewNote(well: Well, entries: [Entry]) {
     new.date.set(@opened_on)
     add_row(edit new.lines.rows, 0, usual_pipe(entries))
   })
+  live preview = note_preview(entries, as_note(@draft, entries.size + 1))
 
   fn save(sheet: Sheet) {
     saved = await Server.notes.add(well.id, checked(sheet))
@@ -56,6 +57,7 @@ view NewNote(well: Well, entries: [Entry]) {
     >
       <SheetFields sheet={edit @draft} usual={usual_pipe(entries)}/>
       <drafts.Autosave name="new note"/>
+      <Effects preview={@preview}/>
       <footer>
         <button class="primary">"Save note"</button>
         <button
@@ -69,11 +71,7 @@ view NewNote(well: Well, entries: [Entry]) {
         </button>
       </footer>
     </form>
-    <NotePreview
-      entries={entries}
-      typed={as_note(@draft, entries.size + 1)}
-      drilled={well.details.drilled_depth}
-    />
+    <PreviewDrawing preview={@preview} drilled={well.details.drilled_depth}/>
   </div>
 }
 
@@ -102,6 +100,7 @@ view Correction(well: Well, entries: [Entry], entry: Entry) {
   var opened_revision = entry.revision()
   var draft = Draft<Amendment>.blank().preset((edit new) => new.sheet.set(@as_opened))
   live decision = calls.deciding_on(entry.revision())
+  live preview = note_preview(entries, as_note(@draft.sheet, entry.number))
 
   fn save(amendment: Amendment) {
     Amendment { sheet, reason } = amendment
@@ -128,6 +127,7 @@ view Correction(well: Well, entries: [Entry], entry: Entry) {
       <SheetFields sheet={edit @draft.sheet} usual={usual_pipe(entries)}/>
       <Field label="Why is it being corrected?" value={edit @draft.reason} required/>
       <drafts.Autosave name="correction of version {@opened_revision}"/>
+      <Effects preview={@preview}/>
       <footer>
         <button class="primary">"Save correction"</button>
         <button
@@ -141,11 +141,7 @@ view Correction(well: Well, entries: [Entry], entry: Entry) {
         </button>
       </footer>
     </form>
-    <NotePreview
-      entries={entries}
-      typed={as_note(@draft.sheet, entry.number)}
-      drilled={well.details.drilled_depth}
-    />
+    <PreviewDrawing preview={@preview} drilled={well.details.drilled_depth}/>
   </div>
 }
 
