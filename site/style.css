@@ -27,7 +27,7 @@ hgroup, article { overflow-wrap: anywhere }
 .note.count:not(.struck)::before { border-color: var(--primary); background: var(--primary) }
 .note > :is(header, footer) { display: flex; flex-wrap: wrap; align-items: center; gap: .25rem .6rem }
 .note > header > h3 { flex: none }
-.note > footer > :is(a, button) { flex: none }
+.note-buttons { display: flex; flex: none; gap: .6rem }
 .note > details { padding: 0; border: 0 }
 .note summary { width: fit-content; padding: 0; font-size: .875rem; color: var(--primary-text) }
 .note .depth-after { flex: none; margin-inline-start: auto; font-weight: 600; font-variant-numeric: tabular-nums }

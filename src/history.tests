@@ -112,3 +112,15 @@ test "a note keeps the name that it was signed with" {
     expect ray.send(Server.notes.list(well)).map(it => it.current.author) == ["ray", "Ray Ortiz"]
   })
 }
+
+test "on a phone, Strike out stays beside Correct" {
+  width = each(320, 390, 430)
+  play(() => {
+    (ray, _, well) = house_well()
+    add_note(ray, well, counted("2020-05-05", [(7, pvc)]))
+    tab = ray.open_tab("/wells/{well}")
+    tab.resize(width, 800)
+    expect tab.bounding_box("Strike out note 1").y == tab.bounding_box("Correct note 1").y
+    expect not tab.overflows_horizontally(css("main"))
+  })
+}

@@ -162,22 +162,24 @@ view NoteButtons(well_id: Str, entry: Entry) {
   live verb = if entry.current.is_struck { "Put back" } else { "Correct" }
   var is_striking = false
 
-  <a
-    class="button ghost small"
-    href="/wells/{well_id}/notes/{entry.number}"
-    aria-label="{@verb} note {entry.number}"
-  >
-    {@verb}
-  </a>
-  if not entry.current.is_struck {
-    <button
-      class="ghost small"
-      aria-label="Strike out note {entry.number}"
-      on.click={@is_striking = true}
+  <div class="note-buttons">
+    <a
+      class="button ghost small"
+      href="/wells/{well_id}/notes/{entry.number}"
+      aria-label="{@verb} note {entry.number}"
     >
-      "Strike out"
-    </button>
-  }
+      {@verb}
+    </a>
+    if not entry.current.is_struck {
+      <button
+        class="ghost small"
+        aria-label="Strike out note {entry.number}"
+        on.click={@is_striking = true}
+      >
+        "Strike out"
+      </button>
+    }
+  </div>
   if @is_striking {
     <StrikeOut
       well_id={well_id}
