@@ -34,7 +34,7 @@ hgroup, article { overflow-wrap: anywhere }
 .byline { flex: 1 1 14rem; font-size: .8125rem; color: var(--muted-foreground) }
 .cutoff { max-width: none; margin-bottom: 1.5rem; padding: .5rem .75rem; border: 1px dashed var(--input); border-radius: var(--radius); font-size: .875rem; color: var(--muted-foreground) }
 .version { display: grid; gap: .25rem; margin-top: .5rem; padding: .75rem; border-radius: var(--radius); background: var(--muted) }
-.struck > :is(.current, .facts) { color: var(--muted-foreground); text-decoration: line-through }
+.struck > :is(.current, .facts, .readings) { color: var(--muted-foreground); text-decoration: line-through }
 
 .facts { margin: 0; padding-inline-start: 1.1rem; list-style: "·  " }
 .facts li { margin: 0 }
@@ -43,6 +43,9 @@ hgroup, article { overflow-wrap: anywhere }
 .facts ::marker { font-weight: 700 }
 .facts .added::marker { color: var(--success) }
 .facts .removed::marker { color: var(--destructive) }
+.readings { display: flex; flex-wrap: wrap; gap: .25rem .5rem }
+.facts:has(li) + .readings { margin-top: .5rem }
+.readings > p { margin: 0; padding: .1rem .5rem; border: 1px solid var(--border); border-radius: var(--radius); font-size: .875rem }
 .remarks { margin-top: .25rem; font-style: italic; white-space: pre-line }
 
 .flag { display: grid; gap: .2rem; justify-items: start; padding: .65rem .85rem; border-inline-start: 4px solid #d98a14; border-radius: var(--radius); background: color-mix(in srgb, #f0a72b 17%, var(--background)); font-size: .9rem }

@@ -113,6 +113,21 @@ test "a note keeps the name that it was signed with" {
   })
 }
 
+test "a note's pump and water level aren't listed with its pipe" {
+  play(() => {
+    (ray, ann, well) = house_well()
+    add_note(ray, well, Report {
+      ..counted("2020-05-05", [(7, pvc)]),
+      pump: "Goulds",
+      water_level: 40.5,
+    })
+
+    tab = ann.open_tab("/wells/{well}")
+    expect tab.texts(css("#note-1 li")) == ["7 × 20 ft of 1¼ in PVC"]
+    expect tab.texts(css("#note-1 .readings p")) == ["Pump: Goulds", "Water at 40.5 ft"]
+  })
+}
+
 test "on a phone, Strike out stays beside Correct" {
   width = each(320, 390, 430)
   play(() => {

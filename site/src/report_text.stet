@@ -18,9 +18,13 @@ pub view ReportText(report: Report) {
       }
       :visit => {}
     }
-    if not report.pump.is_blank() { <li>"Pump: {report.pump}"</li> }
-    if report.water_level is some(level) { <li>"Water at {feet(level)}"</li> }
   </ul>
+  if not report.pump.is_blank() or report.water_level is not none {
+    <div class="readings">
+      if not report.pump.is_blank() { <p>"Pump: {report.pump}"</p> }
+      if report.water_level is some(level) { <p>"Water at {feet(level)}"</p> }
+    </div>
+  }
   if not report.remarks.is_blank() { <p class="remarks">{report.remarks}</p> }
 }
 
