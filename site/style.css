@@ -13,7 +13,7 @@ fieldset[name=code] { display: contents }
 
 :root { --font-heading: "Rockwell", "Roboto Slab", "Bitter", Georgia, serif; --radius: 6px }
 main > :is(.stats, .caveat) { margin-bottom: 1rem }
-form > p, .ranches article > *, .note > *, .note > :is(header, footer) > *, .flag > p, .taken-back > p, .version > * { margin: 0 }
+form > p, .ranches article > *, .note > :where(:not(dialog)), .note > :is(header, footer) > :where(:not(dialog)), .flag > p, .taken-back > p, .version > * { margin: 0 }
 hgroup, article { overflow-wrap: anywhere }
 .form-dialog { width: 30rem }
 .form-dialog > h2 { margin-bottom: 1rem }

@@ -139,3 +139,16 @@ test "on a phone, Strike out stays beside Correct" {
     expect not tab.overflows_horizontally(css("main"))
   })
 }
+
+test "a note's dialogs open in the middle of the window" {
+  opener = each("Explain the flag on note 1", "Strike out note 1")
+  play(() => {
+    (ray, _, well) = house_well()
+    add_note(ray, well, changed("2020-05-05", [removed(1, pvc)]))
+    tab = ray.open_tab("/wells/{well}")
+    tab.resize(1200, 800)
+    tab.click(opener)
+    box = tab.bounding_box(css("dialog"))
+    expect 590.0 < box.x + box.width / 2.0 < 610.0
+  })
+}
