@@ -69,6 +69,15 @@ pub proof fn the_order_of_entry_makes_no_difference(ours: List<Note>, theirs: Li
     (x, y) => x.date < y.date,
   )
   numbers_do_not_count(a, b)
+  the_same_reports_have_a_count(ours, theirs)
+  the_same_reports_have_a_count(theirs, ours)
+}
+
+proof fn the_same_reports_have_a_count(ours: [Note], theirs: [Note]) {
+  require is_permutation(ours.map(note => note.report), theirs.map(note => note.report))
+  claim if replay.has_full_count(ours) { replay.has_full_count(theirs) }
+
+  prove every note in ours { theirs.map(it => it.report).has(note.report) }
 }
 
 proof fn numbers_do_not_count(a: [Note], b: [Note]) {

@@ -41,6 +41,7 @@ export mutation add(user: User, edit db: State, edit tx: Tx, well_id: Text, repo
   well = access.well(db, user, well_id)
   number = (entries(db, well).last()?.number else 0) + 1
   save(edit db, tx, well, (number, 1), report)
+  prove not state.is_future(report.date, tx.now)
   number
 }
 
