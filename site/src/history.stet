@@ -84,7 +84,9 @@ view NoteCard(well_id: Str, may_write: Bool, entry: Entry, step: Step?, on.draw)
           </p>
         </div>
       } else if explanation.flag != step?.flag {
-        <p class="explanation muted">"An earlier flag was explained {what_was_found(explanation)}"</p>
+        <p class="explanation muted">
+          "An earlier flag was explained {what_was_found(explanation)}"
+        </p>
       }
     }
     <footer>
@@ -153,7 +155,12 @@ view NoteFlag(well_id: Str, may_write: Bool, entry: Entry, flag: Flag, depth: Fe
     />
   }
   if @taking_back is some(chosen) {
-    <TakeBack well_id={well_id} number={entry.number} explanation={chosen} on.close={@taking_back = none}/>
+    <TakeBack
+      well_id={well_id}
+      number={entry.number}
+      explanation={chosen}
+      on.close={@taking_back = none}
+    />
   }
 }
 
@@ -217,4 +224,6 @@ fn what_was_found(explanation: Explanation) -> Text {
   "{signed_by(explanation.author, explanation.entered)}: {explanation.reason}"
 }
 
-fn signed_by(author: Str, entered: Moment) -> Text { "by {author} on {locale.moment_date(entered)}" }
+fn signed_by(author: Str, entered: Moment) -> Text {
+  "by {author} on {locale.moment_date(entered)}"
+}

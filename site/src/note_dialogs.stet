@@ -49,7 +49,9 @@ pub view TakeBack(well_id: Str, number: Int, explanation: Explanation, on.close)
       }
     >
       <p class="explanation">"{explanation.author}: {explanation.reason}"</p>
-      <p class="muted">"It will stay readable, and the flag on note {number} will need checking again."</p>
+      <p class="muted">
+        "It will stay readable, and the flag on note {number} will need checking again."
+      </p>
       <Field label="Why?" name="reason" placeholder="Written about another well" required/>
       <FormButtons save="Take it back" on.cancel={on.close()}/>
     </form>

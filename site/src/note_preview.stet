@@ -13,13 +13,15 @@ pub helper note_preview(entries: [Entry], typed: Note?) {
   live standing = standing_notes(entries)
   pub live note = typed
   pub live before = Condition.after(@standing)
+
   pub live after = if typed is some(new) {
     Condition.after(@standing.filter(other => other.number != new.number) + [new])
   } else {
     @before
   }
 
-  pub live reopened = entries.count(it => it.number != typed?.number and is_reopened(it, @before, @after))
+  pub live reopened =
+    entries.count(it => it.number != typed?.number and is_reopened(it, @before, @after))
 }
 
 pub view PreviewDrawing(preview: note_preview, drilled: Feet?) {
@@ -50,7 +52,9 @@ pub view Effects(preview: note_preview) {
     <p class="effect">"It puts a flag on {raised.with_noun("other note", "other notes")}."</p>
   }
   if preview.reopened > 0 {
-    <p class="effect">"It reopens the explained flag on {preview.reopened.with_noun("other note", "other notes")}."</p>
+    <p class="effect">
+      "It reopens the explained flag on {preview.reopened.with_noun("other note", "other notes")}."
+    </p>
   }
   if cleared > 0 {
     <p class="effect">"It clears the flag on {cleared.with_noun("other note", "other notes")}."</p>

@@ -38,6 +38,7 @@ view NewNote(well: Well, entries: [Entry]) {
     new.date.set(@opened_on)
     add_row(edit new.lines.rows, 0, usual_pipe(entries))
   })
+
   live preview = note_preview(entries, as_note(@draft, entries.size + 1))
 
   fn save(sheet: Sheet) {
