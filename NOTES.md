@@ -1,12 +1,7 @@
 # Notes
 
 ## Open questions
-The brief is silent on these, so each has an answer for now.
-
-- **Can an explanation be taken back while it covers no flag?** No, since it isn't hiding anything.
-  If its flag comes back, it covers that again, and can be taken back then.
-- **May a repairer invite someone again?** That ends the link that they have, and mails a new one.
-  So by rule 7, once they're named as a ranch's owner only a manager may. Until then a repairer may.
+None.
 
 ## Who may do what
 | Person | May |
@@ -18,7 +13,8 @@ The brief is silent on these, so each has an answer for now.
 
 ## Rules that must always hold
 1. Notes apply in order of the work date, whatever order they were entered in.
-2. A note dated before the latest full count never changes today's depth.
+2. A note dated before the latest pull or full count may change ages, but never today's pipe or
+   depth.
 3. A count that disagrees with the earlier history is flagged, and the count is believed.
 4. Owners see only their own wells, and can't tell that any other exists.
 5. Nothing that was written in a note is ever changed or lost. A correction is a new version, and
@@ -29,18 +25,38 @@ The brief is silent on these, so each has an answer for now.
 9. A depth is given as exact only when a full count stands behind it.
 10. A flag counts as explained only while an explanation of it hasn't been taken back, and nothing
     that was written about it is lost.
+11. Pipe is never shown as newer than the notes make it. A joint's date lacks "or earlier" only if a
+    standing note of that date put it in.
+12. Every joint that came out in a pull is either put back or left out, and what went in is exactly
+    those put back and the new ones.
 
 ## Other rules that a user would notice
 - The pump's depth is the length of all the pipe, from the wellhead to the top of the pump.
 - Until a full count applies, the notes' sum is only the least that the depth can be. It's given as
   "at least 42 ft", or if it's 0 as "not known", with no pump drawn. The drawing doesn't say where
-  each run ends, and the well's screen says that there may be more pipe. A count that's struck out
-  settles nothing. The list sorts by the sum either way.
+  each run ends, and both it and the well's screen show that there may be more pipe. A count that's
+  struck out settles nothing. The list sorts by the sum either way.
 - A first count is flagged if there are earlier changes and they don't add up to it, and isn't if
   nothing about pipe comes before it.
 - The repairer says whether a full count is of what came out or of what went back in. On one date, a
-  count of what came out applies first, then the changes, and then a count of what went back in.
-  Notes that still tie apply in the order that they were first entered.
+  count of what came out applies first, then the changes and pulls, and then a count of what went
+  back in. Notes that still tie apply in the order that they were first entered.
+- A pull, "Pulled the whole string", has at least one line. They go from the top down, and each is
+  put back, left out or new. What came out is the put-back and left-out lines, and what went in is
+  the put-back and new ones.
+- A pull is a full count. What came out is flagged as a count of it would be, and the flag gives
+  that total. What went in becomes the string. The note and its preview give the joints and feet
+  that came out and went in, and how many joints were put back, left out and new.
+- A joint that a change adds, or that's new in a pull, has been in the well "since" that note's
+  date, and its date stays with it. README.md says what a count or a pull does to the others' dates.
+- "Pipe by age" lists the string that's drawn, from the top, with neighbors of one kind and one
+  wording of date on one row. It's there for an earlier note and in a form's preview too.
+- A well's "Oldest pipe" is the earliest date of any joint, with "or earlier" if any joint has that
+  or no full count applies. With no pipe it's blank. The list sorts it by the date alone.
+- For a pull or a count, "Start from the record" replaces the form's lines with the string as it
+  stood just before that note would apply: a line for each row of its age table, all put back in a
+  pull. It's offered only when the date is filled in, that string is exact and has pipe, and its
+  rows fit a note's limits. The lines then change only when they're edited or it's pressed again.
 - Joints are of one kind if their length, size and material all match. Pipe is added at the top or
   the bottom, and a removal takes the matching joints nearest the end that it names.
 - A note that removes pipe that the history doesn't have is accepted, since the note that added the
@@ -52,6 +68,8 @@ The brief is silent on these, so each has an answer for now.
   characters, and that's signed as a note is. The flag then needs checking, and can be explained
   anew. The old words stay, marked with who took them back, when and why, and never cover a flag
   again. Taking one back twice is refused, even if there's a newer one.
+- An explanation can't be taken back while it covers no flag. If its flag comes back, it covers that
+  again, and can be taken back then.
 - The form for a note or a correction says how many other notes' explained flags it would reopen. A
   flag that it clears, or changes to one that's also explained, isn't counted.
 - Any repairer may correct a note, and not just its author.
@@ -68,6 +86,8 @@ The brief is silent on these, so each has an answer for now.
 - Whoever owns a ranch now sees its wells' whole history, remarks included.
 - Anyone may create an account. They see nothing, but they're listed under People, and the crew
   can't take a name that they have.
+- Inviting someone again ends the link that they have, and mails a new one. A repairer may do that
+  until they're named as a ranch's owner, and then only a manager may.
 - Anyone can change their own name. A note keeps the name that it was signed with, and doesn't show
   its writer's address.
 - "Someone else's name" is one that another account has now, or has ever signed with, going by its
