@@ -36,7 +36,7 @@ pub fn Condition.after(notes: [Note]) -> Condition {
   claim is_latest_count(result.last_counted, notes)
 
   replayed = replay.replay(notes)
-  is_exact = notes.any(note => note.report.work is :count(_))
+  is_exact = notes.any(note => note.report.work.is_full_count())
   depth: PumpDepth? = if notes.any(is_about_pipe) {
     PumpDepth { sum: replayed.depth(), is_exact }
   } else {
@@ -49,7 +49,7 @@ pub fn Condition.after(notes: [Note]) -> Condition {
 
     date = note.report.date
     found.last_work = date
-    if note.report.work is :count(_) { found.last_counted = date }
+    if note.report.work.is_full_count() { found.last_counted = date }
     if not note.report.pump.is_blank() { found.pump = note.report.pump }
     if note.report.water_level is some(level) { found.water = WaterLevel { depth: level, date } }
   }
@@ -58,9 +58,11 @@ pub fn Condition.after(notes: [Note]) -> Condition {
 }
 
 spec fn is_latest_count(day: Date?, notes: [Note]) -> Bool {
-  latest = day else return every note in notes { note.report.work is not :count(_) }
-  (any note in notes { note.report.work is :count(_) and note.report.date == latest })
+  latest = day else return not has_full_count(notes)
+  (any note in notes {
+    note.report.work is :count(_) | :pull(_) and note.report.date == latest
+  })
     and every note in notes {
-      note.report.work is not :count(_) or note.report.date <= latest
+      if note.report.work is :count(_) | :pull(_) { note.report.date <= latest }
     }
 }

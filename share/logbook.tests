@@ -4,7 +4,7 @@ import ./condition { Condition, WaterLevel }
 import ./flags { Difference }
 import ./pipe { Feet, Pipe, pvc, Run, steel }
 import ./replay { PumpDepth }
-import ./report { Action, Change, Count, day, End, Line, Taken, Work }
+import ./report { Action, Change, Count, day, End, Fate, Line, Pull, PullLine, Taken, Work }
 
 // Each of the others differs from `steel` in just one way. They're in the order that flags list.
 const kinds = [
@@ -16,11 +16,21 @@ const kinds = [
 
 type Few = Int where 1 <= it <= 3
 type Kind = Int where 0 <= it <= 3
-data Row { count: Few, kind: Kind, action: Action, end: End }
+data Row { count: Few, kind: Kind, action: Action, end: End, fate: Fate }
 type Rows = List<Row> where it.size <= 4
 
 // A job with no rows is a visit, or a count of an empty well.
-data Job { day: Few, counted: Taken?, rows: Rows, pump: Few?, water: Few?, is_struck: Bool }
+data Job {
+  day: Few,
+  counted: Taken?,
+  may_pull: Bool,
+  rows: Rows,
+  pump: Few?,
+  water: Few?,
+  is_struck: Bool,
+}
+
+fn Job.is_pull(self) -> Bool { @may_pull and @counted is none and not @rows.is_empty() }
 
 fn Job.report(self) -> Report {
   changes = @rows.map(row => Change {
@@ -31,6 +41,9 @@ fn Job.report(self) -> Report {
 
   work: Work = if @counted is some(taken) {
     :count(Count { taken, lines: changes.map(change => change.line) })
+  } else if @is_pull() {
+    lines = List.filled_by(@rows.size, i => PullLine { fate: @rows[i].fate, line: changes[i].line })
+    :pull(Pull { lines })
   } else if changes.is_empty() {
     :visit
   } else {
@@ -77,13 +90,16 @@ fn surplus(these: [Pipe], those: [Pipe]) -> List<Run> {
 // Handles one joint at a time, as the crew would.
 fn do_job(edit well: Condition, number: Int, job: Job) {
   (had, date) = (copy well.joints, day("2020-01-0{job.day}"))
-  var not_found = List<Pipe>()
-  if job.counted is not none { well.joints.clear() }
+  var not_found = List<Pipe>(), found = List<Pipe>()
+  is_full_count = job.counted is not none or job.is_pull()
+  if is_full_count { well.joints.clear() }
   for row in job.rows {
     joint = kinds[row.kind]
     for _ in 0..row.count {
-      if job.counted is not none {
-        well.joints.push(joint)
+      if is_full_count {
+        fate = if job.is_pull() { row.fate } else { :put_back }
+        if fate != :new { found.push(joint) }
+        if fate != :left_out { well.joints.push(joint) }
       } else if row.action is :added {
         well.joints.insert(if row.end is :top { 0 } else { well.joints.size }, joint)
       } else {
@@ -99,14 +115,14 @@ fn do_job(edit well: Condition, number: Int, job: Job) {
 
   var flag: Flag? = none
   if not not_found.is_empty() { flag = :not_found(surplus(not_found, [])) }
-  if job.counted is not none and well.depth?.sum is some(expected) {
-    (missing, extra) = (surplus(had, well.joints), surplus(well.joints, had))
+  if is_full_count and well.depth?.sum is some(expected) {
+    (missing, extra) = (surplus(had, found), surplus(found, had))
     if missing.size + extra.size > 0 {
       flag = :count_differs(Difference { expected, missing, extra })
     }
   }
 
-  if job.counted is not none { well.last_counted = date }
+  if is_full_count { well.last_counted = date }
   depth = PumpDepth { sum: depth_of(well.joints), is_exact: well.last_counted is not none }
   well.steps.push(Step { number, depth, flag })
   well.last_work = date

@@ -9,9 +9,9 @@ spec fn stands_since(day: Date, entry: Entry) -> Bool {
   not entry.current.is_struck and entry.current.report.date >= day
 }
 
-// If two logbooks agree from the day of a full count onward, they show the same string and depth.
-// So it makes no difference how earlier notes are added, corrected or struck out. The server's
-// `notes.entries` claims the order of numbers that this needs.
+// If two logbooks agree from the day of a pull or a count onward, they show the same pipe and
+// depth. So it makes no difference how earlier notes are added, corrected or struck out. The
+// server's `notes.entries` claims the order of numbers that this needs.
 pub proof fn earlier_entries_never_change_todays_depth(
   ours: List<Entry>,
   theirs: List<Entry>,
@@ -19,7 +19,9 @@ pub proof fn earlier_entries_never_change_todays_depth(
 ) {
   day = count.current.report.date
 
-  require ours.has(count), count.current.report.work is :count(_), not count.current.is_struck
+  require ours.has(count),
+    count.current.report.work is :count(_) | :pull(_),
+    not count.current.is_struck
   require ours.filter(it => stands_since(day, it)) == theirs.filter(it => stands_since(day, it))
   require are_in_number_order(theirs)
 

@@ -4,7 +4,7 @@ part replay_proofs
 import time { Date }
 import ./flags { Flag }
 import ./pipe { Feet, length_of, Pipe }
-import ./report { after_work, listed_in, removes_too_much, Report, Work }
+import ./report { after_work, listed_as, listed_in, removes_too_much, Report, Work }
 
 // A well's notes are numbered in the order that they were first entered.
 pub data Note { key number: Int, report: Report }
@@ -26,7 +26,7 @@ pub fn Replay.depth(self) -> Feet { length_of(@joints) }
 fn part_of_day(work: Work) -> Int {
   match work {
     :count(count) => if count.taken is :coming_out { 0 } else { 2 }
-    :changes(_) | :visit => 1
+    :changes(_) | :pull(_) | :visit => 1
   }
 }
 
@@ -36,7 +36,7 @@ pub fn applies_before(a: Note, b: Note) -> Bool {
 }
 
 // On one date, a count of what came out is first, and a count of what went in is last. Notes that
-// still tie go by their numbers.
+// still tie, as pulls and changes do, go by their numbers.
 spec fn may_follow_that_day(first: Note, next: Note) -> Bool {
   if first.report.date == next.report.date {
     match (when_counted(first), when_counted(next)) {
@@ -69,19 +69,21 @@ pub spec fn string_after(ordered: [Note]) -> [Pipe] {
 }
 
 pub spec fn speaks_of_pipe(notes: [Note]) -> Bool {
-  any note in notes { note.report.work is :count(_) | :changes(_) }
+  any note in notes { note.report.work is :count(_) | :pull(_) | :changes(_) }
 }
 
 pub spec fn has_full_count(notes: [Note]) -> Bool {
-  any note in notes { note.report.work is :count(_) }
+  any note in notes { note.report.work is :count(_) | :pull(_) }
 }
 
-// A count is flagged just when earlier notes speak of pipe, and don't add up to the same joints. A
-// change is flagged just when it removes pipe that they don't have.
+// A count, or what came out in a pull, is flagged just when earlier notes speak of pipe, and don't
+// add up to the same joints. A change is flagged just when it removes pipe that they don't have.
 pub spec fn deserves_flag(work: Work, earlier: [Note]) -> Bool {
   match work {
     :count(count) =>
       speaks_of_pipe(earlier) and not is_permutation(string_after(earlier), listed_in(count))
+    :pull(pull) => speaks_of_pipe(earlier)
+      and not is_permutation(string_after(earlier), listed_as(pull.lines, :put_back, :left_out))
     :changes(changes) => removes_too_much(string_after(earlier), changes)
     :visit => false
   }
@@ -110,14 +112,14 @@ pub fn replay(notes: [Note]) -> Replay {
     invariant is_exact == has_full_count(ordered[..at])
 
     outcome = note.report.work.applied_to(so_far.joints)
-    flag = if note.report.work is :count(_) and ordered[..at].any(is_about_pipe) {
-      flags.for_count(so_far.joints, outcome.joints)
+    flag = if note.report.work.counted() is some(found) and ordered[..at].any(is_about_pipe) {
+      flags.for_count(so_far.joints, found)
     } else {
       flags.for_removal(outcome.not_found)
     }
 
     so_far.joints = outcome.joints
-    if note.report.work is :count(_) { is_exact = true }
+    if note.report.work.is_full_count() { is_exact = true }
     depth = PumpDepth { sum: so_far.depth(), is_exact }
     so_far.steps.push(Step { number: note.number, depth, flag })
   }

@@ -1,10 +1,12 @@
-// Proves that a note dated before a full count never changes today's depth.
+// Proves that a note dated before a pull or a full count never changes today's depth.
 part of replay
 
 spec fn since(day: Date, notes: [Note]) -> [Note] { notes.filter(note => note.report.date >= day) }
 
 spec fn has_count_on(day: Date, notes: [Note]) -> Bool {
-  any note in notes { note.report.date == day and note.report.work is :count(_) }
+  any note in notes {
+    note.report.date == day and note.report.work is :count(_) | :pull(_)
+  }
 }
 
 spec fn are_numbered_apart(notes: [Note]) -> Bool {
@@ -38,7 +40,7 @@ proof fn a_count_wipes_the_slate(ordered: [Note], day: Date) {
   require ordered.sorted(applies_before), has_count_on(day, ordered)
   claim string_after(ordered) == string_after(since(day, ordered))
 
-  if ordered[ordered.size - 1].report.work is not :count(_) {
+  if ordered[ordered.size - 1].report.work is not (:count(_) | :pull(_)) {
     a_count_wipes_the_slate(ordered[..ordered.size - 1], day)
   }
 }

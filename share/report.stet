@@ -24,8 +24,20 @@ pub data Count { taken: Taken, lines: List<Line> } where lines.size <= most_line
 
 pub type Changes = List<Change> where 1 <= it.size <= most_lines, "List from 1 to 20 changes."
 
+// What became of a line's joints when the whole string was pulled and set again.
+pub table Fate | label: Str {
+  put_back     | "put back"
+  left_out     | "left out"
+  new          | "new"
+}
+
+pub data PullLine { fate: Fate, line: Line }
+
+// The lines go from the top down.
+pub data Pull { lines: List<PullLine> } where 1 <= lines.size <= most_lines
+
 // On a visit, the pipe was neither changed nor counted.
-pub type Work = changes(Changes) | count(Count) | visit
+pub type Work = changes(Changes) | count(Count) | visit | pull(Pull)
 
 // `pump` is blank unless the note says which pump is down there.
 pub data Report {
@@ -40,6 +52,29 @@ pub fn Line.joints(self) -> List<Pipe> { List.filled(@count, @pipe) }
 
 pub fn Count.joints(self) -> List<Pipe> { @lines.flat_map(line => line.joints()) }
 
+pub fn Pull.came_out(self) -> List<Pipe> {
+  claim result == listed_as(@lines, :put_back, :left_out)
+
+  @lines.filter(it => it.fate is not :new).flat_map(it => it.line.joints())
+}
+
+pub fn Pull.went_in(self) -> List<Pipe> {
+  claim result == listed_as(@lines, :put_back, :new)
+
+  @lines.filter(it => it.fate is not :left_out).flat_map(it => it.line.joints())
+}
+
+pub fn Work.is_full_count(self) -> Bool { self is :count(_) | :pull(_) }
+
+// The pipe that a full count found, which its history should add up to.
+pub fn Work.counted(self) -> List<Pipe>? {
+  match self {
+    :count(count) => count.joints()
+    :pull(pull) => pull.came_out()
+    :changes(_) | :visit => none
+  }
+}
+
 // A string after some work. `not_found` is the pipe that was to be removed, but wasn't in it.
 pub data Outcome { joints: List<Pipe>, not_found: List<Pipe> = [] }
 
@@ -47,6 +82,7 @@ pub data Outcome { joints: List<Pipe>, not_found: List<Pipe> = [] }
 pub spec fn after_work(joints: [Pipe], work: Work) -> [Pipe] {
   match work {
     :count(count) => listed_in(count)
+    :pull(pull) => listed_as(pull.lines, :put_back, :new)
     :changes(changes) => after_changes(joints, changes)
     :visit => joints
   }
@@ -54,6 +90,13 @@ pub spec fn after_work(joints: [Pipe], work: Work) -> [Pipe] {
 
 pub spec fn listed_in(count: Count) -> [Pipe] {
   count.lines.flat_map(line => List.filled(line.count, line.pipe))
+}
+
+// The joints of the lines that have one fate or the other, in order.
+pub spec fn listed_as(lines: [PullLine], one: Fate, other: Fate) -> [Pipe] {
+  lines
+    .filter(it => it.fate == one or it.fate == other)
+    .flat_map(it => List.filled(it.line.count, it.line.pipe))
 }
 
 spec fn after_changes(joints: [Pipe], changes: [Change]) -> [Pipe] {
@@ -87,6 +130,7 @@ pub fn Work.applied_to(self, joints: [Pipe]) -> Outcome {
 
   match self {
     :count(count) => Outcome { joints: count.joints() }
+    :pull(pull) => Outcome { joints: pull.went_in() }
     :visit => Outcome { joints }
     :changes(changes) => {
       var outcome = Outcome { joints }

@@ -19,6 +19,11 @@ pub fn counted(date: Str, runs: [(Int, Pipe)], taken: Taken = :coming_out) -> Re
   Report { date: day(date), work: :count(Count { taken, lines }) }
 }
 
+pub fn pulled(date: Str, runs: [(Int, Pipe, Fate)]) -> Report {
+  lines = runs.map(((count, kind, fate)) => PullLine { fate, line: Line { count, pipe: kind } })
+  Report { date: day(date), work: :pull(Pull { lines }) }
+}
+
 fn after(changes: List<Change>) -> Outcome {
   Work.changes(changes).applied_to([steel, pvc, steel, pvc])
 }
@@ -42,4 +47,10 @@ test "a count replaces the string, and a visit leaves it" {
   count = counted("2020-01-01", [(1, pup), (2, pvc)]).work
   expect count.applied_to([steel]).joints == [pup, pvc, pvc]
   expect Work.visit.applied_to([steel]).joints == [steel]
+}
+
+test "a pull counts what came out, and leaves what went in" {
+  pull = pulled("2020-01-01", [(1, pup, :new), (2, pvc, :put_back), (1, steel, :left_out)]).work
+  expect pull.counted() == [pvc, pvc, steel]
+  expect pull.applied_to([steel]) == Outcome { joints: [pup, pvc, pvc] }
 }

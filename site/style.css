@@ -38,11 +38,11 @@ hgroup, article { overflow-wrap: anywhere }
 
 .facts { margin: 0; padding-inline-start: 1.1rem; list-style: "·  " }
 .facts li { margin: 0 }
-.facts .added { list-style: "+  " }
-.facts .removed { list-style: "−  " }
+.facts :is(.added, .new) { list-style: "+  " }
+.facts :is(.removed, .left_out) { list-style: "−  " }
 .facts ::marker { font-weight: 700 }
-.facts .added::marker { color: var(--success) }
-.facts .removed::marker { color: var(--destructive) }
+.facts :is(.added, .new)::marker { color: var(--success) }
+.facts :is(.removed, .left_out)::marker { color: var(--destructive) }
 .readings { display: flex; flex-wrap: wrap; gap: .25rem .5rem }
 .facts:has(li) + .readings { margin-top: .5rem }
 .readings > p { margin: 0; padding: .1rem .5rem; border: 1px solid var(--border); border-radius: var(--radius); font-size: .875rem }

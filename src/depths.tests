@@ -4,7 +4,7 @@ import test_tabs { css }
 import server/scenarios
 import ../share/pipe { steel }
 import ../share/places { WellDetails }
-import ../share/report { added, changed, counted, removed, Report }
+import ../share/report { added, changed, counted, pulled, removed, Report }
 import ./helpers { add_note, add_ranch, add_well, house_well }
 import ./main { play }
 import ./notes
@@ -117,7 +117,7 @@ test "the list sorts by the notes' sum, whether or not it's exact" {
   })
 }
 
-type Job = add | remove | count | count_nothing | visit
+type Job = add | remove | count | count_nothing | pull | visit
 
 fn Job.on(self, year: Int) -> Report {
   date = "{year}-01-01"
@@ -126,6 +126,7 @@ fn Job.on(self, year: Int) -> Report {
     :remove => changed(date, [removed(2, steel)])
     :count => counted(date, [(4, steel)])
     :count_nothing => counted(date, [])
+    :pull => pulled(date, [(1, steel, :left_out), (3, steel, :new)])
     :visit => Report { date: report.day(date), work: :visit }
   }
 }
@@ -139,6 +140,7 @@ fn Tally.after(self, job: Job) -> Tally {
     :remove => Tally { ..self, feet: max(0, @feet - 42) }
     :count => Tally { feet: 84, is_counted: true }
     :count_nothing => Tally { feet: 0, is_counted: true }
+    :pull => Tally { feet: 63, is_counted: true }
     :visit => self
   }
 }

@@ -13,7 +13,7 @@ import ./wording { depth_in_words, title_of }
 pub view History(well_id: Str, may_write: Bool, entries: [Entry], steps: [Step], on.draw: Int) {
   live listed = latest_first(entries)
   live latest_count = @listed.find_where(entry => {
-    entry.current.report.work is :count(_) and not entry.current.is_struck
+    entry.current.report.work.is_full_count() and not entry.current.is_struck
   })
 
   if entries.is_empty() {
@@ -50,12 +50,14 @@ view NoteCard(well_id: Str, may_write: Bool, entry: Entry, step: Step?, on.draw)
   <article
     id="note-{entry.number}"
     class="note"
-    class.count={@report.work is :count(_)}
+    class.count={@report.work.is_full_count()}
     class.struck={entry.current.is_struck}
   >
     <header>
       <h3>{locale.date(@report.date)}</h3>
-      <span class="badge" class.primary={@report.work is :count(_)}>{title_of(@report.work)}</span>
+      <span class="badge" class.primary={@report.work.is_full_count()}>
+        {title_of(@report.work)}
+      </span>
       if step is some(applied) {
         if @report.work is not :visit {
           <DepthAfter number={entry.number} depth={applied.depth} on.draw={on.draw()}/>

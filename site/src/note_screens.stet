@@ -162,7 +162,8 @@ fn checked(sheet: Sheet) -> Report {
     fail calls.invalid("The date of the work can't be in the future.")
   }
 
-  sheet.report() else fail calls.invalid("Add a line for the pipe that was added or removed.")
+  wanted = if sheet.kind is :pull { "came out or went in" } else { "was added or removed" }
+  sheet.report() else fail calls.invalid("Add a line for the pipe that {wanted}.")
 }
 
 fn as_note(draft: Draft<Sheet>, number: Int) -> Note? {

@@ -2,7 +2,7 @@
 import ../../share/flags { Flag }
 import ../../share/pipe { Feet }
 import ../../share/report { Report }
-import ./wording { change_made, feet, joints_of, list_of }
+import ./wording { change_made, feet, joints_of, line_pulled, list_of }
 
 pub view ReportText(report: Report) {
   <ul class="facts">
@@ -15,6 +15,11 @@ pub view ReportText(report: Report) {
       :count(count) => {
         for i, line in count.lines key i { <li>{joints_of(line.count, line.pipe)}</li> }
         if count.lines.is_empty() { <li>"No pipe at all"</li> }
+      }
+      :pull(pull) => {
+        for i, pulled in pull.lines key i {
+          <li class="{pulled.fate.name}">{line_pulled(pulled)}</li>
+        }
       }
       :visit => {}
     }

@@ -3,7 +3,7 @@ import editing { Draft }
 import icons { Icon }
 import extra/sortable { Sortable }
 import ../../share/pipe { Diameter, Material, Pipe }
-import ../../share/report { most_lines }
+import ../../share/report { Fate, most_lines }
 import ./layout { Field }
 import ./sheet { Kind, Row, Sheet }
 
@@ -38,8 +38,13 @@ pub view SheetFields(edit sheet: Draft<Sheet>, usual: Pipe) {
     </fieldset>
     <p class="muted">"List all the pipe, from the top of the well down to the pump."</p>
   }
+  if @kind is :pull {
+    <p class="muted">
+      "List all the pipe that came out or went in, from the top of the well down to the pump."
+    </p>
+  }
   if @kind is not :visit {
-    <PipeRows rows={edit @sheet.lines.rows} is_count={@kind is :count} usual={usual}/>
+    <PipeRows rows={edit @sheet.lines.rows} kind={@kind} usual={usual}/>
   }
   <div class="columns">
     <Field
@@ -71,7 +76,7 @@ pub fn add_row(edit rows: Draft<List<Row>>, id: Int, pipe: Pipe) {
   row.pipe.set(pipe)
 }
 
-view PipeRows(edit rows: Draft<List<Row>>, is_count: Bool, usual: Pipe) {
+view PipeRows(edit rows: Draft<List<Row>>, kind: Kind, usual: Pipe) {
   live ids = @rows.map(row => id_of(row))
 
   <Sortable
@@ -91,7 +96,7 @@ view PipeRows(edit rows: Draft<List<Row>>, is_count: Bool, usual: Pipe) {
       <PipeRow
         row={edit @rows[at]}
         number={at + 1}
-        is_count={is_count}
+        kind={kind}
         on.remove={@rows.retain(it => id_of(it) != id)}
       />
     }
@@ -108,14 +113,22 @@ view PipeRows(edit rows: Draft<List<Row>>, is_count: Bool, usual: Pipe) {
 
 fn id_of(row: Draft<Row>) -> Int { row.id.value() else panic("a row gets its id as it's added") }
 
-view PipeRow(edit row: Draft<Row>, number: Int, is_count: Bool, on.remove) {
+view PipeRow(edit row: Draft<Row>, number: Int, kind: Kind, on.remove) {
   <div class="pipe-row">
-    if not is_count {
+    if kind is :changes {
       <label>
         "We"
         <select aria-label="Action, line {number}" value={edit @row.action}>
           <option value="added">"added"</option>
           <option value="removed">"removed"</option>
+        </select>
+      </label>
+    }
+    if kind is :pull {
+      <label>
+        "It was"
+        <select aria-label="It was, line {number}" value={edit @row.fate}>
+          for fate in Fate.all key fate { <option value={fate.name}>{fate.label}</option> }
         </select>
       </label>
     }
@@ -147,7 +160,7 @@ view PipeRow(edit row: Draft<Row>, number: Int, is_count: Bool, on.remove) {
         }
       </select>
     </label>
-    if not is_count {
+    if kind is :changes {
       <label>
         "End"
         <select aria-label="End, line {number}" value={edit @row.end}>

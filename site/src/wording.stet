@@ -2,7 +2,7 @@
 import locale
 import ../../share/pipe { Feet, Pipe, Run }
 import ../../share/replay { PumpDepth }
-import ../../share/report { Change, Work }
+import ../../share/report { Change, PullLine, Work }
 
 pub fn feet(length: Feet) -> Text { "{locale.number(length)} ft" }
 
@@ -26,6 +26,7 @@ pub fn title_of(work: Work) -> Str {
     :changes(_) => "Pipe changed"
     :count(count) if count.taken is :coming_out => "Full count, as it came out"
     :count(_) => "Full count, as it went in"
+    :pull(_) => "Pulled the whole string"
     :visit => "Visit"
   }
 }
@@ -36,6 +37,10 @@ pub fn change_made(change: Change) -> Text {
     :added => "Added {joints} at the {change.end.name}"
     :removed => "Removed {joints} from the {change.end.name}"
   }
+}
+
+pub fn line_pulled(pulled: PullLine) -> Text {
+  "{joints_of(pulled.line.count, pulled.line.pipe)}, {pulled.fate.label}"
 }
 
 // The address comes first, since a stranger's name could hide or garble whatever follows it. He
