@@ -64,6 +64,10 @@ pub fn Pull.went_in(self) -> List<Pipe> {
   @lines.filter(it => it.fate is not :left_out).flat_map(it => it.line.joints())
 }
 
+pub fn Pull.joints_that_were(self, fate: Fate) -> Int {
+  @lines.filter(it => it.fate == fate).sum(it => it.line.count)
+}
+
 pub fn Work.is_full_count(self) -> Bool { self is :count(_) | :pull(_) }
 
 // The pipe that a full count found, which its history should add up to.

@@ -34,7 +34,7 @@ hgroup, article { overflow-wrap: anywhere }
 .byline { flex: 1 1 14rem; font-size: .8125rem; color: var(--muted-foreground) }
 .cutoff { max-width: none; margin-bottom: 1.5rem; padding: .5rem .75rem; border: 1px dashed var(--input); border-radius: var(--radius); font-size: .875rem; color: var(--muted-foreground) }
 .version { display: grid; gap: .25rem; margin-top: .5rem; padding: .75rem; border-radius: var(--radius); background: var(--muted) }
-.struck > :is(.current, .facts, .readings) { color: var(--muted-foreground); text-decoration: line-through }
+.struck > :is(.current, .facts, .totals, .readings) { color: var(--muted-foreground); text-decoration: line-through }
 
 .facts { margin: 0; padding-inline-start: 1.1rem; list-style: "·  " }
 .facts li { margin: 0 }
@@ -43,8 +43,9 @@ hgroup, article { overflow-wrap: anywhere }
 .facts ::marker { font-weight: 700 }
 .facts :is(.added, .new)::marker { color: var(--success) }
 .facts :is(.removed, .left_out)::marker { color: var(--destructive) }
+.totals { margin: .25rem 0 0; font-weight: 600 }
 .readings { display: flex; flex-wrap: wrap; gap: .25rem .5rem }
-.facts:has(li) + .readings { margin-top: .5rem }
+.facts:has(li) + .readings, .totals + .readings { margin-top: .5rem }
 .readings > p { margin: 0; padding: .1rem .5rem; border: 1px solid var(--border); border-radius: var(--radius); font-size: .875rem }
 .remarks { margin-top: .25rem; font-style: italic; white-space: pre-line }
 

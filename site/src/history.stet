@@ -4,7 +4,6 @@ import icons { Icon }
 import locale
 import ../../share/flags { Flag }
 import ../../share/logbook { Entry, Explanation, Version }
-import ../../share/pipe { Feet }
 import ../../share/replay { applies_before, PumpDepth, Step }
 import ./note_dialogs { ExplainFlag, StrikeOut, TakeBack }
 import ./report_text { FlagText, ReportText }
@@ -73,7 +72,6 @@ view NoteCard(well_id: Str, may_write: Bool, entry: Entry, step: Step?, on.draw)
         may_write={may_write}
         entry={entry}
         flag={flag}
-        depth={applied.depth.sum}
       />
     }
     for explanation in entry.explanations {
@@ -117,7 +115,7 @@ view DepthAfter(number: Int, depth: PumpDepth, on.draw) {
   </button>
 }
 
-view NoteFlag(well_id: Str, may_write: Bool, entry: Entry, flag: Flag, depth: Feet) {
+view NoteFlag(well_id: Str, may_write: Bool, entry: Entry, flag: Flag) {
   live explanation = entry.explanation_of(flag)
   live decision = calls.deciding_on(flag)
   var is_explaining = false
@@ -126,7 +124,7 @@ view NoteFlag(well_id: Str, may_write: Bool, entry: Entry, flag: Flag, depth: Fe
   var taking_back: Explanation? = none
 
   <div class="flag" class.explained={@explanation is not none}>
-    <FlagText flag={flag} depth={depth}/>
+    <FlagText flag={flag} work={entry.current.report.work}/>
     if @explanation is some(explanation) {
       <p class="explanation">"Explained {what_was_found(explanation)}"</p>
       if may_write {

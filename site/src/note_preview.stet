@@ -6,7 +6,7 @@ import ../../share/pipe { Feet }
 import ../../share/replay { Note }
 import ./report_text { FlagText }
 import ./well_drawing { WellDrawing }
-import ./wording { depth_in_words }
+import ./wording { depth_in_words, totals_of }
 
 // `typed` takes the place of any standing note with its number. It's none until it's complete.
 pub helper note_preview(entries: [Entry], typed: Note?) {
@@ -38,10 +38,11 @@ pub view Effects(preview: note_preview) {
   note = preview.note else return
   (before, after) = (preview.before, preview.after)
 
+  if note.report.work is :pull(pull) { <p class="effect">{totals_of(pull)}</p> }
   <p class="effect" role="status">{effect_on_depth(note, before, after)}</p>
   if after.steps.first_where(step => step.number == note.number) is some(step)
       and step.flag is some(flag) {
-    <div class="flag"><FlagText flag={flag} depth={step.depth.sum}/></div>
+    <div class="flag"><FlagText flag={flag} work={note.report.work}/></div>
   }
 
   (were, will_be) = (others_flagged(before, note), others_flagged(after, note))

@@ -1,8 +1,8 @@
 // A note's contents and its flag, in words.
 import ../../share/flags { Flag }
-import ../../share/pipe { Feet }
-import ../../share/report { Report }
-import ./wording { change_made, feet, joints_of, line_pulled, list_of }
+import ../../share/pipe { length_of }
+import ../../share/report { Report, Work }
+import ./wording { change_made, feet, joints_of, line_pulled, list_of, totals_of }
 
 pub view ReportText(report: Report) {
   <ul class="facts">
@@ -24,6 +24,7 @@ pub view ReportText(report: Report) {
       :visit => {}
     }
   </ul>
+  if report.work is :pull(pull) { <p class="totals">{totals_of(pull)}</p> }
   if not report.pump.is_blank() or report.water_level is not none {
     <div class="readings">
       if not report.pump.is_blank() { <p>"Pump: {report.pump}"</p> }
@@ -33,12 +34,20 @@ pub view ReportText(report: Report) {
   if not report.remarks.is_blank() { <p class="remarks">{report.remarks}</p> }
 }
 
-// `depth` is where the flagged note left the pump.
-pub view FlagText(flag: Flag, depth: Feet) {
+// `work` is the flagged note's.
+pub view FlagText(flag: Flag, work: Work) {
   match flag {
     :count_differs(difference) => {
-      <p><strong>"This count disagrees with the earlier notes."</strong></p>
-      <p>"They add up to {feet(difference.expected)}, and it comes to {feet(depth)}."</p>
+      found = work.counted() else panic("only a count or a pull gets this flag")
+      (expected, total) = (feet(difference.expected), feet(length_of(found)))
+
+      if work is :pull(_) {
+        <p><strong>"What came out disagrees with the earlier notes."</strong></p>
+        <p>"They add up to {expected}, and {total} came out."</p>
+      } else {
+        <p><strong>"This count disagrees with the earlier notes."</strong></p>
+        <p>"They add up to {expected}, and it comes to {total}."</p>
+      }
       if not difference.missing.is_empty() { <p>"Missing: {list_of(difference.missing)}"</p> }
       if not difference.extra.is_empty() { <p>"Extra: {list_of(difference.extra)}"</p> }
     }

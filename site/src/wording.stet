@@ -1,8 +1,8 @@
 // How lengths, pipe and accounts are written on the page.
 import locale
-import ../../share/pipe { Feet, Pipe, Run }
+import ../../share/pipe { Feet, length_of, Pipe, Run }
 import ../../share/replay { PumpDepth }
-import ../../share/report { Change, PullLine, Work }
+import ../../share/report { Change, Fate, Pull, PullLine, Work }
 
 pub fn feet(length: Feet) -> Text { "{locale.number(length)} ft" }
 
@@ -41,6 +41,14 @@ pub fn change_made(change: Change) -> Text {
 
 pub fn line_pulled(pulled: PullLine) -> Text {
   "{joints_of(pulled.line.count, pulled.line.pipe)}, {pulled.fate.label}"
+}
+
+pub fn totals_of(pull: Pull) -> Text {
+  (out, back_in) = (pull.came_out(), pull.went_in())
+  came = "{out.size.with_noun("joint", "joints")} ({feet(length_of(out))}) came out"
+  went = "{back_in.size} ({feet(length_of(back_in))}) went in"
+  fates = Fate.all.map(fate => "{pull.joints_that_were(fate)} {fate.label}")
+  "{came} and {went}, with {fates[0]}, {fates[1]} and {fates[2]}."
 }
 
 // The address comes first, since a stranger's name could hide or garble whatever follows it. He
