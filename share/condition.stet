@@ -1,6 +1,6 @@
 // What a well's notes add up to.
 import time { Date }
-import ./pipe { Feet, Pipe }
+import ./pipe { Feet, Joint }
 import ./replay {
   has_full_count, in_work_order, is_about_pipe, is_right_step, Note, PumpDepth, speaks_of_pipe,
   Step, string_after,
@@ -11,7 +11,7 @@ pub data WaterLevel { depth: Feet, date: Date }
 // `depth` is none until some note speaks of pipe. `pump` and `water` are the latest that were
 // noted.
 pub data Condition {
-  joints: List<Pipe>,
+  joints: List<Joint>,
   steps: List<Step>,
   depth: PumpDepth?,
   last_counted: Date? = none,
@@ -25,7 +25,7 @@ pub fn Condition.after(notes: [Note]) -> Condition {
   claim result.joints == string_after(in_order)
   claim match result.depth {
     some(depth) =>
-      speaks_of_pipe(notes) and depth.sum.units == result.joints.sum(it => it.length.units)
+      speaks_of_pipe(notes) and depth.sum.units == result.joints.sum(it => it.pipe.length.units)
     none => not speaks_of_pipe(notes)
   }
 

@@ -1,8 +1,9 @@
 // Compares all that a well's screen works out from its entries with a plain model. The model is
 // written from NOTES.md, and calls none of the code that it checks.
+import random
 import ./condition { Condition, WaterLevel }
 import ./flags { Difference }
-import ./pipe { Feet, Pipe, pvc, Run, steel }
+import ./pipe { Feet, Joint, Pipe, pvc, Run, Since, steel }
 import ./replay { PumpDepth }
 import ./report { Action, Change, Count, day, End, Fate, Line, Pull, PullLine, Taken, Work }
 
@@ -31,6 +32,10 @@ data Job {
 }
 
 fn Job.is_pull(self) -> Bool { @may_pull and @counted is none and not @rows.is_empty() }
+
+fn Job.fate_of(self, row: Row) -> Fate {
+  if @is_pull() { row.fate } else { :put_back }
+}
 
 fn Job.report(self) -> Report {
   changes = @rows.map(row => Change {
@@ -71,9 +76,9 @@ fn entries_of(jobs: [Job]) -> List<Entry> {
   })
 }
 
-fn depth_of(joints: [Pipe]) -> Feet {
+fn depth_of(joints: [Joint]) -> Feet {
   var depth: Feet = 0.0
-  for joint in joints { depth += joint.length }
+  for joint in joints { depth += joint.pipe.length }
   depth
 }
 
@@ -89,26 +94,38 @@ fn surplus(these: [Pipe], those: [Pipe]) -> List<Run> {
 
 // Handles one joint at a time, as the crew would.
 fn do_job(edit well: Condition, number: Int, job: Job) {
-  (had, date) = (copy well.joints, day("2020-01-0{job.day}"))
+  (had, date) = (well.joints.map(it => it.pipe), day("2020-01-0{job.day}"))
+  var in_the_hole = copy well.joints
   var not_found = List<Pipe>(), found = List<Pipe>()
   is_full_count = job.counted is not none or job.is_pull()
   if is_full_count { well.joints.clear() }
   for row in job.rows {
-    joint = kinds[row.kind]
+    kind = kinds[row.kind]
+    new = Joint { pipe: kind, since: Since { date, or_earlier: false } }
     for _ in 0..row.count {
       if is_full_count {
-        fate = if job.is_pull() { row.fate } else { :put_back }
-        if fate != :new { found.push(joint) }
-        if fate != :left_out { well.joints.push(joint) }
-      } else if row.action is :added {
-        well.joints.insert(if row.end is :top { 0 } else { well.joints.size }, joint)
-      } else {
-        nearest = match row.end {
-          :top => well.joints.find_where(it => it == joint)
-          :bottom => well.joints.find_last_where(it => it == joint)
+        var joint = copy new
+        if job.fate_of(row) != :new {
+          found.push(kind)
+          counted = job.rows.filter(it => it.kind == row.kind and job.fate_of(it) != :new)
+          if counted.sum(it => it.count) == had.count(it => it == kind) {
+            topmost = in_the_hole.find_where(it => it.pipe == kind) else panic("they're as many")
+            joint = in_the_hole.remove(topmost)
+          } else {
+            joint.since.or_earlier = true
+          }
         }
 
-        if nearest is some(at) { _ = well.joints.remove(at) } else { not_found.push(joint) }
+        if job.fate_of(row) != :left_out { well.joints.push(joint) }
+      } else if row.action is :added {
+        well.joints.insert(if row.end is :top { 0 } else { well.joints.size }, new)
+      } else {
+        nearest = match row.end {
+          :top => well.joints.find_where(it => it.pipe == kind)
+          :bottom => well.joints.find_last_where(it => it.pipe == kind)
+        }
+
+        if nearest is some(at) { _ = well.joints.remove(at) } else { not_found.push(kind) }
       }
     }
   }
@@ -131,7 +148,7 @@ fn do_job(edit well: Condition, number: Int, job: Job) {
   if job.water is some(level) { well.water = WaterLevel { depth: Feet.units(level), date } }
 }
 
-test "a well's condition matches a model that goes through the calendar" (jobs: List<Job>) {
+fn compare_with_model(jobs: [Job]) {
   var expected = Condition { joints: [], steps: [], depth: none }
   parts_of_day: List<Taken?> = [:coming_out, none, :going_in]
   for today in 1..=3 {
@@ -148,4 +165,39 @@ test "a well's condition matches a model that goes through the calendar" (jobs: 
   expect Condition.after(standing_notes(entries)) == expected
   expect count_open_flags(entries, expected.steps)
     == expected.steps.count(it => it.flag is not none)
+}
+
+test "a well's condition matches a model that goes through the calendar" (jobs: List<Job>) {
+  compare_with_model(jobs)
+}
+
+// Drawn jobs seldom count just what the history has, which is when dates are kept.
+test "it matches too when a count or a pull finds what two days' work left, in any order" (
+  first: Rows,
+  second: Rows,
+  seed: u32,
+  counted: Taken?,
+  stray: Row?,
+) {
+  adding = Job {
+    day: 1,
+    counted: none,
+    may_pull: false,
+    rows: [],
+    pump: none,
+    water: none,
+    is_struck: false,
+  }
+
+  (a, b) = (first[..min(2, first.size)], second[..min(2, second.size)])
+  var rows =
+    (a + b).map(row => Row { ..row, fate: if row.fate is :new { :put_back } else { row.fate } })
+  var shuffler = random.new(seed)
+  shuffler.shuffle(edit rows)
+  if stray is some(row) and rows.size < 4 { rows.insert(shuffler.below(rows.size + 1), row) }
+  compare_with_model([
+    Job { ..adding, rows: a.map(row => Row { ..row, action: :added }) },
+    Job { ..adding, day: 2, rows: b.map(row => Row { ..row, action: :added }) },
+    Job { ..adding, day: 3, counted, may_pull: true, rows },
+  ])
 }

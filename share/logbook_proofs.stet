@@ -3,6 +3,7 @@ part of logbook
 
 import time { Date }
 import ./condition { Condition }
+import ./pipe { undated }
 import ./replay { in_work_order }
 
 spec fn stands_since(day: Date, entry: Entry) -> Bool {
@@ -10,7 +11,7 @@ spec fn stands_since(day: Date, entry: Entry) -> Bool {
 }
 
 // If two logbooks agree from the day of a pull or a count onward, they show the same pipe and
-// depth. So it makes no difference how earlier notes are added, corrected or struck out. The
+// depth. So only its ages depend on how earlier notes are added, corrected or struck out. The
 // server's `notes.entries` claims the order of numbers that this needs.
 pub proof fn earlier_entries_never_change_todays_depth(
   ours: List<Entry>,
@@ -25,8 +26,8 @@ pub proof fn earlier_entries_never_change_todays_depth(
   require ours.filter(it => stands_since(day, it)) == theirs.filter(it => stands_since(day, it))
   require are_in_number_order(theirs)
 
-  claim Condition.after(standing_notes(ours)).joints
-    == Condition.after(standing_notes(theirs)).joints
+  claim undated(Condition.after(standing_notes(ours)).joints)
+    == undated(Condition.after(standing_notes(theirs)).joints)
   claim Condition.after(standing_notes(ours)).depth == Condition.after(standing_notes(theirs)).depth
 
   later_entries_give_the_later_notes(ours, day)

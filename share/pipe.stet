@@ -2,6 +2,8 @@
 // the wellhead down to the pump.
 part pipe_proofs
 
+import time { Date }
+
 pub type Feet = Decimal(2)
 
 // Poly pipe comes on a coil, so one length of it may reach all the way down.
@@ -29,6 +31,16 @@ pub table Diameter  | label: Str | quarter_inches: u8 {
 // A kind of joint. Notes can't tell two joints of one kind apart.
 pub data Pipe { length: Length, diameter: Diameter, material: Material }
 
+// A joint went into the well on that date, or with `or_earlier`, was already there by then.
+pub data Since { date: Date, or_earlier: Bool = false }
+
+pub data Joint { pipe: Pipe, since: Since }
+
+pub fn pipe_of(joints: [Joint]) -> List<Pipe> { joints.map(joint => joint.pipe) }
+
+// The same, for a string that a claim has worked out.
+pub spec fn undated(joints: [Joint]) -> [Pipe] { joints.map(joint => joint.pipe) }
+
 // Joints of one kind, one after another.
 pub data Run { count: Int, pipe: Pipe }
 
@@ -53,40 +65,41 @@ pub fn runs_of(joints: [Pipe]) -> List<Run> {
 }
 
 // What's left once the `count` joints of that kind that are nearest the top have been taken out.
-pub spec fn without_top(joints: [Pipe], kind: Pipe, count: Int) -> [Pipe] {
+pub spec fn without_top(joints: [Joint], kind: Pipe, count: Int) -> [Joint] {
   top = joints.first() else return []
   if count <= 0 { return joints }
-  if top == kind { return without_top(joints[1..], kind, count - 1) }
+  if top.pipe == kind { return without_top(joints[1..], kind, count - 1) }
   [top] + without_top(joints[1..], kind, count)
 }
 
-pub spec fn without_bottom(joints: [Pipe], kind: Pipe, count: Int) -> [Pipe] {
+pub spec fn without_bottom(joints: [Joint], kind: Pipe, count: Int) -> [Joint] {
   bottom = joints.last() else return []
   if count <= 0 { return joints }
   above = joints[..joints.size - 1]
-  if bottom == kind { return without_bottom(above, kind, count - 1) }
+  if bottom.pipe == kind { return without_bottom(above, kind, count - 1) }
   without_bottom(above, kind, count) + [bottom]
 }
 
 // This makes one pass over the string, however many joints are named.
-pub fn pulled_from_top(joints: [Pipe], kind: Pipe, count: JointCount) -> List<Pipe> {
+pub fn pulled_from_top(joints: [Joint], kind: Pipe, count: JointCount) -> List<Joint> {
   claim result == without_top(joints, kind, count)
-  claim result.size == joints.size - min(count, joints.count_of(kind))
+  claim result.size == joints.size - min(count, undated(joints).count_of(kind))
   claim every other: Pipe {
-    result.count_of(other) == max(0, joints.count_of(other) - if other == kind { count } else { 0 })
+    undated(result).count_of(other)
+      == max(0, undated(joints).count_of(other) - if other == kind { count } else { 0 })
   }
 
-  var left = List<Pipe>(), wanted: Int = count
+  var left = List<Joint>(), wanted: Int = count
   for at, joint in joints {
     invariant left + without_top(joints[at..], kind, wanted) == without_top(joints, kind, count)
-    invariant wanted == max(0, count - joints[..at].count_of(kind))
+    invariant wanted == max(0, count - undated(joints[..at]).count_of(kind))
       and left.size == at - (count - wanted)
     invariant every other: Pipe {
-      left.count_of(other)
-        == joints[..at].count_of(other) - if other == kind { count - wanted } else { 0 }
+      undated(left).count_of(other)
+        == undated(joints[..at]).count_of(other) - if other == kind { count - wanted } else { 0 }
     }
 
-    if wanted > 0 and joint == kind { wanted -= 1 } else { left.push(joint) }
+    if wanted > 0 and joint.pipe == kind { wanted -= 1 } else { left.push(joint) }
   }
 
   left

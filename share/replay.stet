@@ -3,7 +3,7 @@ part replay_proofs
 
 import time { Date }
 import ./flags { Flag }
-import ./pipe { Feet, length_of, Pipe }
+import ./pipe { Feet, Joint, pipe_of, undated }
 import ./report { after_work, listed_as, listed_in, removes_too_much, Report, Work }
 
 // A well's notes are numbered in the order that they were first entered.
@@ -17,10 +17,10 @@ pub data PumpDepth { sum: Feet, is_exact: Bool }
 pub data Step { key number: Int, depth: PumpDepth, flag: Flag? }
 
 // The string as it hangs now, and a step for each note, in the order that they applied.
-pub data Replay { joints: List<Pipe> = [], steps: List<Step> = [] }
+pub data Replay { joints: List<Joint> = [], steps: List<Step> = [] }
 
 // The pump hangs from the last joint, so this is how far its top is below the wellhead.
-pub fn Replay.depth(self) -> Feet { length_of(@joints) }
+pub fn Replay.depth(self) -> Feet { Feet.units(@joints.sum(joint => joint.pipe.length.units)) }
 
 // A day's work begins with pulling the string, and ends with setting it.
 fn part_of_day(work: Work) -> Int {
@@ -63,9 +63,9 @@ pub fn in_work_order(notes: [Note]) -> List<Note> {
 }
 
 // What's in a well that started empty, after these notes have been applied from first to last.
-pub spec fn string_after(ordered: [Note]) -> [Pipe] {
+pub spec fn string_after(ordered: [Note]) -> [Joint] {
   last = ordered.last() else return []
-  after_work(string_after(ordered[..ordered.size - 1]), last.report.work)
+  after_work(string_after(ordered[..ordered.size - 1]), last.report)
 }
 
 pub spec fn speaks_of_pipe(notes: [Note]) -> Bool {
@@ -78,13 +78,13 @@ pub spec fn has_full_count(notes: [Note]) -> Bool {
 
 // A count, or what came out in a pull, is flagged just when earlier notes speak of pipe, and don't
 // add up to the same joints. A change is flagged just when it removes pipe that they don't have.
-pub spec fn deserves_flag(work: Work, earlier: [Note]) -> Bool {
-  match work {
-    :count(count) =>
-      speaks_of_pipe(earlier) and not is_permutation(string_after(earlier), listed_in(count))
+pub spec fn deserves_flag(report: Report, earlier: [Note]) -> Bool {
+  expected = undated(string_after(earlier))
+  match report.work {
+    :count(count) => speaks_of_pipe(earlier) and not is_permutation(expected, listed_in(count))
     :pull(pull) => speaks_of_pipe(earlier)
-      and not is_permutation(string_after(earlier), listed_as(pull.lines, :put_back, :left_out))
-    :changes(changes) => removes_too_much(string_after(earlier), changes)
+      and not is_permutation(expected, listed_as(pull.lines, :put_back, :left_out))
+    :changes(changes) => removes_too_much(string_after(earlier), changes, report.date)
     :visit => false
   }
 }
@@ -92,9 +92,9 @@ pub spec fn deserves_flag(work: Work, earlier: [Note]) -> Bool {
 // Whether this step has the right number, depth and flag for the note at that place in the order.
 pub spec fn is_right_step(step: Step, ordered: [Note], at: Int) -> Bool {
   step.number == ordered[at].number
-    and step.depth.sum.units == string_after(ordered[..at + 1]).sum(joint => joint.length.units)
+    and step.depth.sum.units == string_after(ordered[..at + 1]).sum(it => it.pipe.length.units)
     and step.depth.is_exact == has_full_count(ordered[..at + 1])
-    and (step.flag is not none) == deserves_flag(ordered[at].report.work, ordered[..at])
+    and (step.flag is not none) == deserves_flag(ordered[at].report, ordered[..at])
 }
 
 pub fn is_about_pipe(note: Note) -> Bool { note.report.work is not :visit }
@@ -111,9 +111,9 @@ pub fn replay(notes: [Note]) -> Replay {
     invariant every i in 0..at { is_right_step(so_far.steps[i], ordered, i) }
     invariant is_exact == has_full_count(ordered[..at])
 
-    outcome = note.report.work.applied_to(so_far.joints)
+    outcome = note.report.applied_to(so_far.joints)
     flag = if note.report.work.counted() is some(found) and ordered[..at].any(is_about_pipe) {
-      flags.for_count(so_far.joints, found)
+      flags.for_count(pipe_of(so_far.joints), found)
     } else {
       flags.for_removal(outcome.not_found)
     }

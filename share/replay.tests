@@ -17,7 +17,7 @@ test "the order of entry makes no difference to notes of different dates" {
   ]
   order = each([0, 1, 2], [0, 2, 1], [1, 0, 2], [1, 2, 0], [2, 0, 1], [2, 1, 0])
   well = entered(order.map(i => reports[i]))
-  expect well.joints == [pup, steel, steel, pvc]
+  expect pipe_of(well.joints) == [pup, steel, steel, pvc]
   expect well.steps.map(step => step.depth.sum) == [63.0, 82.0, 72.5]
 }
 

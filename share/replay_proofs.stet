@@ -15,14 +15,14 @@ spec fn are_numbered_apart(notes: [Note]) -> Bool {
   }
 }
 
-// If two histories agree from the day of a full count onward, they end with the same string and
-// depth. So it makes no difference how earlier notes are added, corrected or struck out.
+// If two histories agree from the day of a full count onward, they end with the same pipe and
+// depth. So only its ages depend on how earlier notes are added, corrected or struck out.
 pub proof fn earlier_notes_never_change_the_depth(ours: List<Note>, theirs: List<Note>, day: Date) {
   require has_count_on(day, ours),
     since(day, ours) == since(day, theirs),
     are_numbered_apart(theirs)
-  claim string_after(in_work_order(ours)) == string_after(in_work_order(theirs))
-  claim replay(ours).joints == replay(theirs).joints
+  claim undated(string_after(in_work_order(ours))) == undated(string_after(in_work_order(theirs)))
+  claim undated(replay(ours).joints) == undated(replay(theirs).joints)
   claim replay(ours).depth() == replay(theirs).depth()
 
   (a, b) = (in_work_order(ours), in_work_order(theirs))
@@ -38,7 +38,7 @@ pub proof fn earlier_notes_never_change_the_depth(ours: List<Note>, theirs: List
 
 proof fn a_count_wipes_the_slate(ordered: [Note], day: Date) {
   require ordered.sorted(applies_before), has_count_on(day, ordered)
-  claim string_after(ordered) == string_after(since(day, ordered))
+  claim undated(string_after(ordered)) == undated(string_after(since(day, ordered)))
 
   if ordered[ordered.size - 1].report.work is not (:count(_) | :pull(_)) {
     a_count_wipes_the_slate(ordered[..ordered.size - 1], day)

@@ -1,6 +1,9 @@
 // What a service note says, and what that does to a string of pipe.
 import time { Date }
-import ./pipe { Feet, JointCount, Pipe, pulled_from_top, without_bottom, without_top }
+import ./ages { as_found }
+import ./pipe {
+  Feet, Joint, JointCount, Pipe, pulled_from_top, Since, undated, without_bottom, without_top,
+}
 
 pub const most_lines = 20
 
@@ -80,14 +83,19 @@ pub fn Work.counted(self) -> List<Pipe>? {
 }
 
 // A string after some work. `not_found` is the pipe that was to be removed, but wasn't in it.
-pub data Outcome { joints: List<Pipe>, not_found: List<Pipe> = [] }
+pub data Outcome { joints: List<Joint>, not_found: List<Pipe> = [] }
 
-// What work does to a string, as NOTES.md has it. These call none of the code that they judge.
-pub spec fn after_work(joints: [Pipe], work: Work) -> [Pipe] {
-  match work {
-    :count(count) => listed_in(count)
-    :pull(pull) => listed_as(pull.lines, :put_back, :new)
-    :changes(changes) => after_changes(joints, changes)
+// What a note's work does to a string, as NOTES.md has it. These call none of the code that they
+// judge.
+pub spec fn after_work(joints: [Joint], report: Report) -> [Joint] {
+  date = report.date
+  match report.work {
+    :count(count) => as_found(listed_in(count), joints, date)
+    :pull(pull) => {
+      came_out = as_found(listed_as(pull.lines, :put_back, :left_out), joints, date)
+      after_setting(came_out, pull.lines, date)
+    }
+    :changes(changes) => after_changes(joints, changes, date)
     :visit => joints
   }
 }
@@ -103,68 +111,105 @@ pub spec fn listed_as(lines: [PullLine], one: Fate, other: Fate) -> [Pipe] {
     .flat_map(it => List.filled(it.line.count, it.line.pipe))
 }
 
-spec fn after_changes(joints: [Pipe], changes: [Change]) -> [Pipe] {
-  last = changes.last() else return joints
-  after_change(after_changes(joints, changes[..changes.size - 1]), last)
+spec fn new_on(date: Date, line: Line) -> [Joint] {
+  List.filled(line.count, Joint { pipe: line.pipe, since: Since { date, or_earlier: false } })
 }
 
-spec fn after_change(joints: [Pipe], change: Change) -> [Pipe] {
+// A line that's put back is the next joints that came out, after those of the lines above it.
+spec fn after_setting(came_out: [Joint], lines: [PullLine], date: Date) -> [Joint] {
+  last = lines.last() else return []
+  above = lines[..lines.size - 1]
+  at = listed_as(above, :put_back, :left_out).size
+  match last.fate {
+    :put_back => after_setting(came_out, above, date) + came_out[at..at + last.line.count]
+    :left_out => after_setting(came_out, above, date)
+    :new => after_setting(came_out, above, date) + new_on(date, last.line)
+  }
+}
+
+spec fn after_changes(joints: [Joint], changes: [Change], date: Date) -> [Joint] {
+  last = changes.last() else return joints
+  after_change(after_changes(joints, changes[..changes.size - 1], date), last, date)
+}
+
+spec fn after_change(joints: [Joint], change: Change, date: Date) -> [Joint] {
   Line { count, pipe: kind } = change.line
   match (change.action, change.end) {
-    (:added, :top) => List.filled(count, kind) + joints
-    (:added, :bottom) => joints + List.filled(count, kind)
+    (:added, :top) => new_on(date, change.line) + joints
+    (:added, :bottom) => joints + new_on(date, change.line)
     (:removed, :top) => without_top(joints, kind, count)
     (:removed, :bottom) => without_bottom(joints, kind, count)
   }
 }
 
 // Whether some line removes more joints than the string has by then.
-pub spec fn removes_too_much(joints: [Pipe], changes: [Change]) -> Bool {
+pub spec fn removes_too_much(joints: [Joint], changes: [Change], date: Date) -> Bool {
   last = changes.last() else return false
   earlier = changes[..changes.size - 1]
-  removes_too_much(joints, earlier)
+  removes_too_much(joints, earlier, date)
     or (last.action is :removed
-      and after_changes(joints, earlier).count_of(last.line.pipe) < last.line.count)
+      and undated(after_changes(joints, earlier, date)).count_of(last.line.pipe) < last.line.count)
 }
 
-pub fn Work.applied_to(self, joints: [Pipe]) -> Outcome {
+pub fn Report.applied_to(self, joints: [Joint]) -> Outcome {
   claim result.joints == after_work(joints, self)
   claim (result.not_found.size > 0)
-    == (self is :changes(changes) and removes_too_much(joints, changes))
+    == (@work is :changes(changes) and removes_too_much(joints, changes, @date))
 
-  match self {
-    :count(count) => Outcome { joints: count.joints() }
-    :pull(pull) => Outcome { joints: pull.went_in() }
+  match @work {
+    :count(count) => Outcome { joints: ages.dated(count.joints(), joints, @date) }
+    :pull(pull) => Outcome {
+      joints: pull.set_again(ages.dated(pull.came_out(), joints, @date), @date),
+    }
     :visit => Outcome { joints }
     :changes(changes) => {
       var outcome = Outcome { joints }
-      for change in changes { outcome.apply(change) }
+      for change in changes { outcome.apply(change, @date) }
       outcome
     }
   }
 }
 
+fn Line.put_in(self, date: Date) -> List<Joint> {
+  List.filled(@count, Joint { pipe: @pipe, since: Since { date } })
+}
+
+fn Pull.set_again(self, came_out: [Joint], date: Date) -> List<Joint> {
+  var joints = List<Joint>(), at = 0
+  for pulled in @lines {
+    PullLine { fate, line } = pulled
+    if fate is :new {
+      joints += line.put_in(date)
+    } else {
+      if fate is :put_back { joints.extend(came_out[at..at + line.count]) }
+      at += line.count
+    }
+  }
+
+  joints
+}
+
 // Pipe is added at the very end that's named. What's removed is the matching pipe nearest to it.
-fn Outcome.apply(edit self, change: Change) {
+fn Outcome.apply(edit self, change: Change, date: Date) {
   claim every kind: Pipe {
-    had = (old @joints).count_of(kind)
+    had = undated(old @joints).count_of(kind)
     named = if kind == change.line.pipe { change.line.count } else { 0 }
-    @joints.count_of(kind)
+    undated(@joints).count_of(kind)
       == if change.action is :added { had + named } else { max(0, had - named) }
   }
 
-  claim @joints == after_change(old @joints, change)
+  claim @joints == after_change(old @joints, change, date)
   claim (@not_found.size > 0)
     == ((old @not_found).size > 0
       or (change.action is :removed
-        and (old @joints).count_of(change.line.pipe) < change.line.count))
+        and undated(old @joints).count_of(change.line.pipe) < change.line.count))
 
   Line { count, pipe: kind } = change.line
   proof pipe.the_bottom_is_the_top_upside_down(@joints, kind, count)
   before = @joints.size
   @joints = match (change.action, change.end) {
-    (:added, :top) => change.line.joints() + @joints
-    (:added, :bottom) => @joints + change.line.joints()
+    (:added, :top) => change.line.put_in(date) + @joints
+    (:added, :bottom) => @joints + change.line.put_in(date)
     (:removed, :top) => pulled_from_top(@joints, kind, count)
     (:removed, :bottom) => pulled_from_top(@joints.reversed(), kind, count).reversed()
   }

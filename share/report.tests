@@ -1,4 +1,4 @@
-import ./pipe { pup, pvc, steel }
+import ./pipe { pipe_of, pup, pvc, steel }
 
 pub fn added(count: JointCount, kind: Pipe, end: End = :top) -> Change {
   Change { action: :added, line: Line { count, pipe: kind }, end }
@@ -24,8 +24,17 @@ pub fn pulled(date: Str, runs: [(Int, Pipe, Fate)]) -> Report {
   Report { date: day(date), work: :pull(Pull { lines }) }
 }
 
-fn after(changes: List<Change>) -> Outcome {
-  Work.changes(changes).applied_to([steel, pvc, steel, pvc])
+// An Outcome without its dates.
+data Left { joints: List<Pipe>, not_found: List<Pipe> = [] }
+
+fn left_by(work: Report, string: [Pipe]) -> Left {
+  outcome =
+    work.applied_to(string.map(pipe => Joint { pipe, since: Since { date: day("2010-01-01") } }))
+  Left { joints: pipe_of(outcome.joints), not_found: outcome.not_found }
+}
+
+fn after(changes: List<Change>) -> Left {
+  left_by(changed("2020-01-01", changes), [steel, pvc, steel, pvc])
 }
 
 test "pipe is added at the end that's named" {
@@ -34,23 +43,23 @@ test "pipe is added at the end that's named" {
 }
 
 test "the matching pipe nearest to the end that's named is removed" {
-  expect after([removed(1, pvc, :top)]) == Outcome { joints: [steel, steel, pvc] }
-  expect after([removed(1, steel, :bottom)]) == Outcome { joints: [steel, pvc, pvc] }
+  expect after([removed(1, pvc, :top)]) == Left { joints: [steel, steel, pvc] }
+  expect after([removed(1, steel, :bottom)]) == Left { joints: [steel, pvc, pvc] }
 }
 
 test "pipe that isn't there is reported, and no other is removed in its place" {
   expect after([removed(3, steel), removed(1, pup)])
-    == Outcome { joints: [pvc, pvc], not_found: [steel, pup] }
+    == Left { joints: [pvc, pvc], not_found: [steel, pup] }
 }
 
 test "a count replaces the string, and a visit leaves it" {
-  count = counted("2020-01-01", [(1, pup), (2, pvc)]).work
-  expect count.applied_to([steel]).joints == [pup, pvc, pvc]
-  expect Work.visit.applied_to([steel]).joints == [steel]
+  count = counted("2020-01-01", [(1, pup), (2, pvc)])
+  expect left_by(count, [steel]).joints == [pup, pvc, pvc]
+  expect left_by(Report { ..count, work: :visit }, [steel]).joints == [steel]
 }
 
 test "a pull counts what came out, and leaves what went in" {
-  pull = pulled("2020-01-01", [(1, pup, :new), (2, pvc, :put_back), (1, steel, :left_out)]).work
-  expect pull.counted() == [pvc, pvc, steel]
-  expect pull.applied_to([steel]) == Outcome { joints: [pup, pvc, pvc] }
+  pull = pulled("2020-01-01", [(1, pup, :new), (2, pvc, :put_back), (1, steel, :left_out)])
+  expect pull.work.counted() == [pvc, pvc, steel]
+  expect left_by(pull, [steel]) == Left { joints: [pup, pvc, pvc] }
 }

@@ -67,12 +67,7 @@ view NoteCard(well_id: Str, may_write: Bool, entry: Entry, step: Step?, on.draw)
     </header>
     <div class="current"><ReportText report={@report}/></div>
     if step is some(applied) and applied.flag is some(flag) {
-      <NoteFlag
-        well_id={well_id}
-        may_write={may_write}
-        entry={entry}
-        flag={flag}
-      />
+      <NoteFlag well_id={well_id} may_write={may_write} entry={entry} flag={flag}/>
     }
     for explanation in entry.explanations {
       if explanation.taken_back is some(retraction) {

@@ -7,7 +7,7 @@ import router
 import time { Date }
 import widgets/toasts
 import ../../share/logbook { Entry, Reason, standing_notes }
-import ../../share/pipe { Pipe, runs_of }
+import ../../share/pipe { Pipe, pipe_of, runs_of }
 import ../../share/replay { Note }
 import ../../share/report { Report }
 import ../../src/account
@@ -171,6 +171,6 @@ fn as_note(draft: Draft<Sheet>, number: Int) -> Note? {
 }
 
 fn usual_pipe(entries: [Entry]) -> Pipe {
-  runs_of(replay.replay(standing_notes(entries)).joints).max_by(run => run.count)?.pipe
+  runs_of(pipe_of(replay.replay(standing_notes(entries)).joints)).max_by(run => run.count)?.pipe
     else Pipe { length: 21.0, diameter: :one_and_a_quarter, material: :galvanized }
 }

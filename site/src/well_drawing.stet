@@ -1,6 +1,6 @@
 // A cross-section of a well, with its depths to scale.
 import ../../share/condition { Condition }
-import ../../share/pipe { Feet }
+import ../../share/pipe { Feet, pipe_of }
 import ./well_plan { ground, Label, PlacedJoint, Scale }
 import ./wording { depth_in_words, feet, kind_of }
 
@@ -11,7 +11,8 @@ pub view WellDrawing(condition: Condition, drilled: Feet?) {
   live depth: Feet = condition.depth?.sum else 0.0
   live is_exact = condition.depth?.is_exact == true
   live scale = Scale.to_fit([@depth, drilled else 0.0, condition.water?.depth else 0.0])
-  live labels = @scale.labels(condition.joints)
+  live string = pipe_of(condition.joints)
+  live labels = @scale.labels(@string)
   live height = well_plan.height_for(@labels)
   live floor = drilled.map(bottom => @scale.y(bottom)) else @height
 
@@ -42,7 +43,7 @@ pub view WellDrawing(condition: Condition, drilled: Feet?) {
       <text x="150" y="90">"Nothing is in the well"</text>
     } else {
       <path class="outlet" d="M{center} {ground}V24q0 -6 6 -6h44"/>
-      for i, joint in @scale.joints(condition.joints) key i { <Joint joint={joint}/> }
+      for i, joint in @scale.joints(@string) key i { <Joint joint={joint}/> }
       for i, label in @labels key i { <RunLabel label={label} is_exact={@is_exact}/> }
       <Pump
         depth={words}

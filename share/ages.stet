@@ -1,0 +1,37 @@
+// How long each joint has been in the well.
+import time { Date }
+import ./pipe { Joint, Pipe, Since }
+
+// The date of the joint at that place in a full count. If the history has just as many of its kind,
+// they keep their dates, in order from the top. Otherwise nobody can say which joints these are.
+spec fn found_at(at: Int, found: [Pipe], history: [Joint], date: Date) -> Joint {
+  kind = found[at]
+  known = history.filter(joint => joint.pipe == kind)
+  if known.size == found.count_of(kind) { return known[found[..at].count_of(kind)] }
+  Joint { pipe: kind, since: Since { date, or_earlier: true } }
+}
+
+pub spec fn as_found(found: [Pipe], history: [Joint], date: Date) -> [Joint] {
+  range_list(0, found.size).map(at => found_at(at, found, history, date))
+}
+
+// Gives dates to the pipe that a full count found. It reads the history once for each run of one
+// kind, and not for each joint.
+pub fn dated(found: [Pipe], history: [Joint], date: Date) -> List<Joint> {
+  claim result == as_found(found, history, date)
+
+  var joints = List<Joint>(), known = List<Joint>(), is_known = false, above = 0
+  for at, kind in found {
+    if at == 0 or found[at - 1] != kind {
+      known = history.filter(joint => joint.pipe == kind)
+      is_known = known.size == found.count(it => it == kind)
+      above = found[..at].count(it => it == kind)
+    }
+
+    unknown = Joint { pipe: kind, since: Since { date, or_earlier: true } }
+    joints.push(if is_known { known[above] } else { unknown })
+    above += 1
+  }
+
+  joints
+}
