@@ -1,7 +1,5 @@
 // Pipe, and strings of it. A joint is one length of pipe, and a string is a list of joints, from
 // the wellhead down to the pump.
-part pipe_proofs
-
 import time { Date }
 
 pub type Feet = Decimal(2)
@@ -66,6 +64,12 @@ pub fn runs_of(joints: [Pipe]) -> List<Run> {
 
 // What's left once the `count` joints of that kind that are nearest the top have been taken out.
 pub spec fn without_top(joints: [Joint], kind: Pipe, count: Int) -> [Joint] {
+  claim result.size == joints.size - max(0, min(count, undated(joints).count_of(kind)))
+  claim every other: Pipe {
+    undated(result).count_of(other)
+      == max(0, undated(joints).count_of(other) - if other == kind { max(0, count) } else { 0 })
+  }
+
   top = joints.first() else return []
   if count <= 0 { return joints }
   if top.pipe == kind { return without_top(joints[1..], kind, count - 1) }
@@ -73,6 +77,12 @@ pub spec fn without_top(joints: [Joint], kind: Pipe, count: Int) -> [Joint] {
 }
 
 pub spec fn without_bottom(joints: [Joint], kind: Pipe, count: Int) -> [Joint] {
+  claim result.size == joints.size - max(0, min(count, undated(joints).count_of(kind)))
+  claim every other: Pipe {
+    undated(result).count_of(other)
+      == max(0, undated(joints).count_of(other) - if other == kind { max(0, count) } else { 0 })
+  }
+
   bottom = joints.last() else return []
   if count <= 0 { return joints }
   above = joints[..joints.size - 1]
@@ -80,29 +90,42 @@ pub spec fn without_bottom(joints: [Joint], kind: Pipe, count: Int) -> [Joint] {
   without_bottom(above, kind, count) + [bottom]
 }
 
-// This makes one pass over the string, however many joints are named.
-pub fn pulled_from_top(joints: [Joint], kind: Pipe, count: JointCount) -> List<Joint> {
-  claim result == without_top(joints, kind, count)
-  claim result.size == joints.size - min(count, undated(joints).count_of(kind))
-  claim every other: Pipe {
-    undated(result).count_of(other)
-      == max(0, undated(joints).count_of(other) - if other == kind { count } else { 0 })
+// These work in place, and look no further into the string than the last joint that they take.
+pub fn take_from_bottom(edit joints: List<Joint>, kind: Pipe, count: JointCount) {
+  claim joints == without_bottom(old joints, kind, count)
+
+  var passed = List<Joint>(), wanted: Int = count
+  while wanted > 0 and joints.pop() is some(bottom) {
+    if bottom.pipe == kind { wanted -= 1 } else { passed.push(bottom) }
   }
 
-  var left = List<Joint>(), wanted: Int = count
-  for at, joint in joints {
-    invariant left + without_top(joints[at..], kind, wanted) == without_top(joints, kind, count)
-    invariant wanted == max(0, count - undated(joints[..at]).count_of(kind))
-      and left.size == at - (count - wanted)
-    invariant every other: Pipe {
-      undated(left).count_of(other)
-        == undated(joints[..at]).count_of(other) - if other == kind { count - wanted } else { 0 }
+  passed.reverse()
+  joints += passed
+}
+
+pub fn take_from_top(edit joints: List<Joint>, kind: Pipe, count: JointCount) {
+  claim joints == without_top(old joints, kind, count)
+
+  var kept = 0, at = 0
+  while at - kept < count and at < joints.size {
+    if joints[at].pipe != kind {
+      joints[kept] = joints[at]
+      kept += 1
     }
 
-    if wanted > 0 and joint.pipe == kind { wanted -= 1 } else { left.push(joint) }
+    at += 1
   }
 
-  left
+  joints.remove_range(kept, at)
+}
+
+pub fn put_on_top(edit joints: List<Joint>, joint: Joint, count: JointCount) {
+  claim joints == List.filled(count, joint) + old joints
+
+  size = joints.size
+  joints.grow_by(count, joint)
+  joints.copy_items(0, count, size)
+  joints[..count].fill(joint)
 }
 
 // The joints that are left once each of `others` has taken away the first of its kind.

@@ -4,7 +4,7 @@ part replay_proofs
 import time { Date }
 import ./flags { Flag }
 import ./pipe { Feet, Joint, pipe_of, undated }
-import ./report { after_work, listed_as, listed_in, removes_too_much, Report, Work }
+import ./report { after_work, listed_as, listed_in, Outcome, removes_too_much, Report, Work }
 
 // A well's notes are numbered in the order that they were first entered.
 pub data Note { key number: Int, report: Report }
@@ -111,14 +111,14 @@ pub fn replay(notes: [Note]) -> Replay {
     invariant every i in 0..at { is_right_step(so_far.steps[i], ordered, i) }
     invariant is_exact == has_full_count(ordered[..at])
 
-    outcome = note.report.applied_to(so_far.joints)
-    flag = if note.report.work.counted() is some(found) and ordered[..at].any(is_about_pipe) {
-      flags.for_count(pipe_of(so_far.joints), found)
-    } else {
-      flags.for_removal(outcome.not_found)
+    var flag: Flag? = none
+    if note.report.work.counted() is some(found) and ordered[..at].any(is_about_pipe) {
+      flag = flags.for_count(pipe_of(so_far.joints), found)
     }
 
-    so_far.joints = outcome.joints
+    Outcome { joints, not_found } = note.report.applied_to(replace(edit so_far.joints, []))
+    if flag is none { flag = flags.for_removal(not_found) }
+    so_far.joints = joints
     if note.report.work.is_full_count() { is_exact = true }
     depth = PumpDepth { sum: so_far.depth(), is_exact }
     so_far.steps.push(Step { number: note.number, depth, flag })

@@ -1,9 +1,7 @@
 // What a service note says, and what that does to a string of pipe.
 import time { Date }
 import ./ages { as_found }
-import ./pipe {
-  Feet, Joint, JointCount, Pipe, pulled_from_top, Since, undated, without_bottom, without_top,
-}
+import ./pipe { Feet, Joint, JointCount, Pipe, Since, undated, without_bottom, without_top }
 
 pub const most_lines = 20
 
@@ -151,7 +149,7 @@ pub spec fn removes_too_much(joints: [Joint], changes: [Change], date: Date) -> 
       and undated(after_changes(joints, earlier, date)).count_of(last.line.pipe) < last.line.count)
 }
 
-pub fn Report.applied_to(self, joints: [Joint]) -> Outcome {
+pub fn Report.applied_to(self, take joints: List<Joint>) -> Outcome {
   claim result.joints == after_work(joints, self)
   claim (result.not_found.size > 0)
     == (@work is :changes(changes) and removes_too_much(joints, changes, @date))
@@ -170,16 +168,12 @@ pub fn Report.applied_to(self, joints: [Joint]) -> Outcome {
   }
 }
 
-fn Line.put_in(self, date: Date) -> List<Joint> {
-  List.filled(@count, Joint { pipe: @pipe, since: Since { date } })
-}
-
 fn Pull.set_again(self, came_out: [Joint], date: Date) -> List<Joint> {
   var joints = List<Joint>(), at = 0
   for pulled in @lines {
     PullLine { fate, line } = pulled
     if fate is :new {
-      joints += line.put_in(date)
+      joints.grow_by(line.count, Joint { pipe: line.pipe, since: Since { date } })
     } else {
       if fate is :put_back { joints.extend(came_out[at..at + line.count]) }
       at += line.count
@@ -205,13 +199,12 @@ fn Outcome.apply(edit self, change: Change, date: Date) {
         and undated(old @joints).count_of(change.line.pipe) < change.line.count))
 
   Line { count, pipe: kind } = change.line
-  proof pipe.the_bottom_is_the_top_upside_down(@joints, kind, count)
-  before = @joints.size
-  @joints = match (change.action, change.end) {
-    (:added, :top) => change.line.put_in(date) + @joints
-    (:added, :bottom) => @joints + change.line.put_in(date)
-    (:removed, :top) => pulled_from_top(@joints, kind, count)
-    (:removed, :bottom) => pulled_from_top(@joints.reversed(), kind, count).reversed()
+  (before, new) = (@joints.size, Joint { pipe: kind, since: Since { date } })
+  match (change.action, change.end) {
+    (:added, :top) => pipe.put_on_top(edit @joints, new, count)
+    (:added, :bottom) => @joints.grow_by(count, new)
+    (:removed, :top) => pipe.take_from_top(edit @joints, kind, count)
+    (:removed, :bottom) => pipe.take_from_bottom(edit @joints, kind, count)
   }
 
   if change.action is :removed {
