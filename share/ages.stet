@@ -35,3 +35,23 @@ pub fn dated(found: [Pipe], history: [Joint], date: Date) -> List<Joint> {
 
   joints
 }
+
+// Neighbors that are of one kind and have one wording of date.
+pub data AgeRow { count: Int, joint: Joint }
+
+pub fn rows_by_age(joints: [Joint]) -> List<AgeRow> {
+  claim result.flat_map(row => List.filled(row.count, row.joint)) == joints
+  claim every row in result { row.count >= 1 }
+  claim every i in 1..result.size { result[i - 1].joint != result[i].joint }
+
+  var rows = List<AgeRow>()
+  for joint in joints {
+    if rows.last()?.joint == joint {
+      rows[rows.size - 1].count += 1
+    } else {
+      rows.push(AgeRow { count: 1, joint })
+    }
+  }
+
+  rows
+}

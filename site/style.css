@@ -62,6 +62,11 @@ hgroup, article { overflow-wrap: anywhere }
   .with-preview { grid-template-columns: minmax(0, 1fr) 20rem }
   .with-drawing > aside { position: sticky; top: 4.5rem }
 }
+@media screen and (min-width: 56rem) {
+  .with-drawing > aside { max-height: calc(100dvh - 5.5rem); overflow-y: auto }
+  .with-drawing > aside > * { flex: none }
+}
+.ages td { white-space: normal }
 
 input.short { max-width: 12rem }
 .choices { display: flex; flex-flow: row wrap; gap: .5rem; padding: 0; border: 0 }

@@ -4,6 +4,7 @@ import ../../share/flags { Flag }
 import ../../share/logbook { Entry, standing_notes }
 import ../../share/pipe { Feet }
 import ../../share/replay { Note }
+import ./age_table { AgeTable }
 import ./report_text { FlagText }
 import ./well_drawing { WellDrawing }
 import ./wording { depth_in_words, totals_of }
@@ -30,6 +31,7 @@ pub view PreviewDrawing(preview: note_preview, drilled: Feet?) {
       if preview.note is none { "In the well today" } else { "With this note" }
     </h2>
     <WellDrawing condition={preview.after} drilled={drilled}/>
+    <AgeTable joints={preview.after.joints}/>
   </aside>
 }
 

@@ -7,6 +7,7 @@ import ../../share/replay { in_work_order, Note }
 import ../../src/account { Rights }
 import ../../src/notes
 import ../../src/wells { Well }
+import ./age_table { AgeTable }
 import ./history { History }
 import ./layout { Shell }
 import ./well_dialogs { EditWell, MoveWell }
@@ -58,6 +59,7 @@ view StringPicture(well: Well, standing: [Note], edit after: Int?) {
     }
     <WellDrawing condition={@shown} drilled={well.details.drilled_depth}/>
     if not @shown.pump.is_empty() { <p class="muted">"Last pump noted: {@shown.pump}"</p> }
+    <AgeTable joints={@shown.joints}/>
   </aside>
 }
 

@@ -1,6 +1,6 @@
 // How lengths, pipe and accounts are written on the page.
 import locale
-import ../../share/pipe { Feet, length_of, Pipe, Run }
+import ../../share/pipe { Feet, length_of, Pipe, Run, Since }
 import ../../share/replay { PumpDepth }
 import ../../share/report { Change, Fate, Pull, PullLine, Work }
 
@@ -20,6 +20,10 @@ pub fn joints_of(count: Int, pipe: Pipe) -> Text {
 }
 
 pub fn list_of(runs: [Run]) -> Text { locale.list(runs.map(run => joints_of(run.count, run.pipe))) }
+
+pub fn date_in_words(since: Since) -> Text {
+  if since.or_earlier { "{locale.date(since.date)} or earlier" } else { locale.date(since.date) }
+}
 
 pub fn title_of(work: Work) -> Str {
   match work {
