@@ -55,3 +55,17 @@ pub fn rows_by_age(joints: [Joint]) -> List<AgeRow> {
 
   rows
 }
+
+// Unless `is_whole`, the well may have pipe that isn't among these joints, of any age.
+pub fn oldest(joints: [Joint], is_whole: Bool) -> Since? {
+  claim match result {
+    none => joints.is_empty()
+    some(since) => (every joint in joints { since.date <= joint.since.date })
+      and (any joint in joints { joint.since.date == since.date })
+      and since.or_earlier == (not is_whole or any joint in joints { joint.since.or_earlier })
+  }
+
+  first = try joints.min_by(joint => joint.since.date)
+  or_earlier = not is_whole or joints.any(joint => joint.since.or_earlier)
+  Since { date: first.since.date, or_earlier }
+}

@@ -1,10 +1,12 @@
 // These scenes read how old a well's pipe is.
+import calls { Seen }
 import test_tabs { BrowserTab, css }
-import server/scenarios { kill, start }
+import server/scenarios { kill, start, TestClient }
 import ../share/pipe { pvc, steel }
 import ../share/report { added, changed, counted, pulled, removed }
-import ./helpers { add_note, house_well }
+import ./helpers { add_note, add_ranch, add_well, house_well }
 import ./main { play }
+import ./notes
 import ./pulling { twice_pulled_well, type_pull }
 
 with scenarios, test_tabs
@@ -16,6 +18,10 @@ pub fn ages(tab: BrowserTab) -> List<Text> {
   })
 }
 
+const oldest_column = "tbody td:nth-child(6)"
+
+fn oldest_pipe(reader: TestClient) -> Text { reader.open_tab("/").texts(css(oldest_column))[0] }
+
 pub const mended: List<Text> = ["8 since 2010", "2 since 2020", "6 since 2010"]
 
 test "an owner reads the pipe by age, today or as an earlier note left it" {
@@ -26,7 +32,7 @@ test "an owner reads the pipe by age, today or as an earlier note left it" {
     tab.click("Draw the 315 ft after note 1")
     expect tab.texts(css(".ages td")) == ["15 × 21 ft of 1¼ in galvanized", "since Jan 1, 2010"]
     tab.click("Show today")
-    expect ages(tab) == mended
+    expect ages(tab) == mended and oldest_pipe(ann) == "Jan 1, 2010"
   })
 }
 
@@ -62,6 +68,7 @@ test "a count that's flagged for one kind of pipe keeps the dates of another" {
     expect tab.texts(css(".depth, .flag p:last-child"))
       == ["330 ft", "Extra: 1 × 20 ft of 1¼ in PVC"]
     expect ages(tab) == ["10 since 2010", "6 × 20 ft of 1¼ in PVC since 2020 or earlier"]
+    expect oldest_pipe(ann) == "Jan 1, 2010 or earlier"
   })
 }
 
@@ -70,6 +77,7 @@ test "pipe that a pull finds beyond the history may be older than any note" {
     (ray, ann, well) = house_well()
     add_note(ray, well, changed("2020-01-01", [added(2, steel)]))
     expect ages(ann.open_tab("/wells/{well}")) == ["2 since 2020"]
+    expect oldest_pipe(ann) == "Jan 1, 2020 or earlier"
     add_note(ray, well, pulled("2021-01-01", [(16, steel, :put_back)]))
     expect ages(ann.open_tab("/wells/{well}")) == ["16 since 2021 or earlier"]
   })
@@ -82,6 +90,7 @@ test "a pull that emptied the well is corrected, and both versions outlast a res
     type_pull(tab, "2022-01-01", [(16, "left out")])
     tab.click("Save note")
     expect tab.is_visible("Nothing is in the well") and tab.count(css(".flag, .ages")) == 0
+    expect oldest_pipe(ann) == ""
 
     tab.click("Correct note 3")
     tab.type("It was, line 1", "put back")
@@ -128,5 +137,32 @@ test "on a phone, neither a pull's form nor the table scrolls sideways" {
       expect not tab.overflows_horizontally(css("main"))
       expect not tab.overflows_horizontally(css(".ages div:has(> table)"))
     }
+  })
+}
+
+test "the oldest pipe goes with a string that's replaced, and is back if that pull is struck out" {
+  play(() => {
+    (ray, ann, well) = house_well()
+    add_note(ray, well, counted("2010-01-01", [(15, steel)]))
+    add_note(ray, well, pulled("2020-01-01", [(15, steel, :left_out), (16, pvc, :new)]))
+    expect ann.open_tab("/").texts(css("tbody td"))[2..]
+      == ["320 ft", "Jan 1, 2020", "Jan 1, 2020", "Jan 1, 2020", "In order"]
+    ray.send(Server.notes.strike_out(well, 2, Seen.of(1), "Wrong well"))
+    expect ann.open_tab("/").texts(css("tbody td"))[2..]
+      == ["315 ft", "Jan 1, 2010", "Jan 1, 2010", "Jan 1, 2010 or earlier", "In order"]
+  })
+}
+
+test "the list sorts the oldest pipe by its date, and not by its words" {
+  play(() => {
+    (ray, _, _) = house_well()
+    arrow = add_ranch(ray, "Arrow")
+    add_note(ray, add_well(ray, arrow, "Barn"), counted("2015-04-01", [(1, steel)]))
+    add_note(ray, add_well(ray, arrow, "Corrals"), pulled("2020-02-01", [(1, steel, :new)]))
+    add_note(ray, add_well(ray, arrow, "Tank"), pulled("2010-09-01", [(1, steel, :new)]))
+    tab = ray.open_tab("/")
+    tab.click("Oldest pipe")
+    expect tab.texts(css(oldest_column))
+      == ["Sep 1, 2010", "Apr 1, 2015 or earlier", "Feb 1, 2020", ""]
   })
 }

@@ -3,8 +3,10 @@ import calls { Edit }
 import time { Date }
 import server/backend { Tx, User }
 import server/private_rows { Private }
+import ../share/ages
 import ../share/condition { Condition }
 import ../share/logbook
+import ../share/pipe { Since }
 import ../share/places { RanchDetails, WellDetails }
 import ../share/replay { PumpDepth }
 import ./access { OpenWell }
@@ -29,6 +31,7 @@ pub data ListedWell {
   depth: PumpDepth?,
   last_counted: Date?,
   last_work: Date?,
+  oldest_pipe: Since?,
   open_flags: Int,
 }
 
@@ -52,6 +55,8 @@ fn listed(db: State, well: OpenWell) -> ListedWell {
   spec condition = Condition.after(logbook.standing_notes(history))
   claim result.id == well.id and result.depth == condition.depth
   claim result.last_counted == condition.last_counted
+  claim result.oldest_pipe
+    == ages.oldest(condition.joints, replay.has_full_count(logbook.standing_notes(history)))
   claim result.open_flags == logbook.count_open_flags(history, condition.steps)
 
   entries = notes.entries(db, well)
@@ -64,6 +69,7 @@ fn listed(db: State, well: OpenWell) -> ListedWell {
     depth: today.depth,
     last_counted: today.last_counted,
     last_work: today.last_work,
+    oldest_pipe: ages.oldest(today.joints, today.depth?.is_exact == true),
     open_flags: logbook.count_open_flags(entries, today.steps),
   }
 }

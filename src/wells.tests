@@ -65,11 +65,25 @@ test "the list has each well's depth and standing, and an owner's has just their
     add_note(ray, tank, counted("2011-01-02", [(5, pvc)]))
 
     tab = ray.open_tab("/")
-    barn_row: List<Text> = ["Barn", "Arrow", "Not known", "", "", "Never counted"]
+    barn_row: List<Text> = ["Barn", "Arrow", "Not known", "", "", "", "Never counted"]
     tank_row: List<Text> = [
-      "Tank", "Arrow", "120 ft", "Jan 2, 2019", "Jan 2, 2019", "Needs checking",
+      "Tank",
+      "Arrow",
+      "120 ft",
+      "Jan 2, 2019",
+      "Jan 2, 2019",
+      "Jan 2, 2019 or earlier",
+      "Needs checking",
     ]
-    house_row: List<Text> = ["House", "Bar K", "220.5 ft", "May 5, 2020", "Jul 4, 2022", "In order"]
+    house_row: List<Text> = [
+      "House",
+      "Bar K",
+      "220.5 ft",
+      "May 5, 2020",
+      "Jul 4, 2022",
+      "May 5, 2020 or earlier",
+      "In order",
+    ]
     expect tab.texts(css("tbody td")) == barn_row + tank_row + house_row
     expect tab.texts(css(".stats dd")) == ["3", "1", "1"]
     tab.click("Ranches")

@@ -9,7 +9,7 @@ import ../../src/account
 import ../../src/wells { ListedWell }
 import ./layout { Shell }
 import ./well_dialogs { NewWell }
-import ./wording { depth_in_words }
+import ./wording { date_in_words, depth_in_words }
 
 view WellsScreen() at "/" in Shell {
   live listed = await Server.wells.list()
@@ -63,7 +63,7 @@ fn Standing.of(well: ListedWell) -> Standing {
   if well.last_counted is none { :uncounted } else { :sound }
 }
 
-// The table sorts by `depth`, which is the notes' sum, and shows `shown_depth`.
+// The table sorts by `depth`, which is the notes' sum, and by `oldest`. It shows their words.
 data Row {
   id: Text,
   name: Text,
@@ -72,13 +72,15 @@ data Row {
   shown_depth: Text?,
   last_counted: Date?,
   last_work: Date?,
+  oldest: Date?,
+  shown_oldest: Text,
   standing: Standing,
 }
 
 Row is fields.Fields
 
 fn Row.of(well: ListedWell) -> Row {
-  ListedWell { id, name, ranch, depth, last_counted, last_work, .. } = well
+  ListedWell { id, name, ranch, depth, last_counted, last_work, oldest_pipe, .. } = well
   Row {
     id,
     name,
@@ -87,6 +89,8 @@ fn Row.of(well: ListedWell) -> Row {
     shown_depth: depth_in_words(depth),
     last_counted,
     last_work,
+    oldest: oldest_pipe?.date,
+    shown_oldest: oldest_pipe.map(since => date_in_words(since)) else "",
     standing: Standing.of(well),
   }
 }
@@ -100,6 +104,7 @@ view WellTable(listed: [ListedWell]) {
     column("depth", "Pump depth"),
     column("last_counted", "Last full count"),
     column("last_work", "Last work"),
+    column("oldest", "Oldest pipe"),
     column("standing", "Record", options: @standings),
   ]
   live rows = listed.map(well => Row.of(well))
@@ -116,6 +121,7 @@ view WellTable(listed: [ListedWell]) {
         }
         "last_counted" => if row.last_counted is some(day) { {locale.date(day)} }
         "last_work" => if row.last_work is some(day) { {locale.date(day)} }
+        "oldest" => "{row.shown_oldest}"
         "standing" => <span class="status {row.standing.tone}">{row.standing.label}</span>
         else => "{@table.cell_text(row, field)}"
       }
