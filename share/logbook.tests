@@ -15,13 +15,13 @@ const kinds = [
   Pipe { ..steel, material: :pvc },
 ]
 
-type Few = Int where 1 <= it <= 3
-type Kind = Int where 0 <= it <= 3
-data Row { count: Few, kind: Kind, action: Action, end: End, fate: Fate }
-type Rows = List<Row> where it.size <= 4
+pub type Few = Int where 1 <= it <= 3
+pub type Kind = Int where 0 <= it <= 3
+pub data Row { count: Few, kind: Kind, action: Action, end: End, fate: Fate }
+pub type Rows = List<Row> where it.size <= 4
 
 // A job with no rows is a visit, or a count of an empty well.
-data Job {
+pub data Job {
   day: Few,
   counted: Taken?,
   may_pull: Bool,
@@ -37,7 +37,7 @@ fn Job.fate_of(self, row: Row) -> Fate {
   if @is_pull() { row.fate } else { :put_back }
 }
 
-fn Job.report(self) -> Report {
+pub fn Job.report(self) -> Report {
   changes = @rows.map(row => Change {
     action: row.action,
     line: Line { count: row.count, pipe: kinds[row.kind] },

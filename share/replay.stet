@@ -4,7 +4,7 @@ part replay_proofs
 import time { Date }
 import ./flags { Flag }
 import ./pipe { Feet, Joint, pipe_of, undated }
-import ./report { after_work, listed_as, listed_in, Outcome, removes_too_much, Report, Work }
+import ./report { after_work, listed_as, listed_in, Outcome, removes_too_much, Report, Taken }
 
 // A well's notes are numbered in the order that they were first entered.
 pub data Note { key number: Int, report: Report }
@@ -22,18 +22,28 @@ pub data Replay { joints: List<Joint> = [], steps: List<Step> = [] }
 // The pump hangs from the last joint, so this is how far its top is below the wellhead.
 pub fn Replay.depth(self) -> Feet { Feet.units(@joints.sum(joint => joint.pipe.length.units)) }
 
+// When a note applies, among its well's others. `counted` is none for a pull, a change or a visit.
+pub data Turn { date: Date, counted: Taken?, number: Int }
+
+pub fn Note.turn(self) -> Turn {
+  counted: Taken? = if @report.work is :count(count) { count.taken } else { none }
+  Turn { date: @report.date, counted, number: @number }
+}
+
 // A day's work begins with pulling the string, and ends with setting it.
-fn part_of_day(work: Work) -> Int {
-  match work {
-    :count(count) => if count.taken is :coming_out { 0 } else { 2 }
-    :changes(_) | :pull(_) | :visit => 1
+fn Turn.part_of_day(self) -> Int {
+  match @counted {
+    some(:coming_out) => 0
+    none => 1
+    some(:going_in) => 2
   }
 }
 
-pub fn applies_before(a: Note, b: Note) -> Bool {
-  (a.report.date, part_of_day(a.report.work), a.number)
-    < (b.report.date, part_of_day(b.report.work), b.number)
+pub fn Turn.is_before(self, other: Turn) -> Bool {
+  (@date, @part_of_day(), @number) < (other.date, other.part_of_day(), other.number)
 }
+
+pub fn applies_before(a: Note, b: Note) -> Bool { a.turn().is_before(b.turn()) }
 
 // On one date, a count of what came out is first, and a count of what went in is last. Notes that
 // still tie, as pulls and changes do, go by their numbers.
@@ -48,7 +58,7 @@ spec fn may_follow_that_day(first: Note, next: Note) -> Bool {
   }
 }
 
-spec fn when_counted(note: Note) -> report.Taken? {
+spec fn when_counted(note: Note) -> Taken? {
   if note.report.work is :count(count) { count.taken } else { none }
 }
 

@@ -10,7 +10,7 @@ import ./notes
 
 with scenarios, test_tabs
 
-type Change = retype | add_line | remove_line | mistype
+type Change = retype | add_line | remove_line | mistype | start_from_record
 type Interruption = reload | close | stray_tap
 
 // What's in each line's fields and in the remarks, and what the preview makes of it all.
@@ -28,11 +28,15 @@ fn filled_in(tab: BrowserTab) -> List<Text> {
 test "both forms keep what a repairer has filled in" {
   set_time_limit(3m)
   form = each("new-note", "notes/1")
-  change = each(Change.retype, :add_line, :remove_line, :mistype)
+  change = each(Change.retype, :add_line, :remove_line, :mistype, :start_from_record)
   interruption = each(Interruption.reload, :close, :stray_tap)
   play(() => {
     (ray, _, well) = house_well()
     add_note(ray, well, counted("2020-01-01", [(1, pup), (10, pvc)]))
+    if change is :start_from_record {
+      add_note(ray, well, counted("2010-01-01", [(9, pvc), (2, pup)]))
+    }
+
     var tab = ray.open_tab("/wells/{well}/{form}")
     tab.click("Made a full count")
     tab.type("Remarks", "New wire")
@@ -42,6 +46,7 @@ test "both forms keep what a repairer has filled in" {
       :add_line => tab.click("Add a line")
       :remove_line => tab.click("Remove line 1")
       :mistype => tab.type("Feet each, line 1", "20'")
+      :start_from_record => tab.click("Start from the record")
     }
 
     before = filled_in(tab)

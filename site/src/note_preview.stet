@@ -11,7 +11,7 @@ import ./wording { depth_in_words, totals_of }
 
 // `typed` takes the place of any standing note with its number. It's none until it's complete.
 pub helper note_preview(entries: [Entry], typed: Note?) {
-  live standing = standing_notes(entries)
+  pub live standing = standing_notes(entries)
   pub live note = typed
   pub live before = Condition.after(@standing)
 

@@ -39,7 +39,8 @@ view NewNote(well: Well, entries: [Entry]) {
     add_row(edit new.lines.rows, 0, usual_pipe(entries))
   })
 
-  live preview = note_preview(entries, as_note(@draft, entries.size + 1))
+  live number = entries.size + 1
+  live preview = note_preview(entries, as_note(@draft, @number))
 
   fn save(sheet: Sheet) {
     saved = await Server.notes.add(well.id, checked(sheet))
@@ -56,7 +57,12 @@ view NewNote(well: Well, entries: [Entry]) {
         router.push("/wells/{well.id}")
       }
     >
-      <SheetFields sheet={edit @draft} usual={usual_pipe(entries)}/>
+      <SheetFields
+        sheet={edit @draft}
+        number={@number}
+        standing={@preview.standing}
+        usual={usual_pipe(entries)}
+      />
       <drafts.Autosave name="new note"/>
       <Effects preview={@preview}/>
       <footer>
@@ -125,7 +131,12 @@ view Correction(well: Well, entries: [Entry], entry: Entry) {
         </p>
         <VersionText version={entry.current}/>
       </div>
-      <SheetFields sheet={edit @draft.sheet} usual={usual_pipe(entries)}/>
+      <SheetFields
+        sheet={edit @draft.sheet}
+        number={entry.number}
+        standing={@preview.standing}
+        usual={usual_pipe(entries)}
+      />
       <Field label="Why is it being corrected?" value={edit @draft.reason} required/>
       <drafts.Autosave name="correction of version {@opened_revision}"/>
       <Effects preview={@preview}/>

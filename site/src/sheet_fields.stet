@@ -3,13 +3,18 @@ import editing { Draft }
 import icons { Icon }
 import extra/sortable { Sortable }
 import ../../share/pipe { Diameter, Material, Pipe }
-import ../../share/report { Fate, most_lines }
+import ../../share/record
+import ../../share/replay { Note, Turn }
+import ../../share/report { Fate, Line, most_lines }
 import ./layout { Field }
 import ./sheet { Kind, Row, Sheet }
 
-// A new row begins with the kind of pipe that's `usual` in this well.
-pub view SheetFields(edit sheet: Draft<Sheet>, usual: Pipe) {
+// `number` is this note's, and `standing` are the well's. A new row begins with the kind of pipe
+// that's `usual` there.
+pub view SheetFields(edit sheet: Draft<Sheet>, number: Int, standing: [Note], usual: Pipe) {
   live kind = @sheet.kind.value() else :changes
+  live turn = turn_of_full_count(@sheet, number)
+  live on_record = if @turn is some(turn) { record.lines_before(turn, standing) } else { none }
 
   <Field label="Date of the work" class="short" type="date" value={edit @sheet.date} required/>
   <fieldset class="choices">
@@ -43,6 +48,11 @@ pub view SheetFields(edit sheet: Draft<Sheet>, usual: Pipe) {
       "List all the pipe that came out or went in, from the top of the well down to the pump."
     </p>
   }
+  if @on_record is some(lines) {
+    <button type="button" class="small" on.click={@sheet.lines.rows.set(lines.map(row_of))}>
+      <Icon name={icons.history}/>"Start from the record"
+    </button>
+  }
   if @kind is not :visit {
     <PipeRows rows={edit @sheet.lines.rows} kind={@kind} usual={usual}/>
   }
@@ -67,6 +77,22 @@ pub view SheetFields(edit sheet: Draft<Sheet>, usual: Pipe) {
       ></textarea>
     </label>
   </div>
+}
+
+// Returns none unless the form is for a pull or a count, and has its date.
+fn turn_of_full_count(sheet: Draft<Sheet>, number: Int) -> Turn? {
+  date = try sheet.date.value()
+  match try sheet.kind.value() {
+    :pull => Turn { date, counted: none, number }
+    :count => Turn { date, counted: try sheet.taken.value(), number }
+    :changes | :visit => none
+  }
+}
+
+fn new_id() -> Int { Random.below(1 << 50) }
+
+fn row_of(line: Line) -> Row {
+  Row { id: new_id(), count: line.count, pipe: line.pipe, fate: :put_back }
 }
 
 // The number of joints is left blank, so that nobody saves one that they didn't count.
@@ -105,7 +131,7 @@ view PipeRows(edit rows: Draft<List<Row>>, kind: Kind, usual: Pipe) {
     type="button"
     class="small"
     disabled={@rows.size >= most_lines}
-    on.click={add_row(edit @rows, Random.below(1 << 50), usual)}
+    on.click={add_row(edit @rows, new_id(), usual)}
   >
     <Icon name={icons.plus}/>"Add a line"
   </button>
