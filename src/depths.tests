@@ -44,6 +44,18 @@ test "a well that has never been counted gives the least that its depth can be" 
   })
 }
 
+test "the drawing of a well that has never been counted goes on below the pump, into the water" {
+  play(() => {
+    (ray, ann, well) = house_well()
+    add_note(ray, well, lowered("2020-01-01"))
+    tab = ann.open_tab("/wells/{well}")
+    (pump, water) = (tab.bounding_box(css(".pump.unsure")), tab.bounding_box(css(".water")))
+    more = tab.bounding_box(css(".more-pipe:not(.arrow)"))
+    expect pump.y < more.y < water.y < more.y + more.height
+    expect tab.texts(css(".pump-depth + text")) == ["There may be more pipe"]
+  })
+}
+
 test "a well whose only note removes pipe has a depth that's not known, and no pump is drawn" {
   play(() => {
     (ray, ann, well) = house_well()
@@ -177,6 +189,9 @@ test "no screen gives a depth as exact unless a full count stands behind it" (jo
     expect tab.texts(css(".depth, .depth-after")) == [today.words()] + after_each
     expect tab.count(css(".pump")) == if today.feet > 0 { 1 } else { 0 }
     expect tab.is_visible(more_pipe) == not today.is_counted
+    is_open_ended = today.feet > 0 and not today.is_counted
+    expect tab.texts(css(".drawing text")).has("There may be more pipe") == is_open_ended
+    expect (tab.count(css(".more-pipe")) > 0) == is_open_ended
     is_dry = today.is_counted and jobs.has(:add) and 0 < today.feet <= 120
     expect tab.count(css(".alert")) == if is_dry { 1 } else { 0 }
     expect not today.is_overstated(tab.screen())

@@ -13,6 +13,9 @@
 .poly { fill: #23272b }
 .stainless { fill: #c9e3e6 }
 .pump { fill: #c8531f }
+.pump.unsure { fill-opacity: .4; stroke: #c8531f; stroke-width: 1.5; stroke-dasharray: 4 3 }
+.more-pipe { fill: none; stroke: var(--foreground); stroke-width: 1.5; stroke-dasharray: 6 5; opacity: .7 }
+.more-pipe.arrow { stroke-dasharray: none }
 .intake { stroke: #ffe3cf; stroke-width: 1.5 }
 .leader { fill: none; stroke: #857a6c }
 text { fill: var(--foreground); font-size: 14px; font-weight: 600 }

@@ -10,7 +10,10 @@ const center = 104.0
 pub view WellDrawing(condition: Condition, drilled: Feet?) {
   live depth: Feet = condition.depth?.sum else 0.0
   live is_exact = condition.depth?.is_exact == true
-  live scale = Scale.to_fit([@depth, drilled else 0.0, condition.water?.depth else 0.0])
+
+  // Until there's a count, the picture leaves room under the pump for pipe that isn't on record.
+  live reach: Feet = if @is_exact { @depth } else { Feet.units(@depth.units * 3 / 2) }
+  live scale = Scale.to_fit([drilled else @reach, @depth, condition.water?.depth else 0.0])
   live string = pipe_of(condition.joints)
   live labels = @scale.labels(@string)
   live height = well_plan.height_for(@labels)
@@ -45,6 +48,9 @@ pub view WellDrawing(condition: Condition, drilled: Feet?) {
       <path class="outlet" d="M{center} {ground}V24q0 -6 6 -6h44"/>
       for i, joint in @scale.joints(@string) key i { <Joint joint={joint}/> }
       for i, label in @labels key i { <RunLabel label={label} is_exact={@is_exact}/> }
+      if not @is_exact {
+        <MorePipe top={@scale.y(@depth) + 32.0} bottom={@floor - 8.0}/>
+      }
       <Pump
         depth={words}
         is_exact={@is_exact}
@@ -89,11 +95,22 @@ view RunLabel(label: Label, is_exact: Bool) {
   </g>
 }
 
+// The string may go on below where the notes leave the pump, as far as the foot of the hole.
+view MorePipe(top: F64, bottom: F64) {
+  if bottom - top > 16.0 {
+    <path class="more-pipe" d="M97 {top}V{bottom - 9.0}M111 {top}V{bottom - 9.0}"/>
+    <path class="more-pipe arrow" d="M94 {bottom - 10.0}l10 10l10 -10"/>
+  }
+}
+
 view Pump(depth: Str, is_exact: Bool, top: F64, label_y: F64) {
-  <rect class="pump" x="90" y={top} width="28" height="32" rx="6"/>
+  <rect class="pump" class.unsure={not is_exact} x="90" y={top} width="28" height="32" rx="6"/>
   <path class="intake" d="M95 {top + 13.0}h18m0 4h-18m0 4h18"/>
   <path class="leader" d="M119 {top + 16.0}H134L146 {label_y}"/>
   <text class="pump-depth" class.exact={is_exact} x="150" y={label_y + 5.0}>
     if is_exact { "Pump at {depth}" } else { "Pump {depth}" }
   </text>
+  if not is_exact {
+    <text class="faint" x="150" y={label_y + 21.0}>"There may be more pipe"</text>
+  }
 }
