@@ -3,7 +3,7 @@ import calls { Seen }
 import test_tabs { css }
 import server/scenarios { becomes_true }
 import ../share/pipe { pup, pvc, steel }
-import ../share/report { added, changed, counted, removed, Report }
+import ../share/report { added, changed, counted, pulled, removed, Report }
 import ./helpers { add_note, house_well, repairer }
 import ./main { play }
 import ./notes
@@ -136,6 +136,25 @@ test "on a phone, Strike out stays beside Correct" {
     tab = ray.open_tab("/wells/{well}")
     tab.resize(width, 800)
     expect tab.bounding_box("Strike out note 1").y == tab.bounding_box("Correct note 1").y
+    expect not tab.overflows_horizontally(css("main"))
+  })
+}
+
+test "however narrow the window, a note's depth stays beside its date" {
+  width = each(320, 390, 430, 560, 900)
+  play(() => {
+    (ray, _, well) = house_well()
+    add_note(ray, well, changed("2019-09-30", [added(11, pup)]))
+    add_note(ray, well, counted("2020-09-30", [(101, pup)]))
+    add_note(ray, well, pulled("2021-09-30", [(101, pup, :put_back)]))
+    tab = ray.open_tab("/wells/{well}")
+    tab.resize(width, 800)
+    for number in 1..=3 {
+      date = tab.bounding_box(css("#note-{number} h3"))
+      button = tab.bounding_box(css("#note-{number} .depth-after"))
+      expect button.y < date.y + date.height / 2.0 < button.y + button.height
+    }
+
     expect not tab.overflows_horizontally(css("main"))
   })
 }

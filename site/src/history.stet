@@ -54,7 +54,7 @@ view NoteCard(well_id: Str, may_write: Bool, entry: Entry, step: Step?, on.draw)
   >
     <header>
       <h3>{locale.date(@report.date)}</h3>
-      <span class="badge" class.primary={@report.work.is_full_count()}>
+      <span class="badge kind" class.primary={@report.work.is_full_count()}>
         {title_of(@report.work)}
       </span>
       if step is some(applied) {
