@@ -48,7 +48,7 @@ hgroup, article { overflow-wrap: anywhere }
 .facts ::marker { font-weight: 700 }
 .facts :is(.added, .new)::marker { color: var(--success) }
 .facts :is(.removed, .left_out)::marker { color: var(--destructive) }
-.totals { margin: .25rem 0 0; font-weight: 600 }
+.totals { margin: .25rem 0 0; font-size: .875rem }
 .readings { display: flex; flex-wrap: wrap; gap: .25rem .5rem }
 .facts:has(li) + .readings, .totals + .readings { margin-top: .5rem }
 .readings > p { margin: 0; padding: .1rem .5rem; border: 1px solid var(--border); border-radius: var(--radius); font-size: .875rem }
@@ -60,18 +60,18 @@ hgroup, article { overflow-wrap: anywhere }
 .explanation { font-style: italic }
 .taken-back { padding-inline-start: .85rem; border-inline-start: 4px solid var(--border); font-size: .9rem }
 
-/* The drawing stays in view beside the notes, where there's room. */
+/* The drawing stays in view beside the notes, where there's room. If it and its table are taller than the window, they scroll until the table's last row shows, under their heading. */
 .with-drawing, .with-preview { display: grid; gap: 1.5rem 2.5rem; grid-template-columns: minmax(0, 1fr); align-items: start }
 @media (min-width: 56rem) {
   .with-drawing { grid-template-columns: 22rem minmax(0, 1fr) }
   .with-preview { grid-template-columns: minmax(0, 1fr) 20rem }
-  .with-drawing > aside { position: sticky; top: 4.5rem }
 }
 @media screen and (min-width: 56rem) {
-  .with-drawing > aside { max-height: calc(100dvh - 5.5rem); overflow-y: auto }
-  .with-drawing > aside > * { flex: none }
+  .with-drawing > aside { position: sticky; bottom: 1rem; align-self: end; align-content: start; min-height: min(100%, 100dvh - 5.5rem) }
+  .with-drawing > aside > :first-child { position: sticky; top: var(--look-bars); margin-block: -.4rem; padding-block: .4rem; background: var(--background) }
 }
-.ages td { white-space: normal }
+.ages { --gap: .25rem }
+.ages td { padding-block: .4rem; white-space: normal }
 
 input.short { max-width: 12rem }
 .choices { display: flex; flex-flow: row wrap; gap: .5rem; padding: 0; border: 0 }

@@ -166,3 +166,17 @@ test "the list sorts the oldest pipe by its date, and not by its words" {
       == ["Sep 1, 2010", "Apr 1, 2015 or earlier", "Feb 1, 2020", ""]
   })
 }
+
+test "beside a long history, the table's last row and the drawing's heading stay in view" {
+  play(() => {
+    (ray, _, well) = twice_pulled_well()
+    for year in 1990..2005 { add_note(ray, well, counted("{year}-01-01", [])) }
+    tab = ray.open_tab("/wells/{well}")
+    tab.resize(1280, 720)
+    tab.hover("Correct note 10")
+    for part in ["#string h2", ".ages tbody tr:last-child"] {
+      box = tab.bounding_box(css(part))
+      expect 0.0 < box.y and box.y + box.height <= 720.0
+    }
+  })
+}
