@@ -1,6 +1,6 @@
 // How long each joint has been in the well.
 import time { Date }
-import ./pipe { Joint, Pipe, Since }
+import ./pipe { Joint, Pipe, Since, undated }
 
 // The date of the joint at that place in a full count. If the history has just as many of its kind,
 // they keep their dates, in order from the top. Otherwise nobody can say which joints these are.
@@ -12,6 +12,9 @@ spec fn found_at(at: Int, found: [Pipe], history: [Joint], date: Date) -> Joint 
 }
 
 pub spec fn as_found(found: [Pipe], history: [Joint], date: Date) -> [Joint] {
+  claim undated(result) == found
+  claim every at in 0..found.size { result[at] == found_at(at, found, history, date) }
+
   range_list(0, found.size).map(at => found_at(at, found, history, date))
 }
 
@@ -22,6 +25,14 @@ pub fn dated(found: [Pipe], history: [Joint], date: Date) -> List<Joint> {
 
   var joints = List<Joint>(), known = List<Joint>(), is_known = false, above = 0
   for at, kind in found {
+    invariant joints.size == at
+      and every i in 0..at { joints[i] == found_at(i, found, history, date) }
+    invariant if at > 0 {
+      known == history.filter(joint => joint.pipe == found[at - 1])
+        and is_known == (known.size == found.count_of(found[at - 1]))
+        and above == found[..at].count_of(found[at - 1])
+    }
+
     if at == 0 or found[at - 1] != kind {
       known = history.filter(joint => joint.pipe == kind)
       is_known = known.size == found.count(it => it == kind)
@@ -33,19 +44,27 @@ pub fn dated(found: [Pipe], history: [Joint], date: Date) -> List<Joint> {
     above += 1
   }
 
+  prove every i in 0..found.size { joints[i] == as_found(found, history, date)[i] }
   joints
 }
 
 // Neighbors that are of one kind and have one wording of date.
 pub data AgeRow { count: Int, joint: Joint }
 
+pub spec fn joints_in(rows: [AgeRow]) -> [Joint] {
+  last = rows.last() else return []
+  joints_in(rows[..rows.size - 1]) + range_list(0, last.count).map(_ => last.joint)
+}
+
 pub fn rows_by_age(joints: [Joint]) -> List<AgeRow> {
-  claim result.flat_map(row => List.filled(row.count, row.joint)) == joints
+  claim joints_in(result) == joints
   claim every row in result { row.count >= 1 }
   claim every i in 1..result.size { result[i - 1].joint != result[i].joint }
 
   var rows = List<AgeRow>()
-  for joint in joints {
+  for at, joint in joints {
+    invariant joints_in(rows) == joints[..at]
+
     if rows.last()?.joint == joint {
       rows[rows.size - 1].count += 1
     } else {

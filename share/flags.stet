@@ -23,6 +23,8 @@ pub fn for_count(expected: [Pipe], counted: [Pipe]) -> Flag? {
 }
 
 pub fn for_removal(not_found: [Pipe]) -> Flag? {
+  claim (result is none) == not_found.is_empty()
+
   if not_found.is_empty() { none } else { :not_found(tally(not_found)) }
 }
 

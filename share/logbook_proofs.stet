@@ -38,6 +38,10 @@ pub proof fn earlier_entries_never_change_todays_depth(
   prove replay.speaks_of_pipe(standing_notes(ours))
     and replay.speaks_of_pipe(standing_notes(theirs))
   replay.earlier_notes_never_change_the_depth(standing_notes(ours), standing_notes(theirs), day)
+  replay.the_same_pipe_is_as_long(
+    replay.string_after(in_work_order(standing_notes(ours))),
+    replay.string_after(in_work_order(standing_notes(theirs))),
+  )
 }
 
 proof fn later_entries_give_the_later_notes(entries: [Entry], day: Date) {

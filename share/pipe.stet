@@ -96,6 +96,9 @@ pub fn take_from_bottom(edit joints: List<Joint>, kind: Pipe, count: JointCount)
 
   var passed = List<Joint>(), wanted: Int = count
   while wanted > 0 and joints.pop() is some(bottom) {
+    invariant without_bottom(joints, kind, wanted) + passed.reversed()
+      == without_bottom(old joints, kind, count)
+
     if bottom.pipe == kind { wanted -= 1 } else { passed.push(bottom) }
   }
 
@@ -108,6 +111,11 @@ pub fn take_from_top(edit joints: List<Joint>, kind: Pipe, count: JointCount) {
 
   var kept = 0, at = 0
   while at - kept < count and at < joints.size {
+    invariant 0 <= kept <= at <= joints.size and joints.size == (old joints).size
+    invariant joints[at..] == (old joints)[at..]
+    invariant joints[..kept] + without_top((old joints)[at..], kind, count - (at - kept))
+      == without_top(old joints, kind, count)
+
     if joints[at].pipe != kind {
       joints[kept] = joints[at]
       kept += 1

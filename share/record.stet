@@ -25,7 +25,11 @@ pub fn lines_before(turn: Turn, notes: [Note]) -> List<Line>? {
   rows = rows_by_age(replay.replay(earlier).joints)
   if not (1 <= rows.size <= most_lines) { return none }
   var lines = List<Line>()
-  for row in rows {
+  for at, row in rows {
+    invariant lines.size == at
+      and lines.flat_map(line => List.filled(line.count, line.pipe))
+        == undated(ages.joints_in(rows[..at]))
+
     lines.push(Line { count: try JointCount.of(row.count), pipe: row.joint.pipe })
   }
 

@@ -20,7 +20,11 @@ pub data Step { key number: Int, depth: PumpDepth, flag: Flag? }
 pub data Replay { joints: List<Joint> = [], steps: List<Step> = [] }
 
 // The pump hangs from the last joint, so this is how far its top is below the wellhead.
-pub fn Replay.depth(self) -> Feet { Feet.units(@joints.sum(joint => joint.pipe.length.units)) }
+pub fn Replay.depth(self) -> Feet {
+  claim result.units == @joints.sum(it => it.pipe.length.units)
+
+  Feet.units(@joints.sum(joint => joint.pipe.length.units))
+}
 
 // When a note applies, among its well's others. `counted` is none for a pull, a change or a visit.
 pub data Turn { date: Date, counted: Taken?, number: Int }
@@ -128,6 +132,10 @@ pub fn replay(notes: [Note]) -> Replay {
 
     Outcome { joints, not_found } = note.report.applied_to(replace(edit so_far.joints, []))
     if flag is none { flag = flags.for_removal(not_found) }
+    prove (flag is not none) == deserves_flag(note.report, ordered[..at]) by {
+      cases note.report.work
+    }
+
     so_far.joints = joints
     if note.report.work.is_full_count() { is_exact = true }
     depth = PumpDepth { sum: so_far.depth(), is_exact }

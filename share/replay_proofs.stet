@@ -34,14 +34,29 @@ pub proof fn earlier_notes_never_change_the_depth(ours: List<Note>, theirs: List
   there_is_one_order(since(day, a), since(day, b))
   a_count_wipes_the_slate(a, day)
   a_count_wipes_the_slate(b, day)
+  the_same_pipe_is_as_long(replay(ours).joints, replay(theirs).joints)
+}
+
+pub proof fn the_same_pipe_is_as_long(ours: [Joint], theirs: [Joint]) {
+  require undated(ours) == undated(theirs)
+  claim ours.sum(it => it.pipe.length.units) == theirs.sum(it => it.pipe.length.units)
+
+  if ours.size > 0 { the_same_pipe_is_as_long(ours[1..], theirs[1..]) }
 }
 
 proof fn a_count_wipes_the_slate(ordered: [Note], day: Date) {
   require ordered.sorted(applies_before), has_count_on(day, ordered)
   claim undated(string_after(ordered)) == undated(string_after(since(day, ordered)))
 
-  if ordered[ordered.size - 1].report.work is not (:count(_) | :pull(_)) {
-    a_count_wipes_the_slate(ordered[..ordered.size - 1], day)
+  (earlier, last) = (ordered[..ordered.size - 1], ordered[ordered.size - 1])
+  prove since(day, ordered) == since(day, earlier) + [last]
+  if last.report.work is not (:count(_) | :pull(_)) {
+    a_count_wipes_the_slate(earlier, day)
+    report.dates_never_move_pipe(
+      string_after(earlier),
+      string_after(since(day, earlier)),
+      last.report,
+    )
   }
 }
 

@@ -1,4 +1,6 @@
 // What a service note says, and what that does to a string of pipe.
+part report_proofs
+
 import time { Date }
 import ./ages { as_found }
 import ./pipe { Feet, Joint, JointCount, Pipe, Since, undated, without_bottom, without_top }
@@ -73,6 +75,12 @@ pub fn Work.is_full_count(self) -> Bool { self is :count(_) | :pull(_) }
 
 // The pipe that a full count found, which its history should add up to.
 pub fn Work.counted(self) -> List<Pipe>? {
+  claim match self {
+    :count(count) => result is some(found) and found == listed_in(count)
+    :pull(pull) => result is some(found) and found == listed_as(pull.lines, :put_back, :left_out)
+    else => result is none
+  }
+
   match self {
     :count(count) => count.joints()
     :pull(pull) => pull.came_out()
@@ -86,6 +94,10 @@ pub data Outcome { joints: List<Joint>, not_found: List<Pipe> = [] }
 // What a note's work does to a string, as NOTES.md has it. These call none of the code that they
 // judge.
 pub spec fn after_work(joints: [Joint], report: Report) -> [Joint] {
+  // Whatever the history was, a count's lines or what went in become the string.
+  claim if report.work is :count(count) { undated(result) == listed_in(count) }
+  claim if report.work is :pull(pull) { undated(result) == listed_as(pull.lines, :put_back, :new) }
+
   date = report.date
   match report.work {
     :count(count) => as_found(listed_in(count), joints, date)
@@ -115,6 +127,13 @@ spec fn new_on(date: Date, line: Line) -> [Joint] {
 
 // A line that's put back is the next joints that came out, after those of the lines above it.
 spec fn after_setting(came_out: [Joint], lines: [PullLine], date: Date) -> [Joint] {
+  require listed_as(lines, :put_back, :left_out).size <= came_out.size
+
+  spec listed_out = listed_as(lines, :put_back, :left_out)
+  claim if undated(came_out[..listed_out.size]) == listed_out {
+    undated(result) == listed_as(lines, :put_back, :new)
+  }
+
   last = lines.last() else return []
   above = lines[..lines.size - 1]
   at = listed_as(above, :put_back, :left_out).size
@@ -169,9 +188,18 @@ pub fn Report.applied_to(self, take joints: List<Joint>) -> Outcome {
 }
 
 fn Pull.set_again(self, came_out: [Joint], date: Date) -> List<Joint> {
+  proved require came_out.size == listed_as(@lines, :put_back, :left_out).size
+  claim result == after_setting(came_out, @lines, date)
+  claim never panics
+
   var joints = List<Joint>(), at = 0
-  for pulled in @lines {
+  for done, pulled in @lines {
+    invariant at == listed_as(@lines[..done], :put_back, :left_out).size <= came_out.size
+    invariant joints == after_setting(came_out, @lines[..done], date)
+
     PullLine { fate, line } = pulled
+    prove @lines == @lines[..done + 1] + @lines[done + 1..]
+    prove listed_as(@lines[..done + 1], :put_back, :left_out).size <= came_out.size
     if fate is :new {
       joints.grow_by(line.count, Joint { pipe: line.pipe, since: Since { date } })
     } else {
