@@ -48,6 +48,37 @@ pub fn dated(found: [Pipe], history: [Joint], date: Date) -> List<Joint> {
   joints
 }
 
+// A count only hands on the sure dates that the history has, and each of those once.
+pub proof fn a_count_invents_no_date(found: [Pipe], history: [Joint], date: Date, sure: Joint) {
+  require not sure.since.or_earlier
+  claim as_found(found, history, date).count_of(sure) <= history.count_of(sure)
+
+  dates_are_handed_on_in_turn(found.size, found, history, date, sure)
+}
+
+proof fn dates_are_handed_on_in_turn(
+  size: Int,
+  found: [Pipe],
+  history: [Joint],
+  date: Date,
+  sure: Joint,
+) {
+  known = history.filter(joint => joint.pipe == sure.pipe)
+
+  require 0 <= size <= found.size, not sure.since.or_earlier
+
+  claim as_found(found, history, date)[..size].count_of(sure)
+    == if known.size == found.count_of(sure.pipe) {
+      known[..found[..size].count_of(sure.pipe)].count_of(sure)
+    } else {
+      0
+    }
+
+  if size > 0 {
+    dates_are_handed_on_in_turn(size - 1, found, history, date, sure)
+  }
+}
+
 // Neighbors that are of one kind and have one wording of date.
 pub data AgeRow { count: Int, joint: Joint }
 

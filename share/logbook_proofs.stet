@@ -1,9 +1,9 @@
-// Proves rules 1 and 2 in NOTES.md of what the list of wells and a well's screen show.
+// Proves rules 1, 2 and 11 in NOTES.md of what the list of wells and a well's screen show.
 part of logbook
 
 import time { Date }
 import ./condition { Condition }
-import ./pipe { undated }
+import ./pipe { Pipe, Joint, Since, undated }
 import ./replay { in_work_order }
 
 spec fn stands_since(day: Date, entry: Entry) -> Bool {
@@ -92,4 +92,15 @@ proof fn numbers_do_not_count(a: [Note], b: [Note]) {
   claim replay.string_after(a) == replay.string_after(b)
 
   if a.size > 0 { numbers_do_not_count(a[..a.size - 1], b[..b.size - 1]) }
+}
+
+// A well never shows more joints of a kind as "since" a day, with no "or earlier", than the notes
+// of that day put in. So it shows none unless one of them did.
+pub proof fn pipe_is_never_newer_than_its_notes(notes: List<Note>, kind: Pipe, day: Date) {
+  sure = Joint { pipe: kind, since: Since { date: day, or_earlier: false } }
+
+  claim Condition.after(notes).joints.count_of(sure)
+    <= notes.sum(note => report.put_in_by(note.report, kind, day))
+
+  replay.notes_invent_no_date(in_work_order(notes), sure)
 }

@@ -1,4 +1,5 @@
-// Proves that a note dated before a pull or a full count never changes today's depth.
+// Proves that a note dated before a pull or a full count never changes today's depth, and that
+// no joint is given a date that the notes don't bear out.
 part of replay
 
 spec fn since(day: Date, notes: [Note]) -> [Note] { notes.filter(note => note.report.date >= day) }
@@ -73,4 +74,16 @@ proof fn there_is_one_order(a: [Note], b: [Note]) {
   require is_permutation(a, b), a.sorted(applies_before), b.sorted(applies_before)
   require are_numbered_apart(b)
   claim identical(a, b)
+}
+
+pub proof fn notes_invent_no_date(ordered: [Note], sure: Joint) {
+  require not sure.since.or_earlier
+  claim string_after(ordered).count_of(sure)
+    <= ordered.sum(note => report.put_in_by(note.report, sure.pipe, sure.since.date))
+
+  if ordered.last() is some(last) {
+    earlier = ordered[..ordered.size - 1]
+    notes_invent_no_date(earlier, sure)
+    report.work_invents_no_date(string_after(earlier), last.report, sure)
+  }
 }

@@ -68,7 +68,9 @@ pub fn Pull.went_in(self) -> List<Pipe> {
 }
 
 pub fn Pull.joints_that_were(self, fate: Fate) -> Int {
-  @lines.filter(it => it.fate == fate).sum(it => it.line.count)
+  claim result == listed_as(@lines, fate, fate).size
+
+  @lines.filter(it => it.fate == fate).flat_map(it => it.line.joints()).size
 }
 
 pub fn Work.is_full_count(self) -> Bool { self is :count(_) | :pull(_) }
