@@ -135,3 +135,15 @@ test "a pull's flag stays explained when only what went in is corrected" {
     expect tab.count(css(".flag")) == 1 and tab.count(css(".flag.explained")) == 1
   })
 }
+
+test "a pull's totals are worded for one joint, and for a thousand" {
+  play(() => {
+    (ray, ann, well) = house_well()
+    add_note(ray, well, pulled("2010-01-01", List.filled(5, (200, steel, :new))))
+    add_note(ray, well, pulled("2020-01-01", [(1, steel, :left_out)]))
+    expect ann.open_tab("/wells/{well}").texts(css(".totals")) == [
+      "1 joint (21 ft) came out and 0 (0 ft) went in, with 0 put back, 1 left out and 0 new.",
+      "0 joints (0 ft) came out and 1,000 (21,000 ft) went in, with 0 put back, 0 left out and 1,000 new.",
+    ]
+  })
+}

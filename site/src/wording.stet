@@ -50,8 +50,8 @@ pub fn line_pulled(pulled: PullLine) -> Text {
 pub fn totals_of(pull: Pull) -> Text {
   (out, back_in) = (pull.came_out(), pull.went_in())
   came = "{out.size.with_noun("joint", "joints")} ({feet(length_of(out))}) came out"
-  went = "{back_in.size} ({feet(length_of(back_in))}) went in"
-  fates = Fate.all.map(fate => "{pull.joints_that_were(fate)} {fate.label}")
+  went = "{back_in.size.with_commas()} ({feet(length_of(back_in))}) went in"
+  fates = Fate.all.map(fate => "{pull.joints_that_were(fate).with_commas()} {fate.label}")
   "{came} and {went}, with {fates[0]}, {fates[1]} and {fates[2]}."
 }
 
