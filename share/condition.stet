@@ -48,6 +48,7 @@ pub fn Condition.after(notes: [Note]) -> Condition {
     invariant is_latest_count(found.last_counted, in_order[..at])
 
     date = note.report.date
+    prove every earlier in in_order[..at] { earlier.report.date <= date }
     found.last_work = date
     if note.report.work.is_full_count() { found.last_counted = date }
     if not note.report.pump.is_blank() { found.pump = note.report.pump }
