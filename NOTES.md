@@ -1,14 +1,17 @@
 # Notes
 
 ## Open questions
-None.
+- **What should an owner be told of a note that was moved to or from a well that isn't theirs?** The
+  ticket says that owners see the "Moved to" and "Moved from" lines, but rule 4 says that they can't
+  tell that any other well exists. Rule 4 is kept, so they get no line at all. Even "Moved to another
+  well" would break it. If that much may be said, rule 4 needs an exception.
 
 ## Who may do what
 | Person | May |
 |-|-|
 | A visitor | Sign in, or create an account, which starts as an owner with no ranch |
 | An owner | Read the wells of their own ranches, with every note, correction and flag |
-| A repairer | Read every well. Add and edit ranches and wells. Enter, correct and strike out notes, explain flags, and take explanations back. Invite owners |
+| A repairer | Read every well. Add and edit ranches and wells. Enter, correct, strike out and move notes, explain flags, and take explanations back. Invite owners |
 | A manager | All of that. Say who owns a ranch, move a well to another ranch, give out roles, disable an account or let it back in, and withdraw an invitation |
 
 ## Rules that must always hold
@@ -29,6 +32,8 @@ None.
     standing note of that date put it in.
 12. Every joint that came out in a pull is either put back or left out, and what went in is exactly
     those put back and the new ones.
+13. A note's move happens on both wells or on neither, and a moved note never counts on both.
+14. A note arrives saying just what it said when it was moved.
 
 ## Other rules that a user would notice
 - The pump's depth is the length of all the pipe, from the wellhead to the top of the pump.
@@ -73,7 +78,19 @@ None.
 - The form for a note or a correction says how many other notes' explained flags it would reopen. A
   flag that it clears, or changes to one that's also explained, isn't counted.
 - Any repairer may correct a note, and not just its author.
-- A note that's struck out stays readable and doesn't count. Correcting it puts it back.
+- A note that's struck out stays readable and doesn't count. Correcting it puts it back, unless it
+  was moved.
+- Anyone on the crew may move a note to any other well, with a reason. It's struck out for that
+  reason, and what it now says becomes the other well's next note, entered then by whoever moved it.
+  Its earlier versions and its explanations stay with the old note.
+- The old note says "Moved to Barn, Bar K, as note 3", and the new one "Moved from House, Bar K,
+  note 2". Each links to the other note, and gives the well's and the ranch's present names.
+- A reader gets such a line only while they may see both wells. To any other owner, the old note is
+  just struck out, with its reason, and the new one was just entered.
+- The old note can't be put back or moved again. The new one is like any other, and keeps its line
+  whatever is done to it. To undo a move, move the new note back.
+- A move is refused if the note is struck out, if the well is its own, or if the note has been
+  corrected, struck out or put back since "Move" was pressed. The repairer then has to begin again.
 - The pump and the water level that are shown are those of the latest work that noted them. A well's
   screen warns if the pump is below the drilled depth, or if an exact depth isn't under that water.
 - The page refuses a date after the device's today. The server refuses one that hasn't begun in any
