@@ -8,6 +8,9 @@ import ./report { Report }
 pub type Reason = Text
   where not it.is_blank() and it.char_count() <= 300, "Say why, in up to 300 characters."
 
+// Whether a note was moved to another well, or from one.
+pub type Direction = to | from
+
 // `reason` is blank for the original.
 pub data Version { report: Report, is_struck: Bool, reason: Text, author: Text, entered: Moment }
 

@@ -140,6 +140,10 @@ pub spec fn OpenWell.saved(self, db: State, number: Int, revision: Int) -> Versi
   copy try stored.read(@reader)
 }
 
+pub fn OpenWell.version(self, db: State, number: Int, revision: Int) -> Version? {
+  db.versions.get((@id, number, revision)).map(stored => @contents(stored))
+}
+
 // Every version of the well's notes and no others, by number and then by revision.
 pub fn OpenWell.versions(self, db: State) -> List<FiledVersion> {
   claim every filed in result { @saved(db, filed.number, filed.revision) == filed.version }

@@ -57,6 +57,7 @@ const only_for_the_crew: List<Text> = [
   "/_calls/notes/add",
   "/_calls/notes/correct",
   "/_calls/notes/explain_flag",
+  "/_calls/notes/move",
   "/_calls/notes/strike_out",
   "/_calls/notes/take_back_explanation",
   "/_calls/people/*",

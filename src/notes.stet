@@ -1,4 +1,4 @@
-// Service notes. Entering, correcting and striking out each add a version, and none is ever edited.
+// Service notes. Entering, correcting, striking out and moving add versions, and never edit one.
 import calls { Seen }
 import server/backend { Tx, User }
 import server/private_rows { Private }
@@ -8,7 +8,7 @@ import ../share/replay
 import ../share/report { Report }
 import ./access { FiledExplanation, OpenWell }
 import ./account
-import ./state { Explanation, Retraction, State, Version }
+import ./state { Explanation, Move, Retraction, State, Version }
 
 export query list(user: User, db: State, well_id: Text) -> List<Entry> {
   claim succeeds == access.may_open(db, user, well_id)
@@ -39,13 +39,13 @@ export mutation add(user: User, edit db: State, edit tx: Tx, well_id: Text, repo
 
   access.check_crew(tx)
   well = access.well(db, user, well_id)
-  number = (entries(db, well).last()?.number else 0) + 1
+  number = next_number(db, well)
   save(edit db, tx, well, (number, 1), report)
   prove not state.is_future(report.date, tx.now)
   number
 }
 
-// Correcting a note that's struck out puts it back.
+// Correcting a note that's struck out puts it back, unless it was moved.
 export mutation correct(
   user: User,
   edit db: State,
@@ -70,7 +70,7 @@ export mutation correct(
   save(edit db, tx, well, (number, entry.revision() + 1), report, reason: reason)
 }
 
-// For a note that was entered twice, or on the wrong well.
+// For a note that shouldn't count anywhere, such as one that was entered twice.
 export mutation strike_out(
   user: User,
   edit db: State,
@@ -86,6 +86,36 @@ export mutation strike_out(
   if entry.current.is_struck { fail calls.invalid("That note is already struck out.") }
   next = (number, entry.revision() + 1)
   save(edit db, tx, well, next, entry.current.report, reason: reason, is_struck: true)
+}
+
+// For a note that was entered on the wrong well. Returns its number on the right one.
+export mutation move(
+  user: User,
+  edit db: State,
+  edit tx: Tx,
+  well_id: Text,
+  number: Int,
+  revision: Seen<Int>,
+  to_id: Text,
+  reason: Reason,
+) -> Int {
+  access.check_crew(tx)
+  (wrong, right) = (access.well(db, user, well_id), access.well(db, user, to_id))
+  if to_id == well_id { fail calls.invalid("That's the well that the note is on.") }
+  amended = "Someone has amended this note since you chose to move it. Cancel, and read it again."
+  latest = entry_as_seen(db, wrong, number, revision, message: amended).revision()
+  current = wrong.version(db, number, latest) else panic("versions are numbered with no gaps")
+  if current.is_struck {
+    fail calls.invalid("That note is struck out, so it can't be moved.")
+  }
+
+  new_number = next_number(db, right)
+  to = Move { direction: :to, other: (to_id, new_number, 1) }
+  from = Move { direction: :from, other: (well_id, number, latest + 1) }
+  next = (number, latest + 1)
+  save(edit db, tx, wrong, next, current.report, reason: reason, is_struck: true, move: to)
+  save(edit db, tx, right, (new_number, 1), current.report, move: from)
+  new_number
 }
 
 // The flag stays on its note, but no longer counts as one to check.
@@ -193,7 +223,7 @@ fn shown(saved: Version) -> logbook.Version {
   claim result.reason == saved.reason
   claim result.author == saved.signed.name and result.entered == saved.signed.at
 
-  Version { report, is_struck, reason, signed } = saved
+  Version { report, is_struck, reason, signed, .. } = saved
   logbook.Version { report, is_struck, reason, author: signed.name, entered: signed.at }
 }
 
@@ -212,10 +242,18 @@ fn explanations_of(number: Int, saved: [FiledExplanation]) -> List<logbook.Expla
   })
 }
 
-fn entry_as_seen(db: State, well: OpenWell, number: Int, revision: Seen<Int>) -> Entry {
+fn next_number(db: State, well: OpenWell) -> Int { (entries(db, well).last()?.number else 0) + 1 }
+
+fn entry_as_seen(
+  db: State,
+  well: OpenWell,
+  number: Int,
+  revision: Seen<Int>,
+  message: Str? = none,
+) -> Entry {
   entry = entries(db, well).first_where(it => it.number == number)
     else fail calls.not_found("There's no such note.")
-  revision.check_unchanged(entry.revision())
+  revision.check_unchanged(entry.revision(), message: message)
   entry
 }
 
@@ -227,12 +265,17 @@ fn save(
   report: Report,
   reason: Str = "",
   is_struck: Bool = false,
+  move: Move? = none,
 ) {
   if state.is_future(report.date, tx.now) {
     fail calls.invalid("The date of the work can't be in the future.")
   }
 
   (number, revision) = place
-  version = Version { report, is_struck, reason, signed: account.signature(db, tx) }
+  if well.version(db, number, revision - 1)?.move?.direction == :to {
+    fail calls.invalid("That note was moved to another well, so it can't be put back.")
+  }
+
+  version = Version { report, is_struck, reason, signed: account.signature(db, tx), move }
   db.versions.insert((well.id, number, revision), Private(well.id, version))
 }

@@ -6,6 +6,7 @@ import server/private_rows { Private }
 import server/saved_state
 import server/store
 import ../share/flags { Flag }
+import ../share/logbook { Direction }
 import ../share/places { RanchDetails, WellDetails }
 import ../share/report { Report }
 import ./names { is_plain, key_of }
@@ -23,8 +24,18 @@ pub data Well { details: WellDetails }
 // Who wrote something, and when. `name` is what they were called then.
 pub data Signature { user_id: Text, name: Text, at: Moment }
 
+// A move saves two versions: the one that strikes out the old note, and the new note's first. Each
+// has the key of the `other`.
+pub data Move { direction: Direction, other: (Text, Int, Int) }
+
 // A note as it was first entered, or as it was corrected or struck out for that `reason`.
-pub data Version { report: Report, is_struck: Bool, reason: Text, signed: Signature }
+pub data Version {
+  report: Report,
+  is_struck: Bool,
+  reason: Text,
+  signed: Signature,
+  move: Move? = none,
+}
 
 // Why the note with that number had that flag.
 pub data Explanation { number: Int, flag: Flag, reason: Text, signed: Signature }
