@@ -227,6 +227,18 @@ pub State is saved_state.Stored {
       signs_nothing or before.may_sign_as(name, tx.user_id),
     )
     proved require kept_names_apart
+
+    is_whole =
+      versions.all_changes(before.versions, (key, _, _) => is_whole_move(before, after, key))
+    kept_whole = tx.keeps_rule("a note leaves one well just as it arrives at another", is_whole)
+    proved require kept_whole
+
+    stays_moved = versions.all_changes(before.versions, (key, _, _) => {
+      previous_version(after, key)?.move?.direction != :to
+    })
+
+    kept_moved = tx.keeps_rule("a note that was moved away is never amended", stays_moved)
+    proved require kept_moved
   }
 
   // These hold of all the rows, even those from another release or a backup.
@@ -259,6 +271,35 @@ pub State is saved_state.Stored {
 
     checks.guard_rule("notes and their versions are numbered from 1, with no gaps", is_in_turn)
   }
+}
+
+// If the version with that key is one end of a move, this change also saved the other end, on
+// another well. The note that left was standing and is struck out, and the new one says the same.
+fn is_whole_move(before: State, after: State, key: (Text, Int, Int)) -> Bool {
+  Move { direction, other } = version_at(after, key)?.move else return true
+  (from, to) = if direction is :to { (key, other) } else { (other, key) }
+  from.0 != to.0
+    and to.2 == 1
+    and not before.versions.has(other)
+    and previous_version(before, from) is some(was)
+    and version_at(after, from) is some(left)
+    and version_at(after, to) is some(arrived)
+    and left.move == Move { direction: :to, other: to }
+    and arrived.move == Move { direction: :from, other: from }
+    and (was.is_struck, left.is_struck, arrived.is_struck) == (false, true, false)
+    and left.report == was.report
+    and arrived.report == was.report
+}
+
+// This opens any well's notes, so src/main.stet lets only the rules call it.
+fn version_at(db: State, key: (Text, Int, Int)) -> Version? {
+  stored = try db.versions.get(key)
+  copy try stored.read(private_rows.read_as(stored.owner))
+}
+
+fn previous_version(db: State, key: (Text, Int, Int)) -> Version? {
+  (well_id, number, revision) = key
+  if revision > 1 { version_at(db, (well_id, number, revision - 1)) } else { none }
 }
 
 // The server doesn't know the crew's time zone, so a day counts once it has begun anywhere.

@@ -12,13 +12,16 @@ fn well_on(ranch_id: Str) -> Private<Well> {
 // The tests' clock stands at the start of 1970.
 const ann = Signature { user_id: "ann", name: "Ann Lee", at: Moment.epoch() }
 
+fn visit_in(year: time.Year) -> Report {
+  Report { date: Date { year, month: 1, day: 2 }, work: :visit }
+}
+
 fn version_by(
   signed: Signature,
   year: time.Year = 1969,
   well_id: Str = "house",
 ) -> Private<Version> {
-  visit = Report { date: Date { year, month: 1, day: 2 }, work: :visit }
-  Private(well_id, Version { report: visit, is_struck: false, reason: "", signed })
+  Private(well_id, Version { report: visit_in(year), is_struck: false, reason: "", signed })
 }
 
 fn explanation_by(signed: Signature, well_id: Str = "house") -> Private<Explanation> {
@@ -157,6 +160,78 @@ test "notes and their versions are numbered from 1, with no gaps" {
   is_saved = (number, revision) == (1, 1)
   expect is_allowed(:manager, db => db.versions.put(("house", number, revision), version_by(ann)))
     == (is_next or is_saved)
+}
+
+// The two versions that move House's note 1 to the barn's well, with their keys.
+data Ends { from: (Text, Int, Int), left: Version, to: (Text, Int, Int), arrived: Version }
+
+fn ends_of_move(
+  from: (Text, Int, Int) = ("house", 1, 2),
+  to: (Text, Int, Int) = ("barn", 1, 1),
+) -> Ends {
+  visit = Version { report: visit_in(1969), is_struck: false, reason: "", signed: ann }
+  left = Version { ..visit, is_struck: true, move: Move { direction: :to, other: to } }
+  Ends {
+    from,
+    left,
+    to,
+    arrived: Version { ..visit, move: Move { direction: :from, other: from } },
+  }
+}
+
+fn Ends.save(self, edit db: State) {
+  db.versions.put(@from, Private(@from.0, @left))
+  db.versions.put(@to, Private(@to.0, @arrived))
+}
+
+const whole_move_rule: Text = "a note leaves one well just as it arrives at another"
+
+test "a move is saved on both wells or on neither" {
+  ends = ends_of_move()
+  expect is_allowed(:repairer, db => ends.save(edit db))
+  (key, half) = each((ends.from, ends.left), (ends.to, ends.arrived))
+  expect broken_rule(:manager, db => db.versions.put(key, Private(key.0, half))) == whole_move_rule
+}
+
+test "a move strikes out the old note, and a new one on another well says the same" {
+  var ends = ends_of_move()
+  match each(0..9) {
+    0 => ends.left.is_struck = false
+    1 => ends.arrived.is_struck = true
+    2 => ends.left.move = none
+    3 => ends.arrived.move = none
+    4 => ends.left.report = visit_in(1968)
+    5 => ends.arrived.report = visit_in(1968)
+    6 => {
+      ends.left.report = visit_in(1968)
+      ends.arrived.report = visit_in(1968)
+    }
+    7 => ends = ends_of_move(to: ("house", 2, 1))
+    else => ends = ends_of_move(from: ("house", 2, 1))
+  }
+
+  expect broken_rule(:manager, db => ends.save(edit db)) == whole_move_rule
+}
+
+test "a move doesn't take a note that's struck out, or amend one that's on the other well" {
+  var before = sample_state()
+  before.versions.insert(("barn", 1, 1), version_by(ann, well_id: "barn"))
+  struck = Version { ..ends_of_move().left, move: none }
+  before.versions.insert(("house", 2, 1), Private("house", struck))
+  ends =
+    each(ends_of_move(from: ("house", 2, 2), to: ("barn", 2, 1)), ends_of_move(to: ("barn", 1, 2)))
+  expect broken_rule(:manager, db => ends.save(edit db), before: before) == whole_move_rule
+}
+
+test "a note that was moved away is never amended, but the new one may be" {
+  var before = sample_state()
+  ends_of_move().save(edit before)
+  (put_back, corrected) = (version_by(ann), version_by(ann, well_id: "barn"))
+  rule: Text = "a note that was moved away is never amended"
+  expect broken_rule(:manager, db => db.versions.put(("house", 1, 3), put_back), before: before)
+    == rule
+  expect broken_rule(:manager, db => db.versions.put(("barn", 1, 2), corrected), before: before)
+    is none
 }
 
 // Whether Ann may sign a new note like this, an explanation, and the taking back of one.
