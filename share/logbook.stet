@@ -11,8 +11,19 @@ pub type Reason = Text
 // Whether a note was moved to another well, or from one.
 pub type Direction = to | from
 
-// `reason` is blank for the original.
-pub data Version { report: Report, is_struck: Bool, reason: Text, author: Text, entered: Moment }
+// The note at the other end of a move, with its well's and its ranch's present names.
+pub data Link { direction: Direction, well_id: Text, well: Text, ranch: Text, number: Int }
+
+// `reason` is blank for the original. `link` is there if a move saved this version, and the reader
+// may see the other well.
+pub data Version {
+  report: Report,
+  is_struck: Bool,
+  reason: Text,
+  author: Text,
+  entered: Moment,
+  link: Link? = none,
+}
 
 // Why an explanation was taken back.
 pub data Retraction { reason: Text, author: Text, entered: Moment }
@@ -37,6 +48,11 @@ pub data Entry {
 
 // The original is revision 1.
 pub fn Entry.revision(self) -> Int { @earlier.size + 1 }
+
+// Where the note came from, and then where it went.
+pub fn Entry.links(self) -> List<Link> { (@earlier + [@current]).filter_map(it => copy it.link) }
+
+pub fn Entry.was_moved_away(self) -> Bool { @current.link?.direction == :to }
 
 pub fn Entry.note(self) -> Note { Note { number: @number, report: @current.report } }
 

@@ -22,7 +22,7 @@ hgroup, article { overflow-wrap: anywhere }
 
 /* The history is a line with a dot for each note, and a filled one for each full count. */
 .history { container: history / inline-size }
-.note { position: relative; display: grid; gap: .5rem; margin-inline-start: .5rem; padding: 0 0 1.5rem 1.4rem; border-inline-start: 2px solid var(--border) }
+.note { position: relative; display: grid; gap: .5rem; margin-inline-start: .5rem; padding: 0 0 1.5rem 1.4rem; border-inline-start: 2px solid var(--border); scroll-margin-top: calc(var(--look-bars) + 1rem) }
 .note:last-child { border-color: transparent }
 .note::before { content: ""; position: absolute; inset: .35rem auto auto -8px; box-sizing: border-box; width: 14px; height: 14px; border: 2px solid var(--muted-foreground); border-radius: 50%; background: var(--background) }
 .note.count:not(.struck)::before { border-color: var(--primary); background: var(--primary) }
@@ -32,6 +32,7 @@ hgroup, article { overflow-wrap: anywhere }
   .note > header { display: grid; grid-template-columns: minmax(0, 1fr) auto; justify-items: start }
   .note > header > .badge.kind { grid-area: 2 / 1 / auto / -1 }
 }
+.moved { font-size: .9rem; overflow-wrap: anywhere }
 .note-buttons { display: flex; flex: none; gap: .6rem }
 .note > details { padding: 0; border: 0 }
 .note summary { width: fit-content; padding: 0; font-size: .875rem; color: var(--primary-text) }

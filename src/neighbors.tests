@@ -99,6 +99,42 @@ test "an owner can't tell what's done to a well once it has been moved away from
   })
 }
 
+test "an owner can't tell a note that's moved to a neighbor's well from one that's struck out" {
+  set_time_limit(5m)
+  two_worlds.run(play, worlds => {
+    (ray, ann, house) = house_well()
+    corrals = add_well(ray, add_ranch(ray, "Lazy J"), "Corrals")
+    add_note(ray, house, counted("2020-05-05", [(3, pvc)]))
+    _ = worlds.secretly_either(
+      owner: ray,
+      outsiders: [ann, anonymous()],
+      () => ray.post_call(Server.notes.move(house, 1, Seen.of(1), corrals, "Not here")),
+      () => ray.post_call(Server.notes.strike_out(house, 1, Seen.of(1), "Not here")),
+    )
+
+    _ = ann.post_call(Server.notes.correct(house, 1, Seen.of(2), counted("2020-05-05", []), "Mine"))
+    _ = ann.post_call(Server.notes.take_back_explanation(corrals, 1, "a-guess", "Mine"))
+  })
+}
+
+test "an owner can't tell a note that's moved from a neighbor's well from one that's typed in" {
+  set_time_limit(5m)
+  two_worlds.run(play, worlds => {
+    (ray, ann, house) = house_well()
+    corrals = add_well(ray, add_ranch(ray, "Lazy J"), "Corrals")
+    count = counted("2020-05-05", [(3, pvc)])
+    add_note(ray, corrals, count)
+    _ = worlds.secretly_either(
+      owner: ray,
+      outsiders: [ann, anonymous()],
+      () => ray.post_call(Server.notes.move(corrals, 1, Seen.of(1), house, "Not here")),
+      () => ray.post_call(Server.notes.add(house, count)),
+    )
+
+    _ = ann.post_call(Server.notes.take_back_explanation(corrals, 1, "a-guess", "Mine"))
+  })
+}
+
 // The tests above compare replies. This one is about what the server sends without being asked.
 test "an owner's open page is sent nothing when a neighbor's note is saved" with test_tabs {
   play(() => {

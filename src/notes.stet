@@ -3,7 +3,7 @@ import calls { Seen }
 import server/backend { Tx, User }
 import server/private_rows { Private }
 import ../share/flags { Flag }
-import ../share/logbook { Entry, Reason }
+import ../share/logbook { Entry, Link, Reason }
 import ../share/replay
 import ../share/report { Report }
 import ./access { FiledExplanation, OpenWell }
@@ -14,9 +14,9 @@ export query list(user: User, db: State, well_id: Text) -> List<Entry> {
   claim succeeds == access.may_open(db, user, well_id)
 
   // So what `entries` claims is true of the reply too.
-  claim if succeeds { result == entries(db, access.well(db, user, well_id)) }
+  claim if succeeds { result == entries(db, user, access.well(db, user, well_id)) }
 
-  entries(db, access.well(db, user, well_id))
+  entries(db, user, access.well(db, user, well_id))
 }
 
 // Whether the store has just this version under that well, note and revision.
@@ -39,7 +39,7 @@ export mutation add(user: User, edit db: State, edit tx: Tx, well_id: Text, repo
 
   access.check_crew(tx)
   well = access.well(db, user, well_id)
-  number = next_number(db, well)
+  number = next_number(db, user, well)
   save(edit db, tx, well, (number, 1), report)
   prove not state.is_future(report.date, tx.now)
   number
@@ -62,7 +62,7 @@ export mutation correct(
 
   access.check_crew(tx)
   well = access.well(db, user, well_id)
-  entry = entry_as_seen(db, well, number, revision)
+  entry = entry_as_seen(db, user, well, number, revision)
   if report == entry.current.report and not entry.current.is_struck {
     fail calls.invalid("That's what the note says already.")
   }
@@ -82,7 +82,7 @@ export mutation strike_out(
 ) {
   access.check_crew(tx)
   well = access.well(db, user, well_id)
-  entry = entry_as_seen(db, well, number, revision)
+  entry = entry_as_seen(db, user, well, number, revision)
   if entry.current.is_struck { fail calls.invalid("That note is already struck out.") }
   next = (number, entry.revision() + 1)
   save(edit db, tx, well, next, entry.current.report, reason: reason, is_struck: true)
@@ -103,13 +103,13 @@ export mutation move(
   (wrong, right) = (access.well(db, user, well_id), access.well(db, user, to_id))
   if to_id == well_id { fail calls.invalid("That's the well that the note is on.") }
   amended = "Someone has amended this note since you chose to move it. Cancel, and read it again."
-  latest = entry_as_seen(db, wrong, number, revision, message: amended).revision()
+  latest = entry_as_seen(db, user, wrong, number, revision, message: amended).revision()
   current = wrong.version(db, number, latest) else panic("versions are numbered with no gaps")
   if current.is_struck {
     fail calls.invalid("That note is struck out, so it can't be moved.")
   }
 
-  new_number = next_number(db, right)
+  new_number = next_number(db, user, right)
   to = Move { direction: :to, other: (to_id, new_number, 1) }
   from = Move { direction: :from, other: (well_id, number, latest + 1) }
   next = (number, latest + 1)
@@ -129,7 +129,7 @@ export mutation explain_flag(
   reason: Reason,
 ) {
   access.check_crew(tx)
-  all = entries(db, access.well(db, user, well_id))
+  all = entries(db, user, access.well(db, user, well_id))
   flag = flag_on(all, number) else fail calls.invalid("That note isn't flagged any more.")
   seen.check_unchanged(flag)
   if all.any(entry => entry.number == number and entry.explanation_of(flag) is not none) {
@@ -160,7 +160,7 @@ export mutation take_back_explanation(
   }
 
   access.check_crew(tx)
-  all = entries(db, access.well(db, user, well_id))
+  all = entries(db, user, access.well(db, user, well_id))
   if db.retractions.has((well_id, id)) {
     fail calls.invalid("That explanation has already been taken back.")
   }
@@ -192,20 +192,20 @@ spec fn marks_what_was_taken_back(db: State, well: OpenWell, entry: Entry) -> Bo
   every it in entry.explanations { (it.taken_back is not none) == well.is_taken_back(db, it.id) }
 }
 
-pub fn entries(db: State, well: OpenWell) -> List<Entry> {
-  claim all_versions(result) == well.versions(db).map(filed => (filed.number, shown(filed.version)))
+pub fn entries(db: State, user: User, well: OpenWell) -> List<Entry> {
+  claim all_versions(result) == well.versions(db).map(filed => (filed.number, shown(db, user, filed.version)))
   claim logbook.are_in_number_order(result)
   claim every entry in result { marks_what_was_taken_back(db, well, entry) }
 
   (versions, explanations) = (well.versions(db), well.explanations(db))
   var found = List<Entry>()
   for at, filed in versions {
-    invariant all_versions(found) == versions[..at].map(it => (it.number, shown(it.version)))
+    invariant all_versions(found) == versions[..at].map(it => (it.number, shown(db, user, it.version)))
     invariant logbook.are_in_number_order(found)
     invariant every entry in found { marks_what_was_taken_back(db, well, entry) }
     invariant found.last()?.number == versions[..at].last()?.number
 
-    (number, current) = (filed.number, shown(filed.version))
+    (number, current) = (filed.number, shown(db, user, filed.version))
     if found.last()?.number == number {
       edit entry = found[found.size - 1]
       entry.earlier.push(entry.current)
@@ -218,13 +218,22 @@ pub fn entries(db: State, well: OpenWell) -> List<Entry> {
   found
 }
 
-fn shown(saved: Version) -> logbook.Version {
+fn shown(db: State, user: User, saved: Version) -> logbook.Version {
   claim result.report == saved.report and result.is_struck == saved.is_struck
   claim result.reason == saved.reason
   claim result.author == saved.signed.name and result.entered == saved.signed.at
 
-  Version { report, is_struck, reason, signed, .. } = saved
-  logbook.Version { report, is_struck, reason, author: signed.name, entered: signed.at }
+  Version { report, is_struck, reason, signed, move } = saved
+  link = link_for(db, user, move)
+  logbook.Version { report, is_struck, reason, author: signed.name, entered: signed.at, link }
+}
+
+// An owner mustn't learn that someone else's well exists, so they aren't told of the move at all.
+fn link_for(db: State, user: User, move: Move?) -> Link? {
+  Move { direction, other } = try move
+  (well_id, number, _) = other
+  well = try access.open_well(db, user, well_id)
+  Link { direction, well_id, well: well.details.name, ranch: well.ranch.name, number }
 }
 
 fn explanations_of(number: Int, saved: [FiledExplanation]) -> List<logbook.Explanation> {
@@ -242,16 +251,17 @@ fn explanations_of(number: Int, saved: [FiledExplanation]) -> List<logbook.Expla
   })
 }
 
-fn next_number(db: State, well: OpenWell) -> Int { (entries(db, well).last()?.number else 0) + 1 }
+fn next_number(db: State, user: User, well: OpenWell) -> Int { (entries(db, user, well).last()?.number else 0) + 1 }
 
 fn entry_as_seen(
   db: State,
+  user: User,
   well: OpenWell,
   number: Int,
   revision: Seen<Int>,
   message: Str? = none,
 ) -> Entry {
-  entry = entries(db, well).first_where(it => it.number == number)
+  entry = entries(db, user, well).first_where(it => it.number == number)
     else fail calls.not_found("There's no such note.")
   revision.check_unchanged(entry.revision(), message: message)
   entry

@@ -44,14 +44,14 @@ export query list(user: User, db: State) -> List<ListedWell> {
   }
 
   // So what `listed` claims is true of the reply too.
-  claim succeeds and result == access.wells(db, user).map(well => listed(db, well))
+  claim succeeds and result == access.wells(db, user).map(well => listed(db, user, well))
 
-  access.wells(db, user).map(well => listed(db, well))
+  access.wells(db, user).map(well => listed(db, user, well))
 }
 
 // Nothing that's worked out is saved, so it can't fall behind the notes.
-fn listed(db: State, well: OpenWell) -> ListedWell {
-  spec history = notes.entries(db, well)
+fn listed(db: State, user: User, well: OpenWell) -> ListedWell {
+  spec history = notes.entries(db, user, well)
   spec condition = Condition.after(logbook.standing_notes(history))
   claim result.id == well.id and result.depth == condition.depth
   claim result.last_counted == condition.last_counted
@@ -59,7 +59,7 @@ fn listed(db: State, well: OpenWell) -> ListedWell {
     == ages.oldest(condition.joints, replay.has_full_count(logbook.standing_notes(history)))
   claim result.open_flags == logbook.count_open_flags(history, condition.steps)
 
-  entries = notes.entries(db, well)
+  entries = notes.entries(db, user, well)
   today = Condition.after(logbook.standing_notes(entries))
   ListedWell {
     id: well.id,

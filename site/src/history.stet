@@ -3,11 +3,11 @@ import calls
 import icons { Icon }
 import locale
 import ../../share/flags { Flag }
-import ../../share/logbook { Entry, Explanation, Version }
+import ../../share/logbook { Entry, Explanation, Link, Version }
 import ../../share/replay { applies_before, PumpDepth, Step }
 import ./note_dialogs { ExplainFlag, StrikeOut, TakeBack }
 import ./report_text { FlagText, ReportText }
-import ./wording { depth_in_words, title_of }
+import ./wording { depth_in_words, move_in_words, title_of }
 
 pub view History(well_id: Str, may_write: Bool, entries: [Entry], steps: [Step], on.draw: Int) {
   live listed = latest_first(entries)
@@ -84,12 +84,17 @@ view NoteCard(well_id: Str, may_write: Bool, entry: Entry, step: Step?, on.draw)
         </p>
       }
     }
+    for link in entry.links() key link.direction { <MoveLink link={link}/> }
     <footer>
       <p class="byline">"Note {entry.number} · {byline(entry.current)}"</p>
       if may_write { <NoteButtons well_id={well_id} entry={entry}/> }
     </footer>
     if not entry.earlier.is_empty() { <EarlierVersions versions={entry.earlier}/> }
   </article>
+}
+
+pub view MoveLink(link: Link) {
+  <p class="moved"><a href="/wells/{link.well_id}#note-{link.number}">{move_in_words(link)}</a></p>
 }
 
 view DepthAfter(number: Int, depth: PumpDepth, on.draw) {
@@ -165,13 +170,15 @@ view NoteButtons(well_id: Str, entry: Entry) {
   var is_striking = false
 
   <div class="note-buttons">
-    <a
-      class="button ghost small"
-      href="/wells/{well_id}/notes/{entry.number}"
-      aria-label="{@verb} note {entry.number}"
-    >
-      {@verb}
-    </a>
+    if not entry.was_moved_away() {
+      <a
+        class="button ghost small"
+        href="/wells/{well_id}/notes/{entry.number}"
+        aria-label="{@verb} note {entry.number}"
+      >
+        {@verb}
+      </a>
+    }
     if not entry.current.is_struck {
       <button
         class="ghost small"

@@ -13,7 +13,7 @@ import ../../share/report { Report }
 import ../../src/account
 import ../../src/notes
 import ../../src/wells { Well }
-import ./history { VersionText }
+import ./history { MoveLink, VersionText }
 import ./layout { Field, Shell }
 import ./note_preview { Effects, note_preview, PreviewDrawing }
 import ./sheet { Sheet }
@@ -91,7 +91,12 @@ view CorrectionScreen(id: Text, number: Int) at "/wells/{id}/notes/{number}" in 
   if not @rights.is_crew {
     <p class="empty">"Only the repair crew can correct notes."</p>
   } else if @entries.first_where(it => it.number == number) is some(entry) {
-    <Correction key={number} well={@well} entries={@entries} entry={entry}/>
+    if entry.was_moved_away() {
+      <p>"This note was moved to another well, so it can't be corrected or put back here."</p>
+      if entry.current.link is some(link) { <MoveLink link={link}/> }
+    } else {
+      <Correction key={number} well={@well} entries={@entries} entry={entry}/>
+    }
   } else {
     <p class="empty">"There's no such note."</p>
   }

@@ -1,5 +1,6 @@
 // How lengths, pipe and accounts are written on the page.
 import locale
+import ../../share/logbook { Link }
 import ../../share/pipe { Feet, length_of, Pipe, Run, Since }
 import ../../share/replay { PumpDepth }
 import ../../share/report { Change, Fate, Pull, PullLine, Work }
@@ -53,6 +54,16 @@ pub fn totals_of(pull: Pull) -> Text {
   went = "{back_in.size.with_commas()} ({feet(length_of(back_in))}) went in"
   fates = Fate.all.map(fate => "{pull.joints_that_were(fate).with_commas()} {fate.label}")
   "{came} and {went}, with {fates[0]}, {fates[1]} and {fates[2]}."
+}
+
+pub fn well_and_ranch(well: Str, ranch: Str) -> Text { "{well}, {ranch}" }
+
+pub fn move_in_words(link: Link) -> Text {
+  place = well_and_ranch(link.well, link.ranch)
+  match link.direction {
+    :to => "Moved to {place}, as note {link.number}"
+    :from => "Moved from {place}, note {link.number}"
+  }
 }
 
 // The address comes first, since a stranger's name could hide or garble whatever follows it. He
