@@ -17,6 +17,8 @@ form > p, .ranches article > *, .note > :where(:not(dialog)), .note > :is(header
 hgroup, article { overflow-wrap: anywhere }
 .form-dialog { width: 30rem }
 .form-dialog > h2 { margin-bottom: 1rem }
+.well-choice input { width: 100% }
+.well-choice [role=option] { max-width: min(26rem, 100vw - 6rem); white-space: normal; overflow-wrap: anywhere }
 .ranches { display: grid; gap: 1rem; grid-template-columns: repeat(auto-fill, minmax(min(19rem, 100%), 1fr)) }
 .ranches article > footer { margin-top: auto }
 

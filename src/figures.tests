@@ -60,7 +60,8 @@ test "the drawing's scale fits the hole or the water, whichever is deepest" {
     add_note(ray, well, Report { ..count, water_level: water })
 
     tab = ray.open_tab("/wells/{well}")
-    expect tab.is_visible("Bar K · Route 9") and not tab.is_visible("Move")
+    expect tab.is_visible("Bar K · Route 9")
+    expect tab.texts(css(".actions > *")) == ["Edit well", "New note"]
     coil = css(".joint.poly")
     expect tab.attribute(coil, "y") == "64" and tab.attribute(coil, "height") == "100"
     expect tab.attribute(css(".pump"), "y") == "164"

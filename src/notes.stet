@@ -193,14 +193,16 @@ spec fn marks_what_was_taken_back(db: State, well: OpenWell, entry: Entry) -> Bo
 }
 
 pub fn entries(db: State, user: User, well: OpenWell) -> List<Entry> {
-  claim all_versions(result) == well.versions(db).map(filed => (filed.number, shown(db, user, filed.version)))
+  claim all_versions(result)
+    == well.versions(db).map(filed => (filed.number, shown(db, user, filed.version)))
   claim logbook.are_in_number_order(result)
   claim every entry in result { marks_what_was_taken_back(db, well, entry) }
 
   (versions, explanations) = (well.versions(db), well.explanations(db))
   var found = List<Entry>()
   for at, filed in versions {
-    invariant all_versions(found) == versions[..at].map(it => (it.number, shown(db, user, it.version)))
+    invariant all_versions(found)
+      == versions[..at].map(it => (it.number, shown(db, user, it.version)))
     invariant logbook.are_in_number_order(found)
     invariant every entry in found { marks_what_was_taken_back(db, well, entry) }
     invariant found.last()?.number == versions[..at].last()?.number
@@ -251,7 +253,9 @@ fn explanations_of(number: Int, saved: [FiledExplanation]) -> List<logbook.Expla
   })
 }
 
-fn next_number(db: State, user: User, well: OpenWell) -> Int { (entries(db, user, well).last()?.number else 0) + 1 }
+fn next_number(db: State, user: User, well: OpenWell) -> Int {
+  (entries(db, user, well).last()?.number else 0) + 1
+}
 
 fn entry_as_seen(
   db: State,

@@ -1,11 +1,11 @@
 // A well's notes, with the latest work first.
-import calls
+import calls { Seen }
 import icons { Icon }
 import locale
 import ../../share/flags { Flag }
 import ../../share/logbook { Entry, Explanation, Link, Version }
 import ../../share/replay { applies_before, PumpDepth, Step }
-import ./note_dialogs { ExplainFlag, StrikeOut, TakeBack }
+import ./note_dialogs { ExplainFlag, MoveNote, StrikeOut, TakeBack }
 import ./report_text { FlagText, ReportText }
 import ./wording { depth_in_words, move_in_words, title_of }
 
@@ -169,6 +169,9 @@ view NoteButtons(well_id: Str, entry: Entry) {
   live verb = if entry.current.is_struck { "Put back" } else { "Correct" }
   var is_striking = false
 
+  // The revision when Move was pressed. The dialog hides the note, so it never takes a newer one.
+  var moving: Seen<Int>? = none
+
   <div class="note-buttons">
     if not entry.was_moved_away() {
       <a
@@ -187,6 +190,13 @@ view NoteButtons(well_id: Str, entry: Entry) {
       >
         "Strike out"
       </button>
+      <button
+        class="ghost small"
+        aria-label="Move note {entry.number}"
+        on.click={@moving = Seen.of(entry.revision())}
+      >
+        "Move"
+      </button>
     }
   </div>
   if @is_striking {
@@ -196,6 +206,9 @@ view NoteButtons(well_id: Str, entry: Entry) {
       revision={@decision.seen}
       on.close={@is_striking = false}
     />
+  }
+  if @moving is some(chosen) {
+    <MoveNote well_id={well_id} number={entry.number} revision={chosen} on.close={@moving = none}/>
   }
 }
 

@@ -1,10 +1,14 @@
 // The dialogs that a note in the history opens.
 import calls { Seen }
+import text_search
+import widgets/combobox { Option }
 import ../../share/flags { Flag }
 import ../../share/logbook { Explanation }
 import ../../src/notes
+import ../../src/wells { ListedWell }
 import ./form_dialog { FormButtons, FormDialog }
 import ./layout { Field }
+import ./wording { well_and_ranch }
 
 pub view StrikeOut(well_id: Str, number: Int, revision: Seen<Int>, on.close) {
   <FormDialog title="Strike out note {number}?" on.close={on.close()}>
@@ -17,10 +21,53 @@ pub view StrikeOut(well_id: Str, number: Int, revision: Seen<Int>, on.close) {
       <p class="muted">
         "It will stay readable, but won't count toward the depth. It can be put back."
       </p>
-      <Field label="Why?" name="reason" placeholder="Entered on the wrong well" required/>
+      <Field label="Why?" name="reason" placeholder="Entered twice" required/>
       <FormButtons save="Strike it out" on.cancel={on.close()}/>
     </form>
   </FormDialog>
+}
+
+pub view MoveNote(well_id: Str, number: Int, revision: Seen<Int>, on.close) {
+  live listed = Server.wells.list()
+  var search = ""
+
+  <FormDialog title="Move note {number} to another well" on.close={on.close()}>
+    <form
+      on.submit={
+        _ = await Server.notes.move(well_id, number, revision, form)
+        on.close()
+      }
+    >
+      <p class="muted">
+        "It will be struck out here, and entered there in your name. That well's owners will see the note, and this one's will see your reason."
+      </p>
+      <div class="well-choice">
+        <label>
+          "To which well?"
+          <combobox.SearchableSelect
+            name="to_id"
+            options={@listed.map(all => other_wells(all, well_id, @search))}
+            no_options="No other well matches."
+            placeholder="Search by well or ranch"
+            required
+            on.search={@search = value}
+          />
+        </label>
+      </div>
+      <Field label="Why?" name="reason" placeholder="Entered on the wrong well" required/>
+      <FormButtons save="Move note" on.cancel={on.close()}/>
+    </form>
+  </FormDialog>
+}
+
+// Those that have every word of the search in their name or their ranch's, a ranch at a time.
+fn other_wells(all: [ListedWell], own_id: Str, search: Str) -> List<Option> {
+  words = search.replace(",", " ").split(' ').list()
+  all
+    .filter(well => well.id != own_id)
+    .sorted_by(well => (text_search.fold(well.ranch), text_search.fold(well.name)))
+    .map(well => Option { value: well.id, label: well_and_ranch(well.name, well.ranch) })
+    .filter(option => words.all(word => text_search.contains(option.label, word)))
 }
 
 pub view ExplainFlag(well_id: Str, number: Int, flag: Seen<Flag>, on.close) {
