@@ -26,16 +26,19 @@ spec fn is_saved_as(
   report: Report,
   reason: Str,
   is_struck: Bool,
+  move: Move?,
 ) -> Bool {
   any signed: state.Signature {
     db.versions.row(place) is some(row)
-      and identical(row, Private(place.0, Version { report, is_struck, reason, signed }))
+      and identical(row, Private(place.0, Version { report, is_struck, reason, signed, move }))
   }
 }
 
 // Returns the new note's number.
 export mutation add(user: User, edit db: State, edit tx: Tx, well_id: Text, report: Report) -> Int {
-  claim if succeeds { is_saved_as(db, (well_id, result, 1), report, "", false) }
+  claim if succeeds {
+    is_saved_as(db, (well_id, result, 1), report, "", false, none)
+  }
 
   access.check_crew(tx)
   well = access.well(db, user, well_id)
@@ -57,7 +60,7 @@ export mutation correct(
   reason: Reason,
 ) {
   claim if succeeds {
-    is_saved_as(db, (well_id, number, revision.value + 1), report, reason, false)
+    is_saved_as(db, (well_id, number, revision.value + 1), report, reason, false, none)
   }
 
   access.check_crew(tx)
@@ -99,6 +102,14 @@ export mutation move(
   to_id: Text,
   reason: Reason,
 ) -> Int {
+  // It's the version that they saw, and the well that they picked. `State.rules` says the rest.
+  claim if succeeds {
+    picked = Move { direction: :to, other: (to_id, result, 1) }
+    any report: Report {
+      is_saved_as(db, (well_id, number, revision.value + 1), report, reason, true, picked)
+    }
+  }
+
   access.check_crew(tx)
   (wrong, right) = (access.well(db, user, well_id), access.well(db, user, to_id))
   if to_id == well_id { fail calls.invalid("That's the well that the note is on.") }
@@ -224,6 +235,12 @@ fn shown(db: State, user: User, saved: Version) -> logbook.Version {
   claim result.report == saved.report and result.is_struck == saved.is_struck
   claim result.reason == saved.reason
   claim result.author == saved.signed.name and result.entered == saved.signed.at
+  claim (result.link is not none)
+    == (saved.move is some(it) and access.may_open(db, user, it.other.0))
+  claim if result.link is some(sent) {
+    saved.move is some(it)
+      and (sent.direction, sent.well_id, sent.number) == (it.direction, it.other.0, it.other.1)
+  }
 
   Version { report, is_struck, reason, signed, move } = saved
   link = link_for(db, user, move)

@@ -193,7 +193,10 @@ view NoteButtons(well_id: Str, entry: Entry) {
       <button
         class="ghost small"
         aria-label="Move note {entry.number}"
-        on.click={@moving = Seen.of(entry.revision())}
+        on.click={
+          // allow(unchecked-edit): only an amendment after this press is to stop the move.
+          @moving = Seen.of(entry.revision())
+        }
       >
         "Move"
       </button>
