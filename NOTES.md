@@ -83,6 +83,8 @@
 - Anyone on the crew may move a note to any other well, with a reason. It's struck out for that
   reason, and what it now says becomes the other well's next note, entered then by whoever moved it.
   Its earlier versions and its explanations stay with the old note.
+- The choice of a well lists all the others by ranch and then by name. A search keeps those that have
+  each of its words in either name.
 - The old note says "Moved to Barn, Bar K, as note 3", and the new one "Moved from House, Bar K,
   note 2". Each links to the other note, and gives the well's and the ranch's present names.
 - A reader gets such a line only while they may see both wells. To any other owner, the old note is
