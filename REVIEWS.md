@@ -35,3 +35,44 @@ Each of these follows the written rules, and could still hurt someone. I saw eac
 - **One repairer can sign almost as another.** "Ray 0rtiz" signed a note beside Ray Ortiz's, and an owner sees only those names. Should a manager have to approve a change of name on the crew?
 - **A stranger can hold a name that the crew needs.** Someone joined and took the name Sue Diaz, and inviting the real Sue Diaz as a repairer was then refused. Should only the crew's names be held?
 - **A move's reason can name a neighbor's well.** Bar K's owner read "Belongs on Tank, Lazy J", which is a natural thing to type. Should owners see that reason?
+
+## 2027-01-09, a second review, of 5ce7fdc
+
+The code hasn't changed since the review above, so its bugs and questions are still open. I found no wrong depth, flag or age, and no lost note.
+
+### What I tried
+- **Upgrades:** data saved by each of four earlier builds, back to ef45074, with about 240 notes, corrections, strike-outs and an explained flag. It read the same in this build. Sessions and invitations still worked, and so did moving an old note and taking back an old explanation.
+- **Size, on the built server in Chromium:** 1,000 ranches, 3,000 wells and 45,000 notes, with 315 on one well. The list, Ranches, that well and the choice of a well each opened in under a second.
+- **Accounts:** choosing owners, inviting again, joining when invited, odd addresses and names, two managers who demote or disable each other at once, and restarts with ADMIN_EMAIL demoted, disabled or changed.
+- **The page, in scenes:** the list's search and ranch filter, two people editing one well, and changing the pick in the Move dialog. Drafts on a shared device, with its storage full, and with reordered lines. A correction that went stale in a hidden tab, a dead spot or a restart was stopped each time. Also 300 random steps, and pictures in dark mode, in print and on a phone.
+- **Not tried:** the Dockerfile and out/backup. `stet release` passes, but the tools for `--verify` and `stet deploy` weren't installed.
+
+### Bugs, worst first
+
+**1. Typing an owner's exact address and pressing Enter can give the ranch to someone else.**
+- Input: joann@example.com creates an account, and later ann@example.com does. A manager opens "Choose owners" for Bar K, types all of `ann@example.com`, presses Enter, and presses Save.
+- Right answer: Ann owns Bar K, and Joann sees nothing. The dialog says "Go by the email address", and the manager gave it exactly. Rule 4 says that owners see only their own wells.
+- What it did: it picked Joann, who could then list Bar K's wells, and Ann couldn't. The dialog did show Joann's address before Save, but a second Enter saves at once. Anyone may join, so a stranger can set this up. jimbo@example.com, named Bo Smith, got Lazy J in place of bo@example.com, and Ranches then said "Owned by Bo Smith" (bug 3 above).
+
+**2. "Choose owners" drops an address that was typed but not picked, and closes as if it had saved it.**
+- Input: a manager opens "Choose owners" for Lazy J, types all of `bo@example.com`, which is Bo's address, and clicks Save.
+- Right answer: Bo is added, or the dialog stays open and says to pick him. The Move dialog takes a well's whole name, and otherwise says "Choose one of the options."
+- What it did: it closed with no message, and Bo got no wells. The only sign is that the ranch's card hasn't changed.
+
+**3. The list's search finds nothing for words that a row shows.**
+- Input: House's row shows "at least 1,260 ft" and "Jan 1, 2010 or earlier", and Tank's shows "Not known". Search for `1,260 ft`, `at least`, `or earlier` or `not known`. Or search for `357 ft`, with a well that shows just that.
+- Right answer: those rows. The search does go by those columns, since `1,260` and `357` find them.
+- What it did: it listed no wells.
+
+**4. Two different names in Devanagari count as one.**
+- Input: a manager invites कमल (Kamal) as a repairer, and then कोमल (Komal).
+- Right answer: both are invited. NOTES.md goes by "letters and digits without case or accents", and these differ by a vowel.
+- What it did: it refused the second, with "Someone else goes by that name".
+
+### For the owner to decide
+Each of these follows the written rules, and I saw each one. House is as in the review above.
+- **One job that's entered twice counts twice, with no warning.** Tom had entered "add 2" for 2020. Ray entered it too, with the same date, line, water level and remarks. House went from 357 ft to 399 ft, exact and "In order". Should the form say that such a note is there already?
+- **The list says "In order" of a well whose pump is below its bottom.** House is drilled to 400 ft, and Ray typed 20 joints for 2. The form gave the new depth and no warning, and the list said "777 ft" and "In order". Only the well's own screen warns. Should the form and the list warn too?
+- **One tap makes anyone a manager.** Every row under People has "Make manager", even a stranger's, and nothing asks first. The stranger whom I promoted then disabled the first manager. Should that button ask?
+- **A note on the wrong ranch stays readable there for good.** One with the remark "Lazy J gate code 4471" was entered on Bar K's House, and moved to Lazy J. Bar K's owner still reads it. Should a manager be able to hide a moved note's words from the old well's owners?
+- **A count that finds the string in another order isn't flagged.** The notes had 10 galvanized above 5 PVC, and a count found the PVC on top. The drawing follows the count, and nothing says that they differ. Should that be pointed out?
