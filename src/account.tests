@@ -10,21 +10,22 @@ import ./people { invited }
 
 // `Server.FILE.NAME(…)` makes the call that the page would. A client's `send` sends it and returns
 // the result, or fails as it would on the page. `post_call` returns the whole reply.
-pub fn joined(name: Str) -> TestClient {
+pub fn joined(name: Str, domain: Str = "example.com") -> TestClient {
   if not anyone_may_join { return invited(name).0 }
   since = checkpoint()
-  _ = post_join(name, none)
-  as_user(name).with_login(post_join(name, mailed_code(name, since)))
+  _ = post_join(name, none, domain: domain)
+  code = mailed_code(name, since, domain: domain)
+  as_user(name).with_login(post_join(name, code, domain: domain))
 }
 
-fn post_join(name: Str, code: Text?) -> Reply {
-  anonymous().post_call(Server.account.join(name, "{name}@example.com", "a-password", code))
+fn post_join(name: Str, code: Text?, domain: Str = "example.com") -> Reply {
+  anonymous().post_call(Server.account.join(name, "{name}@{domain}", "a-password", code))
 }
 
 // Returns the code in the newest mail to them, which starts with that or with a link that ends in
 // it.
-pub fn mailed_code(name: Str, since: Checkpoint) -> Text {
-  to_them: Text = "MAIL {name.lower_ascii()}@example.com"
+pub fn mailed_code(name: Str, since: Checkpoint, domain: Str = "example.com") -> Text {
+  to_them: Text = "MAIL {name.lower_ascii()}@{domain}"
   expect becomes_true(20s, () => not since.outgoing_calls(to_them).is_empty())
   line = copy last_as_reply(since.outgoing_calls(to_them)).body.lines()[0]
   Text(line.cut('#').1 else line)
