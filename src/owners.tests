@@ -1,9 +1,11 @@
 // These scenes choose a ranch's owners, among accounts whose addresses are alike.
 import test_tabs { BrowserTab, css }
-import server/scenarios { TestClient }
+import server/scenarios { TestClient, wait }
 import ./account { joined }
 import ./helpers { add_ranch, add_well, manager }
 import ./main { play }
+import ./people
+import ./ranches
 import ./wells
 
 with scenarios, test_tabs
@@ -54,5 +56,64 @@ test "Enter picks nobody by part of an address, but a click or the arrow keys do
 
     tab.click("Save")
     expect sees_house(joann) and not sees_house(ann_mx)
+  })
+}
+
+// Some have Ann's address inside theirs, or one that only an accent sets apart. The last begins
+// with the sign for kelvins, whose lower case is k.
+const addresses: List<Text> = [
+  "joann@example.com",
+  "ann@example.com.mx",
+  "\u{e4}nn@example.com",
+  "ann@example.com",
+  "Bo@Example.com",
+  "\u{212a}im@example.com",
+]
+
+// Each address, as it is and in capitals between spaces, and then some that are nobody's.
+fn things_to_type() -> List<Text> {
+  addresses.flat_map(it => [copy it, " {it.upper_ascii()}  "].list())
+    + ["", "  ", "ann", "ann@", "nn@example.com", "ann@example.co", "kim@example.com", "Ann Smith"]
+}
+
+// Returns their addresses, and leaves the ranch with just the owners in `kept_ids`.
+fn remove_new_owners(office: TestClient, kept_ids: [Text]) -> List<Text> {
+  ranch = copy office.send(Server.ranches.list())[0]
+  new_ids = ranch.owners.map(owner => owner.id).filter(id => not kept_ids.has(id))
+  office.send(Server.ranches.change_owners(ranch.id, kept_ids.list(), new_ids))
+  office.send(Server.people.list()).filter(it => new_ids.has(it.id)).map(it => it.email)
+}
+
+test "whatever is typed, Enter gives the ranch to the account with that whole address, and no other" {
+  set_time_limit(3m)
+  (is_anns, leaves_field) = (each(false, true), each(false, true))
+  play(() => {
+    office = manager()
+    for address in addresses {
+      office.send(Server.people.invite("Ann Smith", address, :owner))
+    }
+
+    kept_ids = if is_anns { [people.id_of(office, "ann")].list() } else { [] }
+    tab = choosing_owners(office)
+    tab.click("Cancel")
+    _ = remove_new_owners(office, kept_ids)
+    var mistakes = List<Text>()
+    for typed in things_to_type() {
+      wait(3s)
+      tab.click("Choose owners of Bar K")
+      tab.type("Owners", typed)
+      if leaves_field { tab.press("tab") }
+      tab.press_in("Owners", "enter")
+      if tab.is_visible("Owners") { tab.press("enter") }
+      if tab.is_visible("Owners") { tab.press_in("Cancel", "enter") }
+
+      meant = addresses
+        .filter(it => it.lower_ascii() == typed.trim().lower_ascii())
+        .filter(it => not (is_anns and it == "ann@example.com"))
+      given = remove_new_owners(office, kept_ids)
+      if given != meant { mistakes.push("'{typed}' gave it to [{given.join(", ")}]") }
+    }
+
+    expect mistakes == []
   })
 }
