@@ -34,6 +34,7 @@
     those put back and the new ones.
 13. A note's move happens on both wells or on neither, and a moved note never counts on both.
 14. A note arrives saying just what it said when it was moved.
+15. A ranch goes only to an account that the manager picked, or whose whole address they typed.
 
 ## Other rules that a user would notice
 - The pump's depth is the length of all the pipe, from the wellhead to the top of the pump.
@@ -118,5 +119,9 @@
   two accounts signed with one name before that was refused, both have to.
 - The crew is shown each account by its address and then its name, with a warning if the address has
   letters other than a to z. A search for an owner that has an @ looks only at addresses.
+- Under "Choose owners", Enter on typed text picks only the account whose whole address that is,
+  ignoring case and spaces around it, and that account is listed first. If there's none, or it's
+  chosen already, Enter picks nobody and saves nothing. Any account that's offered can be clicked,
+  or reached by the arrow keys and then picked with Enter.
 - A note or a correction that hasn't been saved stays on the device until it's saved or canceled. If
   someone else has amended that note since, a kept correction is only shown to copy from.

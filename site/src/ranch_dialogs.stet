@@ -1,13 +1,12 @@
 // The dialogs that add a ranch, edit one, and say who owns it.
 import editing { Draft }
-import text_search
 import widgets/combobox { Option }
 import ../../share/places { RanchDetails }
-import ../../src/people { Person }
+import ../../src/people
 import ../../src/ranches { ListedRanch }
+import ./account_picker { AccountPicker }
 import ./form_dialog { FormButtons, FormDialog }
 import ./layout { Field }
-import ./wording { account_of }
 
 pub view NewRanch(on.close) {
   var draft = Draft<RanchDetails>.blank()
@@ -56,16 +55,7 @@ pub view ChooseOwners(ranch: ListedRanch, on.close) {
   live everyone = Server.people.list()
   var ids_at_first = ranch.owners.map(owner => owner.id)
   var chosen = ranch.owners.map(owner => Option { value: owner.id, label: owner.name })
-  var search = ""
-
-  // Anyone can take any name, so the confirmed address is what tells who they are.
-  live accounts = @everyone else []
-  live options =
-    @accounts.filter(person => is_found(person, @search)).map(person => as_option(person))
-  live chips = @chosen.map(option => {
-    @accounts.first_where(it => it.id == option.value).map(person => as_option(person)) else option
-  })
-
+  var typed = ""
   live ids = @chosen.map(option => option.value)
   live added = @ids.filter(id => not @ids_at_first.has(id))
   live removed = @ids_at_first.filter(id => not @ids.has(id))
@@ -80,25 +70,13 @@ pub view ChooseOwners(ranch: ListedRanch, on.close) {
       <p class="muted">
         "Owners can read every well and note on this ranch. Go by the email address, since anyone can sign up under any name."
       </p>
-      <combobox.MultiSelect
-        aria-label="Owners"
-        chosen={@chips}
-        options={@options}
-        no_options="Nobody matches. You can invite them under People."
-        on.search={@search = value}
-        on.change={@chosen = value}
+      <AccountPicker
+        label="Owners"
+        accounts={@everyone else []}
+        chosen={edit @chosen}
+        typed={edit @typed}
       />
       <FormButtons save="Save" on.cancel={on.close()}/>
     </form>
   </FormDialog>
-}
-
-fn as_option(person: Person) -> Option {
-  Option { value: person.id, label: account_of(person.email, person.name) }
-}
-
-// An address isn't looked for in names, where anyone could have put it.
-fn is_found(person: Person, search: Str) -> Bool {
-  text_search.contains(person.email, search)
-    or (not search.has('@') and text_search.contains(person.name, search))
 }
