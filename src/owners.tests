@@ -2,7 +2,7 @@
 import test_tabs { BrowserTab, css }
 import server/scenarios { TestClient, wait }
 import ./account { joined }
-import ./helpers { add_ranch, add_well, manager }
+import ./helpers { add_ranch, add_well, house_well, manager }
 import ./main { play }
 import ./people
 import ./ranches
@@ -115,5 +115,25 @@ test "whatever is typed, Enter gives the ranch to the account with that whole ad
     }
 
     expect mistakes == []
+  })
+}
+
+const pick_or_clear = "Pick someone from the list, or clear the field."
+
+test "Save stops at an address that was typed but not picked, and works once it's picked" {
+  play(() => {
+    ((_, ann, _), bo) = (house_well(), joined("bo"))
+    tab = manager().open_tab("/ranches")
+    tab.click("Choose owners of Bar K")
+    tab.click("Remove: ann@example.com (ann)")
+    tab.type("Owners", "bo@example.com")
+    tab.click("Save")
+    expect tab.is_visible("Who owns Bar K?") and tab.is_visible(pick_or_clear)
+    expect sees_house(ann) and not sees_house(bo)
+
+    tab.click("Owners")
+    tab.click("bo@example.com (bo)")
+    tab.click("Save")
+    expect sees_house(bo) and not sees_house(ann)
   })
 }
