@@ -137,3 +137,37 @@ test "Save stops at an address that was typed but not picked, and works once it'
     expect sees_house(bo) and not sees_house(ann)
   })
 }
+
+test "Save closes the dialog only if it saved all that the dialog showed, and else saves nothing" {
+  set_time_limit(3m)
+  play(() => {
+    office = manager()
+    for address in addresses {
+      office.send(Server.people.invite("Ann Smith", address, :owner))
+    }
+
+    tab = choosing_owners(office)
+    var mistakes = List<Text>()
+    for typed in things_to_type() {
+      tab.type("Owners", "bo@example.com")
+      tab.press("enter")
+      tab.type("Owners", typed)
+      tab.press_in("Save", "enter")
+      is_stopped = tab.is_visible(pick_or_clear) and tab.value("Owners") == typed
+      is_closed = not tab.is_visible("Who owns Bar K?")
+      given = remove_new_owners(office, [])
+      is_right = if typed.is_blank() {
+        is_closed and given == ["Bo@Example.com"]
+      } else {
+        is_stopped and given.is_empty()
+      }
+
+      if not is_right { mistakes.push("'{typed}' gave it to [{given.join(", ")}]") }
+      if not is_closed { tab.press_in("Cancel", "enter") }
+      wait(3s)
+      tab.click("Choose owners of Bar K")
+    }
+
+    expect mistakes == []
+  })
+}
