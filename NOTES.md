@@ -123,5 +123,7 @@
   ignoring case and spaces around it, and that account is listed first. If there's none, or it's
   chosen already, Enter picks nobody and saves nothing. Any account that's offered can be clicked,
   or reached by the arrow keys and then picked with Enter.
+- While that field has text other than spaces, Save saves nothing, keeps the dialog open, and says
+  to pick someone or clear the field.
 - A note or a correction that hasn't been saved stays on the device until it's saved or canceled. If
   someone else has amended that note since, a kept correction is only shown to copy from.

@@ -1,5 +1,7 @@
 // The dialogs that add a ranch, edit one, and say who owns it.
+import calls
 import editing { Draft }
+import unicode
 import widgets/combobox { Option }
 import ../../share/places { RanchDetails }
 import ../../src/people
@@ -63,6 +65,10 @@ pub view ChooseOwners(ranch: ListedRanch, on.close) {
   <FormDialog title="Who owns {ranch.details.name}?" on.close={on.close()}>
     <form
       on.submit={
+        if not unicode.trim(@typed).is_empty() {
+          fail calls.invalid("Pick someone from the list, or clear the field.")
+        }
+
         await Server.ranches.change_owners(ranch.id, @added, @removed)
         on.close()
       }
