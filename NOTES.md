@@ -35,6 +35,8 @@
 13. A note's move happens on both wells or on neither, and a moved note never counts on both.
 14. A note arrives saying just what it said when it was moved.
 15. A ranch goes only to an account that the manager picked, or whose whole address they typed.
+16. Nobody's save replaces or explains something that changed under their open form, until they've
+    been told that it changed.
 
 ## Other rules that a user would notice
 - The pump's depth is the length of all the pipe, from the wellhead to the top of the pump.
@@ -125,5 +127,8 @@
   or reached by the arrow keys and then picked with Enter.
 - While that field has text other than spaces, Save saves nothing, keeps the dialog open, and says
   to pick someone or clear the field.
+- If a correction's or a strike-out's note, an explanation's flag or the ranch of a well that's
+  being moved has changed under the form, the next press is refused, even after signing in again.
+  What was typed stays, and the press after that saves unless there's been another change.
 - A note or a correction that hasn't been saved stays on the device until it's saved or canceled. If
   someone else has amended that note since, a kept correction is only shown to copy from.

@@ -82,7 +82,12 @@ pub view AccountPicker(
       on.keydown={press(event)}
       on.blur={@list.close()}
     />
-    <combobox.Listbox list={@list} no_options={if @search.is_empty() { "" } else { "Nobody matches. You can invite them under People." }}>
+    <combobox.Listbox
+      list={@list}
+      no_options={
+        if @search.is_empty() { "" } else { "Nobody matches. You can invite them under People." }
+      }
+    >
       view row(option) { {option.label} }
     </combobox.Listbox>
     <span class="sr-only" role="status">{@last_change}</span>

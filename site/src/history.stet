@@ -5,6 +5,7 @@ import locale
 import ../../share/flags { Flag }
 import ../../share/logbook { Entry, Explanation, Link, Version }
 import ../../share/replay { applies_before, PumpDepth, Step }
+import ./deciding { deciding }
 import ./note_dialogs { ExplainFlag, MoveNote, StrikeOut, TakeBack }
 import ./report_text { FlagText, ReportText }
 import ./wording { depth_in_words, move_in_words, title_of }
@@ -117,8 +118,7 @@ view DepthAfter(number: Int, depth: PumpDepth, on.draw) {
 
 view NoteFlag(well_id: Str, may_write: Bool, entry: Entry, flag: Flag) {
   live explanation = entry.explanation_of(flag)
-  live decision = calls.deciding_on(flag)
-  var is_explaining = false
+  live decision = deciding(flag)
 
   // This stays the one that was chosen, even if another takes its place while the dialog is open.
   var taking_back: Explanation? = none
@@ -140,18 +140,18 @@ view NoteFlag(well_id: Str, may_write: Bool, entry: Entry, flag: Flag) {
       <button
         class="small"
         aria-label="Explain the flag on note {entry.number}"
-        on.click={@is_explaining = true}
+        on.click={@decision.open()}
       >
         "Explain"
       </button>
     }
   </div>
-  if @is_explaining {
+  if @decision.is_open {
     <ExplainFlag
       well_id={well_id}
       number={entry.number}
-      flag={@decision.seen}
-      on.close={@is_explaining = false}
+      flag={@decision}
+      on.close={@decision.close()}
     />
   }
   if @taking_back is some(chosen) {
@@ -165,9 +165,8 @@ view NoteFlag(well_id: Str, may_write: Bool, entry: Entry, flag: Flag) {
 }
 
 view NoteButtons(well_id: Str, entry: Entry) {
-  live decision = calls.deciding_on(entry.revision())
+  live decision = deciding(entry.revision())
   live verb = if entry.current.is_struck { "Put back" } else { "Correct" }
-  var is_striking = false
 
   // The revision when Move was pressed. The dialog hides the note, so it never takes a newer one.
   var moving: Seen<Int>? = none
@@ -186,7 +185,7 @@ view NoteButtons(well_id: Str, entry: Entry) {
       <button
         class="ghost small"
         aria-label="Strike out note {entry.number}"
-        on.click={@is_striking = true}
+        on.click={@decision.open()}
       >
         "Strike out"
       </button>
@@ -202,12 +201,12 @@ view NoteButtons(well_id: Str, entry: Entry) {
       </button>
     }
   </div>
-  if @is_striking {
+  if @decision.is_open {
     <StrikeOut
       well_id={well_id}
       number={entry.number}
-      revision={@decision.seen}
-      on.close={@is_striking = false}
+      revision={@decision}
+      on.close={@decision.close()}
     />
   }
   if @moving is some(chosen) {

@@ -6,15 +6,18 @@ import ../../share/flags { Flag }
 import ../../share/logbook { Explanation }
 import ../../src/notes
 import ../../src/wells { ListedWell }
+import ./deciding { deciding }
 import ./form_dialog { FormButtons, FormDialog }
 import ./layout { Field }
 import ./wording { well_and_ranch }
 
-pub view StrikeOut(well_id: Str, number: Int, revision: Seen<Int>, on.close) {
+pub view StrikeOut(well_id: Str, number: Int, revision: deciding<Int>, on.close) {
   <FormDialog title="Strike out note {number}?" on.close={on.close()}>
     <form
       on.submit={
-        await Server.notes.strike_out(well_id, number, revision, form)
+        await Server.notes.strike_out(well_id, number, revision.seen, form) catch error {
+          fail revision.tell(error)
+        }
         on.close()
       }
     >
@@ -70,11 +73,13 @@ fn other_wells(all: [ListedWell], own_id: Str, search: Str) -> List<Option> {
     .filter(option => words.all(word => text_search.contains(option.label, word)))
 }
 
-pub view ExplainFlag(well_id: Str, number: Int, flag: Seen<Flag>, on.close) {
+pub view ExplainFlag(well_id: Str, number: Int, flag: deciding<Flag>, on.close) {
   <FormDialog title="Why doesn't note {number} add up?" on.close={on.close()}>
     <form
       on.submit={
-        await Server.notes.explain_flag(well_id, number, flag, form)
+        await Server.notes.explain_flag(well_id, number, flag.seen, form) catch error {
+          fail flag.tell(error)
+        }
         on.close()
       }
     >

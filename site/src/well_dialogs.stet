@@ -1,10 +1,10 @@
 // The dialogs that add a well, edit one, and move one to another ranch.
-import calls
 import editing { Draft }
 import router
 import ../../share/places { WellDetails }
 import ../../src/ranches { ListedRanch }
 import ../../src/wells { Well }
+import ./deciding { deciding }
 import ./form_dialog { FormButtons, FormDialog }
 import ./layout { Field }
 
@@ -48,12 +48,14 @@ pub view EditWell(well: Well, on.close) {
 
 pub view MoveWell(well: Well, on.close) {
   live choices = Server.ranches.list()
-  live decision = calls.deciding_on(well.ranch_id)
+  live decision = deciding(well.ranch_id, starts_open: true)
 
   <FormDialog title="Move this well from {well.ranch.name}" on.close={on.close()}>
     <form
       on.submit={
-        await Server.wells.move(well.id, @decision.seen, form)
+        await Server.wells.move(well.id, @decision.seen, form) catch error {
+          fail @decision.tell(error)
+        }
         on.close()
       }
     >
