@@ -6,7 +6,7 @@ import server/private_rows { Private }
 import ../share/ages
 import ../share/condition { Condition }
 import ../share/logbook
-import ../share/pipe { Since }
+import ../share/pipe { Feet, Since }
 import ../share/places { RanchDetails, WellDetails }
 import ../share/replay { PumpDepth }
 import ./access { OpenWell }
@@ -29,6 +29,7 @@ pub data ListedWell {
   ranch_id: Text,
   ranch: Text,
   depth: PumpDepth?,
+  drilled_depth: Feet?,
   last_counted: Date?,
   last_work: Date?,
   oldest_pipe: Since?,
@@ -54,6 +55,7 @@ fn listed(db: State, user: User, well: OpenWell) -> ListedWell {
   spec history = notes.entries(db, user, well)
   spec condition = Condition.after(logbook.standing_notes(history))
   claim result.id == well.id and result.depth == condition.depth
+  claim result.drilled_depth == well.details.drilled_depth
   claim result.last_counted == condition.last_counted
   claim result.oldest_pipe
     == ages.oldest(condition.joints, replay.has_full_count(logbook.standing_notes(history)))
@@ -67,6 +69,7 @@ fn listed(db: State, user: User, well: OpenWell) -> ListedWell {
     ranch_id: well.ranch_id,
     ranch: well.ranch.name,
     depth: today.depth,
+    drilled_depth: well.details.drilled_depth,
     last_counted: today.last_counted,
     last_work: today.last_work,
     oldest_pipe: ages.oldest(today.joints, today.depth?.is_exact == true),

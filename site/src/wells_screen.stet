@@ -59,6 +59,13 @@ table Standing | label: Str       | tone: Literal {
 }
 
 fn Standing.of(well: ListedWell) -> Standing {
+  spec is_too_deep =
+    well.depth is some(depth) and well.drilled_depth is some(bottom) and bottom < depth.sum
+  claim (result is :flagged) == (well.open_flags > 0 or is_too_deep)
+
+  // "In order" is never said of a well that hasn't been counted, or whose pump wouldn't fit in it.
+  claim if result is :sound { well.last_counted is not none and not is_too_deep }
+
   if well.open_flags > 0 { return :flagged }
   if well.last_counted is none { :uncounted } else { :sound }
 }
