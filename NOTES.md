@@ -37,6 +37,7 @@
 15. A ranch goes only to an account that the manager picked, or whose whole address they typed.
 16. Nobody's save replaces or explains something that changed under their open form, until they've
     been told that it changed.
+17. The list never says "In order" of a well whose pump is below its drilled depth.
 
 ## Other rules that a user would notice
 - The pump's depth is the length of all the pipe, from the wellhead to the top of the pump.
@@ -98,6 +99,10 @@
   corrected, struck out or put back since "Move" was pressed. The repairer then has to begin again.
 - The pump and the water level that are shown are those of the latest work that noted them. A well's
   screen warns if the pump is below the drilled depth, or if an exact depth isn't under that water.
+- A pump is below the drilled depth if the notes' sum is more than that, even when it's only "at
+  least". The list then says "Needs checking". The form for a note or a correction gives the same
+  warning above its button if that would be so today with the note, which can still be saved. This
+  isn't a flag: there's nothing to explain, and the totals above the list take no account of it.
 - The page refuses a date after the device's today. The server refuses one that hasn't begun in any
   time zone.
 - A note has up to 20 lines, of up to 200 joints each. Lengths are in feet, to two decimals. A

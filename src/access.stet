@@ -98,6 +98,11 @@ pub fn open_well(db: State, user: User, id: Str) -> OpenWell? {
       and (roles.is_crew(user.role) or home.owner_ids.has(user.id))
   }
 
+  claim if result is some(opened) {
+    db.wells.row(id) is some(row)
+      and identical(row, private_rows.Private(opened.ranch_id, state.Well { details: opened.details }))
+  }
+
   claim (result is not none) == may_open(db, user, id)
 
   stored = try db.wells.get(id)

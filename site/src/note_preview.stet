@@ -5,6 +5,7 @@ import ../../share/logbook { Entry, standing_notes }
 import ../../share/pipe { Feet }
 import ../../share/replay { Note }
 import ./age_table { AgeTable }
+import ./bottom { BottomWarning }
 import ./report_text { FlagText }
 import ./well_drawing { WellDrawing }
 import ./wording { depth_in_words, totals_of }
@@ -36,12 +37,13 @@ pub view PreviewDrawing(preview: note_preview, drilled: Feet?) {
 }
 
 // This goes above the form's button, so that it's read before the note is saved.
-pub view Effects(preview: note_preview) {
+pub view Effects(preview: note_preview, drilled: Feet?) {
   note = preview.note else return
   (before, after) = (preview.before, preview.after)
 
   if note.report.work is :pull(pull) { <p class="effect">{totals_of(pull)}</p> }
   <p class="effect" role="status">{effect_on_depth(note, before, after)}</p>
+  <BottomWarning depth={after.depth} drilled={drilled}/>
   if after.steps.first_where(step => step.number == note.number) is some(step)
       and step.flag is some(flag) {
     <div class="flag"><FlagText flag={flag} work={note.report.work}/></div>

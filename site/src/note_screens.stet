@@ -65,7 +65,7 @@ view NewNote(well: Well, entries: [Entry]) {
         usual={usual_pipe(entries)}
       />
       <drafts.Autosave name="new note"/>
-      <Effects preview={@preview}/>
+      <Effects preview={@preview} drilled={well.details.drilled_depth}/>
       <footer>
         <button class="primary">"Save note"</button>
         <button
@@ -154,7 +154,7 @@ view Correction(well: Well, entries: [Entry], entry: Entry) {
       />
       <Field label="Why is it being corrected?" value={edit @draft.reason} required/>
       <drafts.Autosave name="correction of version {@opened_revision}"/>
-      <Effects preview={@preview}/>
+      <Effects preview={@preview} drilled={well.details.drilled_depth}/>
       <footer>
         <button class="primary">"Save correction"</button>
         <button

@@ -8,6 +8,7 @@ import ../../src/account { Rights }
 import ../../src/notes
 import ../../src/wells { Well }
 import ./age_table { AgeTable }
+import ./bottom { BottomWarning }
 import ./history { History }
 import ./layout { Shell }
 import ./well_dialogs { EditWell, MoveWell }
@@ -125,11 +126,7 @@ view Figures(today: Condition) {
 view Warnings(well: Well, today: Condition) {
   depth = today.depth else return
 
-  if well.details.drilled_depth is some(drilled) and depth.sum > drilled {
-    <p class="alert danger">
-      "The notes put the pump below the bottom of the well, which was drilled to {feet(drilled)}."
-    </p>
-  }
+  <BottomWarning depth={depth} drilled={well.details.drilled_depth}/>
   if today.water is some(water)
       and depth.is_exact
       and depth.sum <= water.depth

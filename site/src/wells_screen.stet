@@ -7,6 +7,7 @@ import extra/data_table { column, DataTable }
 import ../../share/pipe { Feet }
 import ../../src/account
 import ../../src/wells { ListedWell }
+import ./bottom { is_below_bottom }
 import ./layout { Shell }
 import ./well_dialogs { NewWell }
 import ./wording { date_in_words, depth_in_words }
@@ -53,7 +54,7 @@ view Totals(listed: [ListedWell]) {
 
 // How far a well's depth can be trusted.
 table Standing | label: Str       | tone: Literal {
-  flagged      | "Needs checking" | "warning"
+  doubtful     | "Needs checking" | "warning"
   uncounted    | "Never counted"  | "muted"
   sound        | "In order"       | "success"
 }
@@ -61,12 +62,12 @@ table Standing | label: Str       | tone: Literal {
 fn Standing.of(well: ListedWell) -> Standing {
   spec is_too_deep =
     well.depth is some(depth) and well.drilled_depth is some(bottom) and bottom < depth.sum
-  claim (result is :flagged) == (well.open_flags > 0 or is_too_deep)
+  claim (result is :doubtful) == (well.open_flags > 0 or is_too_deep)
 
   // "In order" is never said of a well that hasn't been counted, or whose pump wouldn't fit in it.
   claim if result is :sound { well.last_counted is not none and not is_too_deep }
 
-  if well.open_flags > 0 { return :flagged }
+  if well.open_flags > 0 or is_below_bottom(well.depth, well.drilled_depth) { return :doubtful }
   if well.last_counted is none { :uncounted } else { :sound }
 }
 
