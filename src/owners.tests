@@ -1,8 +1,9 @@
-// These scenes choose a ranch's owners, among accounts whose addresses are alike.
+// These scenes choose and show a ranch's owners, among accounts whose addresses or names are alike.
+import calls { Edit }
 import test_tabs { BrowserTab, css }
 import server/scenarios { TestClient, wait }
 import ./account { joined }
-import ./helpers { add_ranch, add_well, house_well, manager }
+import ./helpers { add_ranch, add_well, house_well, manager, owner_of }
 import ./main { play }
 import ./people
 import ./ranches
@@ -169,5 +170,25 @@ test "Save closes the dialog only if it saved all that the dialog showed, and el
     }
 
     expect mistakes == []
+  })
+}
+
+test "a ranch's card gives the crew each owner's address, and gives an owner nobody else's" {
+  play(() => {
+    (ray, ann, well) = house_well()
+    bo = owner_of(ray.send(Server.wells.one(well)).ranch_id, "bo")
+    _ = ann.send(Server.account.rename(Edit.of("ann", "Bo Smith")))
+    for crew in [manager(), ray] {
+      tab = crew.open_tab("/ranches")
+      expect tab.has_text(css("article"), "ann@example.com (Bo Smith)")
+      expect tab.has_text(css("article"), "bo@example.com (bo)")
+      tab.resize(390, 800)
+      expect not tab.overflows_horizontally(css("html, article"))
+    }
+
+    home = bo.open_tab("/")
+    for path in ["/wells/{well}", "/people", "/ranches"] { home.visit(path) }
+    expect home.is_visible("Owned by Bo Smith and bo")
+    expect not home.received_text().contains("ann@")
   })
 }
