@@ -100,7 +100,9 @@ pub fn open_well(db: State, user: User, id: Str) -> OpenWell? {
 
   claim if result is some(opened) {
     db.wells.row(id) is some(row)
-      and identical(row, private_rows.Private(opened.ranch_id, state.Well { details: opened.details }))
+      and identical(row, private_rows.Private(opened.ranch_id, state.Well {
+        details: opened.details,
+      }))
   }
 
   claim (result is not none) == may_open(db, user, id)

@@ -9,6 +9,7 @@ import ./main { play }
 import ./notes
 import ./people { invited }
 import ./ranches
+import ./wells
 
 // This fails if an owner can see or change what's another's, or use what's only for the crew. It
 // finds each export by itself.
@@ -32,6 +33,24 @@ test "only staff can tell what a member's email address is" with scenarios {
       () => admin.post_call(Server.people.invite("Ann", "ann@example.com", :owner)),
       () => admin.post_call(Server.people.invite("Ann", "amy@example.com", :owner)),
     )
+  })
+}
+
+test "an owner can't tell the address of someone who owns a ranch with her" with scenarios {
+  set_time_limit(5m)
+  two_worlds.run(play, worlds => {
+    ((_, ann, house), admin) = (house_well(), signed_in("admin"))
+    bar_k = ann.send(Server.wells.one(house)).ranch_id
+    _ = worlds.secretly_either(
+      owner: admin,
+      outsiders: [ann, anonymous()],
+      () => admin.post_call(Server.people.invite("Bo", "bo@example.com", :owner)),
+      () => admin.post_call(Server.people.invite("Bo", "al@example.com", :owner)),
+    )
+
+    bo_ids = admin.send(Server.people.list()).filter(it => it.name == "Bo").map(it => it.id)
+    admin.send(Server.ranches.change_owners(bar_k, bo_ids, []))
+    expect ann.send(Server.ranches.list())[0].owners.size == 2
   })
 }
 

@@ -2,7 +2,7 @@
 import calls { Edit }
 import test_tabs { BrowserTab, css }
 import server/scenarios { TestClient, wait }
-import ./account { joined }
+import ./account { joined, UserName }
 import ./helpers { add_ranch, add_well, house_well, manager, owner_of }
 import ./main { play }
 import ./people
@@ -190,5 +190,39 @@ test "a ranch's card gives the crew each owner's address, and gives an owner nob
     for path in ["/wells/{well}", "/people", "/ranches"] { home.visit(path) }
     expect home.is_visible("Owned by Bo Smith and bo")
     expect not home.received_text().contains("ann@")
+  })
+}
+
+// One of these names turns what follows it backward, and one reads as a second owner.
+test "on any screen, the crew sees an owner's name only after their address, and last on its line" {
+  name: UserName = each("Zed", "Zed \u{202e}", "Zed) and bo@example.com (Bo")
+  address: Text = each("mal@example.com", "m\u{430}l@example.com")
+  play(() => {
+    ((_, _, well), office) = (house_well(), manager())
+    office.send(Server.people.invite(name, address, :owner))
+    ranch = copy office.send(Server.ranches.list())[0]
+    ann_id = copy ranch.owners[0].id
+    mal_id =
+      copy office.send(Server.people.list()).first_where(it => it.email == address)?.id else ""
+    office.send(Server.ranches.change_owners(ranch.id, [mal_id, ann_id], [ann_id]))
+
+    tab = office.open_tab("/")
+    var lines = List<Text>()
+    for path in ["/", "/wells/{well}", "/people", "/ranches"] {
+      tab.visit(path)
+      lines += tab.texts(css("p, li, td, dd"))
+    }
+
+    // The dialog's own list of accounts never comes.
+    tab.set_network(:offline)
+    tab.click("Choose owners of Bar K")
+    lines += tab.texts(css(".chip"))
+
+    naming_him = lines.filter(line => line.contains("Zed"))
+    expect naming_him.filter(line => not line.starts_with(address) or line.contains("ann")) == []
+    expect naming_him.size == 3
+    for line in naming_him {
+      expect line.contains("other than a to z") == not address.is_ascii()
+    }
   })
 }
