@@ -126,6 +126,8 @@
   two accounts signed with one name before that was refused, both have to.
 - The crew is shown each account by its address and then its name, with a warning if the address has
   letters other than a to z. A search for an owner that has an @ looks only at addresses.
+- A ranch's card shows the crew its owners in that way, one to a line. An owner is shown just their
+  fellow owners' names, and is sent nobody else's address.
 - Under "Choose owners", Enter on typed text picks only the account whose whole address that is,
   ignoring case and spaces around it, and that account is listed first. If there's none, or it's
   chosen already, Enter picks nobody and saves nothing. Any account that's offered can be clicked,

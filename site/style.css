@@ -20,6 +20,7 @@ hgroup, article { overflow-wrap: anywhere }
 .well-choice input { width: 100% }
 .well-choice [role=option] { max-width: min(26rem, 100vw - 6rem); white-space: normal; overflow-wrap: anywhere }
 .ranches { display: grid; gap: 1rem; grid-template-columns: repeat(auto-fill, minmax(min(19rem, 100%), 1fr)) }
+.owners ul { margin: .25rem 0 0; padding-inline-start: 1.1rem }
 .ranches article > footer { margin-top: auto }
 
 /* The history is a line with a dot for each note, and a filled one for each full count. */

@@ -2,6 +2,7 @@
 // test the user themselves.
 import calls
 import server/backend { Tx, User }
+import server/members { Member }
 import server/private_rows { Reader }
 import ../share/places { RanchDetails, WellDetails }
 import ./roles
@@ -39,6 +40,11 @@ pub fn check_may_invite(db: State, tx: Tx, user_id: Str) {
   if db.ranches.all().to_list().any(((_, saved)) => saved.owner_ids.has(user_id)) {
     fail calls.forbidden("They already own a ranch here, so only a manager can send a new link.")
   }
+}
+
+// An owner isn't told the address of a fellow owner.
+pub fn address_of(user: User, account: Member) -> Text? {
+  if roles.is_crew(user.role) { account.name } else { none }
 }
 
 fn may_see(user: User, ranch: Ranch) -> Bool {

@@ -137,10 +137,11 @@ test "an owner can't tell a note that's moved from a neighbor's well from one th
 
 // The tests above compare replies. This one is about what the server sends without being asked.
 test "an owner's open page is sent nothing when a neighbor's note is saved" with test_tabs {
+  path = each("/", "/ranches")
   play(() => {
     (ray, ann, house) = house_well()
     corrals = add_well(ray, add_ranch(ray, "Lazy J"), "Corrals")
-    tab = ann.open_tab("/")
+    tab = ann.open_tab(path)
     for well in [corrals, house] {
       wait(3s)
       received = tab.received_text().size

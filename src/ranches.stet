@@ -1,27 +1,49 @@
 // The ranches that the crew works on, and who owns each.
 import calls { Edit }
 import server/backend { Tx, User }
+import server/members { Members }
+import server/saved_state
 import ../share/places { RanchDetails }
 import ./access
 import ./names { place_key }
-import ./state { Ranch, State }
+import ./roles
+import ./state { database, Ranch, State }
 
-pub data Owner { key id: Text, name: Text }
+// Only the crew is sent `email`.
+pub data Owner { key id: Text, name: Text, email: Text? }
 pub data ListedRanch { key id: Text, details: RanchDetails, owners: List<Owner> }
 
-export query list(user: User, db: State) -> List<ListedRanch> {
-  claim succeeds and every ranch in result { access.is_let_in(db, user, ranch.id) }
-  claim succeeds and result.size == access.ranches(db, user).size
+// A query that takes `db` can't read the accounts, which have the addresses.
+export query list(user: User) -> List<ListedRanch> {
+  // So what `listed` claims is true of the reply too.
+  claim succeeds
+    and last saved_state.Database<State>.state returned db
+    and last saved_state.Database<State>.members returned accounts
+    and result == listed(db, accounts, user)
 
-  listed = access.ranches(db, user)
-    .map(((id, ranch)) => ListedRanch { id, details: ranch.details, owners: owners_of(db, ranch) })
+  listed(database.state(), database.members(), user)
+}
 
-  listed.sorted_by(ranch => place_key(ranch.details.name))
+fn listed(db: State, accounts: Members, user: User) -> List<ListedRanch> {
+  claim every ranch in result { access.is_let_in(db, user, ranch.id) }
+  claim result.size == access.ranches(db, user).size
+  claim every ranch in result {
+    every owner in ranch.owners { (owner.email is not none) == roles.is_crew(user.role) }
+  }
+
+  found = access.ranches(db, user).map(((id, ranch)) => ListedRanch {
+    id,
+    details: ranch.details,
+    owners: ranch.owner_ids.filter_map(owner_id => as_owner(db, accounts, user, owner_id)),
+  })
+
+  found.sorted_by(ranch => place_key(ranch.details.name))
 }
 
 // Someone whose invitation was withdrawn has no name or account any more, and is left out.
-fn owners_of(db: State, ranch: Ranch) -> List<Owner> {
-  ranch.owner_ids.filter_map(id => db.names.get(id).map(name => Owner { id, name }))
+fn as_owner(db: State, accounts: Members, user: User, id: Str) -> Owner? {
+  (name, account) = (try db.names.get(id), try accounts.get(id))
+  Owner { id, name, email: access.address_of(user, account) }
 }
 
 export mutation add(user: User, edit db: State, edit tx: Tx, details: RanchDetails) -> Text {

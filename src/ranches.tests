@@ -40,7 +40,8 @@ test "a repairer renames a ranch, and its owner stays" with scenarios, test_tabs
     tab.click("Edit Bar K")
     tab.type("Name", "Bar KT")
     tab.click("Save")
-    expect tab.texts(css("article h2")) == ["Bar KT"] and tab.is_visible("Owned by ann")
+    expect tab.texts(css("article h2")) == ["Bar KT"]
+    expect tab.texts(css(".owners li")) == ["ann@example.com (ann)"]
   })
 }
 
@@ -57,7 +58,7 @@ test "a manager says who owns a ranch, and a repairer can't" with scenarios, tes
     tab.type("Owners", "ann@")
     tab.click("ann@example.com (ann)")
     tab.click("Save")
-    expect tab.is_visible("Owned by ann")
+    expect tab.texts(css(".owners li")) == ["ann@example.com (ann)"]
     expect ann.send(Server.ranches.list()).map(ranch => ranch.id) == [ranch_id]
   })
 }
@@ -73,7 +74,8 @@ test "a dialog that's out of date doesn't let a former owner back in" with scena
     tab.type("Owners", "bo@")
     tab.click("bo@example.com (bo)")
     tab.click("Save")
-    expect tab.is_visible("Owned by bo") and ann.send(Server.ranches.list()).is_empty()
+    expect tab.texts(css(".owners li")) == ["bo@example.com (bo)"]
+    expect ann.send(Server.ranches.list()).is_empty()
   })
 }
 
@@ -83,11 +85,12 @@ test "an owner whom a manager removes loses the well, even on an open screen"
     (ray, _, well) = house_well()
     bo = owner_of(ray.send(Server.wells.one(well)).ranch_id, "bo")
     (home, tab) = (bo.open_tab("/wells/{well}"), manager().open_tab("/ranches"))
-    expect tab.is_visible("Owned by ann and bo") and home.is_visible("House")
+    expect tab.texts(css(".owners li")) == ["ann@example.com (ann)", "bo@example.com (bo)"]
+    expect home.is_visible("House")
     tab.click("Choose owners of Bar K")
     tab.press_in("Owners", "backspace")
     tab.click("Save")
-    expect tab.is_visible("Owned by ann")
+    expect tab.texts(css(".owners li")) == ["ann@example.com (ann)"]
     expect becomes_true(15s, () => home.is_visible("There's no such well, or it isn't yours."))
     expect not home.screen().contains("House")
   })

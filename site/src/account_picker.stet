@@ -23,10 +23,6 @@ pub view AccountPicker(
     on.pick: pick(value),
   )
 
-  live chips = @chosen.map(option => {
-    accounts.first_where(it => it.id == option.value).map(person => as_option(person)) else option
-  })
-
   var last_change = ""
 
   fn pick(option: Option) {
@@ -46,14 +42,14 @@ pub view AccountPicker(
       key.prevent_default()
       if @is_whole_address { @list.pick(0) }
     } else if key.key == "Backspace" and @typed.is_empty() and not key.repeat {
-      if @chips.last() is some(option) { remove(copy option) }
+      if @chosen.last() is some(option) { remove(copy option) }
     } else {
       _ = @list.press(key)
     }
   }
 
   <div class="multi-select">
-    for option in @chips key option.value {
+    for option in @chosen key option.value {
       <span class="chip">
         <span>{option.label}</span>
         <button

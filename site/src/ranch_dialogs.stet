@@ -9,6 +9,7 @@ import ../../src/ranches { ListedRanch }
 import ./account_picker { AccountPicker }
 import ./form_dialog { FormButtons, FormDialog }
 import ./layout { Field }
+import ./wording { owner_in_words }
 
 pub view NewRanch(on.close) {
   var draft = Draft<RanchDetails>.blank()
@@ -56,7 +57,7 @@ view RanchFields(edit details: Draft<RanchDetails>) {
 pub view ChooseOwners(ranch: ListedRanch, on.close) {
   live everyone = Server.people.list()
   var ids_at_first = ranch.owners.map(owner => owner.id)
-  var chosen = ranch.owners.map(owner => Option { value: owner.id, label: owner.name })
+  var chosen = ranch.owners.map(owner => Option { value: owner.id, label: owner_in_words(owner) })
   var typed = ""
   live ids = @chosen.map(option => option.value)
   live added = @ids.filter(id => not @ids_at_first.has(id))

@@ -6,6 +6,7 @@ import ../../src/ranches { ListedRanch }
 import ../../src/wells { ListedWell }
 import ./layout { Shell }
 import ./ranch_dialogs { ChooseOwners, EditRanch, NewRanch }
+import ./wording { owner_in_words }
 
 view RanchesScreen() at "/ranches" in Shell {
   live listed = await Server.ranches.list()
@@ -45,6 +46,14 @@ view RanchCard(ranch: ListedRanch, its_wells: [ListedWell], rights: Rights) {
     if not ranch.details.directions.is_blank() { <p class="muted">{ranch.details.directions}</p> }
     if ranch.owners.is_empty() {
       <p class="owners status warning">"No owner can see it yet"</p>
+    } else if rights.is_crew {
+      // Each has a line, so that one owner's name can't garble or pass for the next one's address.
+      <div class="owners">
+        "Owned by "
+        <ul>
+          for owner in ranch.owners { <li>{owner_in_words(owner)}</li> }
+        </ul>
+      </div>
     } else {
       <p class="owners">"Owned by {locale.list(ranch.owners.map(owner => owner.name))}"</p>
     }

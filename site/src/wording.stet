@@ -4,6 +4,7 @@ import ../../share/logbook { Link }
 import ../../share/pipe { Feet, length_of, Pipe, Run, Since }
 import ../../share/replay { PumpDepth }
 import ../../share/report { Change, Fate, Pull, PullLine, Work }
+import ../../src/ranches { Owner }
 
 pub fn feet(length: Feet) -> Text { "{locale.number(length)} ft" }
 
@@ -71,4 +72,8 @@ pub fn move_in_words(link: Link) -> Text {
 pub fn account_of(email: Str, name: Str) -> Text {
   warning = if email.is_ascii() { "" } else { ", which has letters other than a to z" }
   "{email}{warning} ({name})"
+}
+
+pub fn owner_in_words(owner: Owner) -> Text {
+  if owner.email is some(email) { account_of(email, owner.name) } else { owner.name }
 }
