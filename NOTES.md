@@ -1,10 +1,7 @@
 # Notes
 
 ## Open questions
-- **What should an owner be told of a note that was moved to or from a well that isn't theirs?** The
-  ticket says that owners see the "Moved to" and "Moved from" lines, but rule 4 says that they can't
-  tell that any other well exists. Rule 4 is kept, so they get no line at all. Even "Moved to another
-  well" would break it. If that much may be said, rule 4 needs an exception.
+None.
 
 ## Who may do what
 | Person | May |
@@ -91,10 +88,11 @@
   each of its words in either name.
 - The old note says "Moved to Barn, Bar K, as note 3", and the new one "Moved from House, Bar K,
   note 2". Each links to the other note, and gives the well's and the ranch's present names.
-- A reader gets such a line only while they may see both wells. To any other owner, the old note is
-  just struck out, with its reason, and the new one was just entered.
+- A reader gets such a line only while they may see both wells. Any other owner gets no line at all,
+  by rule 4. To them the old note is just struck out, with its reason, and the new one just entered.
 - The old note can't be put back or moved again. The new one is like any other, and keeps its line
-  whatever is done to it. To undo a move, move the new note back.
+  whatever is done to it. It can be moved back, but then takes its place in the day as a new note
+  does, so the well may not be as it was before the move.
 - A move is refused if the note is struck out, if the well is its own, or if the note has been
   corrected, struck out or put back since "Move" was pressed. The repairer then has to begin again.
 - The pump and the water level that are shown are those of the latest work that noted them. A well's

@@ -52,7 +52,7 @@ test "a repairer moves a note, and the owner follows it from one well to the oth
   })
 }
 
-test "the old note has no buttons, and a move is undone by moving the new note back" {
+test "the old note has no buttons, and the new one can be moved back" {
   play(() => {
     BarK { ray, house, barn, .. } = bar_k()
     _ = move_note(ray, house, 2, barn)
