@@ -23,11 +23,7 @@ import ./state { database }
 // rules look inside them too, and the indexes take who signed each, but neither shows anything.
 claim never uses private_rows.read_as except [access.open_well, state.State.rules]
 
-claim never uses private_rows.Private.read_for_index except [
-  state.Signers.add_keys,
-  state.Explainers.add_keys,
-  state.Retractors.add_keys,
-]
+claim never uses private_rows.Private.read_for_index except [state.Signers.add_keys]
 
 // These are the changes to an account that can let it see wells, or stop it. `State.rules` doesn't
 // cover them, so each function that's listed claims who may make them.

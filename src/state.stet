@@ -43,33 +43,35 @@ pub data Explanation { number: Int, flag: Flag, reason: Text, signed: Signature 
 // Why an explanation was taken back.
 pub data Retraction { reason: Text, signed: Signature }
 
-// Finds what has been signed, by the key of the name and then by the account.
-pub data Signers { signer: store.Index<(Text, Text)> }
+// A version, an explanation or a retraction: whatever the crew writes about a well.
+pub trait Signed: Copy + Owned + Equal { signature(self) -> Signature uses nothing }
 
-pub Signers is store.Indexes<(Text, Int, Int), Private<Version>> {
-  fn add_keys(edit self, _key: (Text, Int, Int), row: Private<Version>) {
-    signed = row.read_for_index(@signer).signed
+pub Version is Signed {
+  fn signature(self) -> Signature { @signed }
+}
+
+pub Explanation is Signed {
+  fn signature(self) -> Signature { @signed }
+}
+
+pub Retraction is Signed {
+  fn signature(self) -> Signature { @signed }
+}
+
+// Finds what has been signed, by the key of the name and then by the account. It has K and T only
+// so that its one line can serve all three tables.
+pub data Signers<K, T> { signer: store.Index<(Text, Text)> }
+
+pub Signers<K: store.SavedKey, T: Signed> is store.Indexes<K, Private<T>> {
+  fn add_keys(edit self, _key: K, row: Private<T>) {
+    signed = row.read_for_index(@signer).signature()
     @signer.add((key_of(signed.name), signed.user_id))
   }
 }
 
-pub data Explainers { signer: store.Index<(Text, Text)> }
-
-pub Explainers is store.Indexes<(Text, Text), Private<Explanation>> {
-  fn add_keys(edit self, _key: (Text, Text), row: Private<Explanation>) {
-    signed = row.read_for_index(@signer).signed
-    @signer.add((key_of(signed.name), signed.user_id))
-  }
-}
-
-pub data Retractors { signer: store.Index<(Text, Text)> }
-
-pub Retractors is store.Indexes<(Text, Text), Private<Retraction>> {
-  fn add_keys(edit self, _key: (Text, Text), row: Private<Retraction>) {
-    signed = row.read_for_index(@signer).signed
-    @signer.add((key_of(signed.name), signed.user_id))
-  }
-}
+// A table whose rows can be found by who signed them.
+pub type SignedTable<K: store.SavedKey, T: Signed> =
+  store.Table<K, Private<T>, store.InMemory, Signers<K, T>>
 
 pub type State {
   // By user id. Show these to others, and not email addresses.
@@ -80,16 +82,13 @@ pub type State {
   pub wells: store.Table<Text, Private<Well>> = store.Table(),
 
   // By the well's id, the note's number and the revision. A row's `owner` is the id of its well.
-  pub versions: store.Table<(Text, Int, Int), Private<Version>, store.InMemory, Signers> =
-    store.Table(),
+  pub versions: SignedTable<(Text, Int, Int), Version> = store.Table(),
 
   // By the well's id and then its own. These are owned by their well too.
-  pub explanations: store.Table<(Text, Text), Private<Explanation>, store.InMemory, Explainers> =
-    store.Table(),
+  pub explanations: SignedTable<(Text, Text), Explanation> = store.Table(),
 
   // Each has the key and the owner of the explanation that it takes back.
-  pub retractions: store.Table<(Text, Text), Private<Retraction>, store.InMemory, Retractors> =
-    store.Table(),
+  pub retractions: SignedTable<(Text, Text), Retraction> = store.Table(),
 }
 
 pub State is store.Tables
@@ -97,13 +96,21 @@ pub State is store.Tables
 // Whether some other account has signed anything with that name, or one like it.
 pub fn State.has_another_signer(self, name: Str, user_id: Str) -> Bool {
   key = key_of(name)
-  own = (key, Text(user_id))
-  @versions.all_by(it => it.signer).under(key).before(own).limit(1).count() > 0
-    or @versions.all_by(it => it.signer).under(key).after(own).limit(1).count() > 0
-    or @explanations.all_by(it => it.signer).under(key).before(own).limit(1).count() > 0
-    or @explanations.all_by(it => it.signer).under(key).after(own).limit(1).count() > 0
-    or @retractions.all_by(it => it.signer).under(key).before(own).limit(1).count() > 0
-    or @retractions.all_by(it => it.signer).under(key).after(own).limit(1).count() > 0
+  is_signed_by_another(@versions, key, user_id)
+    or is_signed_by_another(@explanations, key, user_id)
+    or is_signed_by_another(@retractions, key, user_id)
+}
+
+fn is_signed_by_another<K: store.SavedKey, T: Signed>(
+  rows: SignedTable<K, T>,
+  name_key: Text,
+  user_id: Text,
+) -> Bool {
+  signers = rows.all_by(it => it.signer).under(name_key)
+  own = (name_key, user_id)
+
+  // Looking on each side of the account's own rows saves going through them.
+  signers.before(own).limit(1).count() > 0 or signers.after(own).limit(1).count() > 0
 }
 
 pub fn State.may_sign_as(self, name: Str, user_id: Str) -> Bool {
