@@ -163,12 +163,9 @@ test "notes and their versions are numbered from 1, with no gaps" {
 }
 
 // The two versions that move House's note 1 to the barn's well, with their keys.
-data Ends { from: (Text, Int, Int), left: Version, to: (Text, Int, Int), arrived: Version }
+data Ends { from: VersionKey, left: Version, to: VersionKey, arrived: Version }
 
-fn ends_of_move(
-  from: (Text, Int, Int) = ("house", 1, 2),
-  to: (Text, Int, Int) = ("barn", 1, 1),
-) -> Ends {
+fn ends_of_move(from: VersionKey = ("house", 1, 2), to: VersionKey = ("barn", 1, 1)) -> Ends {
   visit = Version { report: visit_in(1969), is_struck: false, reason: "", signed: ann }
   left = Version { ..visit, is_struck: true, move: Move { direction: :to, other: to } }
   Ends {
