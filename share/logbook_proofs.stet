@@ -12,7 +12,7 @@ spec fn stands_since(day: Date, entry: Entry) -> Bool {
 
 // If two logbooks agree from the day of a pull or a count onward, they show the same pipe and
 // depth. So only its ages depend on how earlier notes are added, corrected or struck out. The
-// server's `notes.entries` claims the order of numbers that this needs.
+// server's `reading.entries` claims the order of numbers that this needs.
 pub proof fn earlier_entries_never_change_todays_depth(
   ours: List<Entry>,
   theirs: List<Entry>,

@@ -3,20 +3,23 @@ import calls { Seen }
 import server/backend { Tx, User }
 import server/private_rows { Private }
 import ../share/flags { Flag }
-import ../share/logbook { Entry, Link, Reason }
+import ../share/logbook { Entry, Reason }
 import ../share/replay
 import ../share/report { Report }
-import ./access { FiledExplanation, OpenWell }
+import ./access { OpenWell }
 import ./account
+import ./reading
 import ./state { Explanation, Move, Retraction, State, Version }
 
 export query list(user: User, db: State, well_id: Text) -> List<Entry> {
   claim succeeds == access.may_open(db, user, well_id)
 
-  // So what `entries` claims is true of the reply too.
-  claim if succeeds { result == entries(db, user, access.well(db, user, well_id)) }
+  // So what `reading.entries` claims is true of the reply too.
+  claim if succeeds {
+    result == reading.entries(db, user, access.well(db, user, well_id))
+  }
 
-  entries(db, user, access.well(db, user, well_id))
+  reading.entries(db, user, access.well(db, user, well_id))
 }
 
 // Whether the store has just this version under that well, note and revision.
@@ -140,7 +143,7 @@ export mutation explain_flag(
   reason: Reason,
 ) {
   access.check_crew(tx)
-  all = entries(db, user, access.well(db, user, well_id))
+  all = reading.entries(db, user, access.well(db, user, well_id))
   flag = flag_on(all, number) else fail calls.invalid("That note isn't flagged any more.")
   seen.check_unchanged(flag)
   if all.any(entry => entry.number == number and entry.explanation_of(flag) is not none) {
@@ -171,7 +174,7 @@ export mutation take_back_explanation(
   }
 
   access.check_crew(tx)
-  all = entries(db, user, access.well(db, user, well_id))
+  all = reading.entries(db, user, access.well(db, user, well_id))
   if db.retractions.has((well_id, id)) {
     fail calls.invalid("That explanation has already been taken back.")
   }
@@ -191,87 +194,8 @@ fn flag_on(all: [Entry], number: Int) -> Flag? {
   replay.replay(logbook.standing_notes(all)).steps.first_where(step => step.number == number)?.flag
 }
 
-// Each entry's versions from the original to the newest, with its number.
-spec fn all_versions(listed: [Entry]) -> [(Int, logbook.Version)] {
-  last = listed.last() else return []
-  all_versions(listed[..listed.size - 1])
-    + last.earlier.map(version => (last.number, version))
-    + [(last.number, last.current)]
-}
-
-spec fn marks_what_was_taken_back(db: State, well: OpenWell, entry: Entry) -> Bool {
-  every it in entry.explanations { (it.taken_back is not none) == well.is_taken_back(db, it.id) }
-}
-
-pub fn entries(db: State, user: User, well: OpenWell) -> List<Entry> {
-  claim all_versions(result)
-    == well.versions(db).map(filed => (filed.number, shown(db, user, filed.version)))
-  claim logbook.are_in_number_order(result)
-  claim every entry in result { marks_what_was_taken_back(db, well, entry) }
-
-  (versions, explanations) = (well.versions(db), well.explanations(db))
-  var found = List<Entry>()
-  for at, filed in versions {
-    invariant all_versions(found)
-      == versions[..at].map(it => (it.number, shown(db, user, it.version)))
-    invariant logbook.are_in_number_order(found)
-    invariant every entry in found { marks_what_was_taken_back(db, well, entry) }
-    invariant found.last()?.number == versions[..at].last()?.number
-
-    (number, current) = (filed.number, shown(db, user, filed.version))
-    if found.last()?.number == number {
-      edit entry = found[found.size - 1]
-      entry.earlier.push(entry.current)
-      entry.current = current
-    } else {
-      found.push(Entry { number, current, explanations: explanations_of(number, explanations) })
-    }
-  }
-
-  found
-}
-
-fn shown(db: State, user: User, saved: Version) -> logbook.Version {
-  claim result.report == saved.report and result.is_struck == saved.is_struck
-  claim result.reason == saved.reason
-  claim result.author == saved.signed.name and result.entered == saved.signed.at
-  claim (result.link is not none)
-    == (saved.move is some(it) and access.may_open(db, user, it.other.0))
-  claim if result.link is some(sent) {
-    saved.move is some(it)
-      and (sent.direction, sent.well_id, sent.number) == (it.direction, it.other.0, it.other.1)
-  }
-
-  Version { report, is_struck, reason, signed, move } = saved
-  link = link_for(db, user, move)
-  logbook.Version { report, is_struck, reason, author: signed.name, entered: signed.at, link }
-}
-
-// An owner mustn't learn that someone else's well exists, so they aren't told of the move at all.
-fn link_for(db: State, user: User, move: Move?) -> Link? {
-  Move { direction, other } = try move
-  (well_id, number, _) = other
-  well = try access.open_well(db, user, well_id)
-  Link { direction, well_id, well: well.details.name, ranch: well.ranch.name, number }
-}
-
-fn explanations_of(number: Int, saved: [FiledExplanation]) -> List<logbook.Explanation> {
-  saved.filter(filed => filed.explanation.number == number).map(filed => logbook.Explanation {
-    id: filed.id,
-    flag: filed.explanation.flag,
-    reason: filed.explanation.reason,
-    author: filed.explanation.signed.name,
-    entered: filed.explanation.signed.at,
-    taken_back: filed.retraction.map(it => logbook.Retraction {
-      reason: it.reason,
-      author: it.signed.name,
-      entered: it.signed.at,
-    }),
-  })
-}
-
 fn next_number(db: State, user: User, well: OpenWell) -> Int {
-  (entries(db, user, well).last()?.number else 0) + 1
+  (reading.entries(db, user, well).last()?.number else 0) + 1
 }
 
 fn entry_as_seen(
@@ -282,7 +206,7 @@ fn entry_as_seen(
   revision: Seen<Int>,
   message: Str? = none,
 ) -> Entry {
-  entry = entries(db, user, well).first_where(it => it.number == number)
+  entry = reading.entries(db, user, well).first_where(it => it.number == number)
     else fail calls.not_found("There's no such note.")
   revision.check_unchanged(entry.revision(), message: message)
   entry

@@ -11,7 +11,7 @@ import ../share/places { RanchDetails, WellDetails }
 import ../share/replay { PumpDepth }
 import ./access { OpenWell }
 import ./names { place_key }
-import ./notes
+import ./reading
 import ./state { State }
 
 pub data Well { key id: Text, ranch_id: Text, ranch: RanchDetails, details: WellDetails }
@@ -52,7 +52,7 @@ export query list(user: User, db: State) -> List<ListedWell> {
 
 // Nothing that's worked out is saved, so it can't fall behind the notes.
 fn listed(db: State, user: User, well: OpenWell) -> ListedWell {
-  spec history = notes.entries(db, user, well)
+  spec history = reading.entries(db, user, well)
   spec condition = Condition.after(logbook.standing_notes(history))
   claim result.id == well.id and result.depth == condition.depth
   claim result.drilled_depth == well.details.drilled_depth
@@ -61,7 +61,7 @@ fn listed(db: State, user: User, well: OpenWell) -> ListedWell {
     == ages.oldest(condition.joints, replay.has_full_count(logbook.standing_notes(history)))
   claim result.open_flags == logbook.count_open_flags(history, condition.steps)
 
-  entries = notes.entries(db, user, well)
+  entries = reading.entries(db, user, well)
   today = Condition.after(logbook.standing_notes(entries))
   ListedWell {
     id: well.id,
