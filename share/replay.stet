@@ -16,6 +16,11 @@ pub data PumpDepth { sum: Feet, is_exact: Bool }
 // Where a note left the pump, and how it disagrees with the notes before it.
 pub data Step { key number: Int, depth: PumpDepth, flag: Flag? }
 
+// Returns none if the note with that number has no flag, or isn't among those that were replayed.
+pub fn flag_on(number: Int, steps: [Step]) -> Flag? {
+  steps.first_where(step => step.number == number)?.flag
+}
+
 // The string as it hangs now, and a step for each note, in the order that they applied.
 pub data Replay { joints: List<Joint> = [], steps: List<Step> = [] }
 

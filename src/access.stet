@@ -153,8 +153,18 @@ pub spec fn OpenWell.saved(self, db: State, number: Int, revision: Int) -> Versi
   copy try stored.read(@reader)
 }
 
-pub fn OpenWell.version(self, db: State, number: Int, revision: Int) -> Version? {
-  db.versions.get((@id, number, revision)).map(stored => @contents(stored))
+// Notes and their versions are numbered from 1 with no gaps, so these two count to the first gap.
+pub fn OpenWell.next_number(self, db: State) -> Int {
+  var number = 1
+  while db.versions.has((@id, number, 1)) { number += 1 }
+  number
+}
+
+pub fn OpenWell.newest_version(self, db: State, number: Int) -> FiledVersion? {
+  var revision = 1
+  while db.versions.has((@id, number, revision + 1)) { revision += 1 }
+  stored = try db.versions.get((@id, number, revision))
+  FiledVersion { number, revision, version: @contents(stored) }
 }
 
 // Every version of the well's notes and no others, by number and then by revision.
@@ -172,9 +182,9 @@ pub fn OpenWell.versions(self, db: State) -> List<FiledVersion> {
     }
   }
 
-  db.versions.all().under(@id).to_list().map(((key, stored)) => FiledVersion {
-    number: key.1,
-    revision: key.2,
+  db.versions.all().under(@id).to_list().map((((_, number, revision), stored)) => FiledVersion {
+    number,
+    revision,
     version: @contents(stored),
   })
 }

@@ -70,6 +70,9 @@ test "a moved note can't be put back or moved again, but the new one can" {
     _ = move_note(ray, house, 2, barn)
     expect ray.send(Server.notes.correct(house, 2, Seen.of(2), lowered(each(2, 3)), "Mine")) fails e
       and e.message == "That note was moved to another well, so it can't be put back."
+    next_year = changed("2028-01-01", [added(2, steel)])
+    expect ray.send(Server.notes.correct(house, 2, Seen.of(2), next_year, "Mine")) fails e
+      and e.message == "The date of the work can't be in the future."
     expect ray.send(Server.notes.move(house, 2, Seen.of(2), barn, "Again")) fails e
       and e.message == "That note is struck out, so it can't be moved."
     expect lowerings(ray, [house, barn]) == [0, 1]

@@ -9,7 +9,7 @@ import ../share/report { Report }
 import ./access { OpenWell }
 import ./account
 import ./reading
-import ./state { Explanation, Move, Retraction, State, Version }
+import ./state { Explanation, Move, Retraction, State, Version, VersionKey }
 
 export query list(user: User, db: State, well_id: Text) -> List<Entry> {
   claim succeeds == access.may_open(db, user, well_id)
@@ -22,18 +22,19 @@ export query list(user: User, db: State, well_id: Text) -> List<Entry> {
   reading.entries(db, user, access.well(db, user, well_id))
 }
 
-// Whether the store has just this version under that well, note and revision.
+// Whether the store has just this version under that key.
 spec fn is_saved_as(
   db: State,
-  place: (Text, Int, Int),
+  key: VersionKey,
   report: Report,
   reason: Str,
   is_struck: Bool,
   move: Move?,
 ) -> Bool {
+  (well_id, _, _) = key
   any signed: state.Signature {
-    db.versions.row(place) is some(row)
-      and identical(row, Private(place.0, Version { report, is_struck, reason, signed, move }))
+    db.versions.row(key) is some(row)
+      and identical(row, Private(well_id, Version { report, is_struck, reason, signed, move }))
   }
 }
 
@@ -44,10 +45,8 @@ export mutation add(user: User, edit db: State, edit tx: Tx, well_id: Text, repo
   }
 
   access.check_crew(tx)
-  well = access.well(db, user, well_id)
-  number = next_number(db, user, well)
-  save(edit db, tx, well, (number, 1), report)
-  prove not state.is_future(report.date, tx.now)
+  number = access.well(db, user, well_id).next_number(db)
+  save(edit db, (well_id, number, 1), new_version(db, tx, report))
   number
 }
 
@@ -67,13 +66,17 @@ export mutation correct(
   }
 
   access.check_crew(tx)
-  well = access.well(db, user, well_id)
-  entry = entry_as_seen(db, user, well, number, revision)
-  if report == entry.current.report and not entry.current.is_struck {
+  current = version_as_seen(db, access.well(db, user, well_id), number, revision)
+  if report == current.report and not current.is_struck {
     fail calls.invalid("That's what the note says already.")
   }
 
-  save(edit db, tx, well, (number, entry.revision() + 1), report, reason: reason)
+  check_date(tx, report)  // `new_version` does too, but a wrong date is refused first.
+  if current.was_moved_away() {
+    fail calls.invalid("That note was moved to another well, so it can't be put back.")
+  }
+
+  save(edit db, (well_id, number, revision.value + 1), new_version(db, tx, report, reason: reason))
 }
 
 // For a note that shouldn't count anywhere, such as one that was entered twice.
@@ -87,11 +90,10 @@ export mutation strike_out(
   reason: Reason,
 ) {
   access.check_crew(tx)
-  well = access.well(db, user, well_id)
-  entry = entry_as_seen(db, user, well, number, revision)
-  if entry.current.is_struck { fail calls.invalid("That note is already struck out.") }
-  next = (number, entry.revision() + 1)
-  save(edit db, tx, well, next, entry.current.report, reason: reason, is_struck: true)
+  current = version_as_seen(db, access.well(db, user, well_id), number, revision)
+  if not current.is_standing() { fail calls.invalid("That note is already struck out.") }
+  struck = Version { ..new_version(db, tx, current.report, reason: reason), is_struck: true }
+  save(edit db, (well_id, number, revision.value + 1), struck)
 }
 
 // For a note that was entered on the wrong well. Returns its number on the right one.
@@ -117,18 +119,19 @@ export mutation move(
   (wrong, right) = (access.well(db, user, well_id), access.well(db, user, to_id))
   if to_id == well_id { fail calls.invalid("That's the well that the note is on.") }
   amended = "Someone has amended this note since you chose to move it. Cancel, and read it again."
-  latest = entry_as_seen(db, user, wrong, number, revision, message: amended).revision()
-  current = wrong.version(db, number, latest) else panic("versions are numbered with no gaps")
-  if current.is_struck {
+  current = version_as_seen(db, wrong, number, revision, message: amended)
+  if not current.is_standing() {
     fail calls.invalid("That note is struck out, so it can't be moved.")
   }
 
-  new_number = next_number(db, user, right)
-  to = Move { direction: :to, other: (to_id, new_number, 1) }
-  from = Move { direction: :from, other: (well_id, number, latest + 1) }
-  next = (number, latest + 1)
-  save(edit db, tx, wrong, next, current.report, reason: reason, is_struck: true, move: to)
-  save(edit db, tx, right, (new_number, 1), current.report, move: from)
+  new_number = right.next_number(db)
+  old_key = (well_id, number, revision.value + 1)
+  new_key = (to_id, new_number, 1)
+  to = Move { direction: :to, other: new_key }
+  from = Move { direction: :from, other: old_key }
+  same = new_version(db, tx, current.report)
+  save(edit db, old_key, Version { ..same, is_struck: true, reason, move: to })
+  save(edit db, new_key, Version { ..same, move: from })
   new_number
 }
 
@@ -144,7 +147,7 @@ export mutation explain_flag(
 ) {
   access.check_crew(tx)
   all = reading.entries(db, user, access.well(db, user, well_id))
-  flag = flag_on(all, number) else fail calls.invalid("That note isn't flagged any more.")
+  flag = todays_flag(all, number)
   seen.check_unchanged(flag)
   if all.any(entry => entry.number == number and entry.explanation_of(flag) is not none) {
     fail calls.invalid("Someone has just explained that flag.")
@@ -181,7 +184,7 @@ export mutation take_back_explanation(
 
   entry =
     all.first_where(it => it.number == number) else fail calls.not_found("There's no such note.")
-  flag = flag_on(all, number) else fail calls.invalid("That note isn't flagged any more.")
+  flag = todays_flag(all, number)
   if entry.explanation_of(flag)?.id != id {
     fail calls.invalid("That explanation doesn't cover the note's flag any more.")
   }
@@ -190,47 +193,37 @@ export mutation take_back_explanation(
   db.retractions.insert((well_id, id), Private(well_id, retraction))
 }
 
-fn flag_on(all: [Entry], number: Int) -> Flag? {
-  replay.replay(logbook.standing_notes(all)).steps.first_where(step => step.number == number)?.flag
+fn todays_flag(all: [Entry], number: Int) -> Flag {
+  replay.flag_on(number, replay.replay(logbook.standing_notes(all)).steps)
+    else fail calls.invalid("That note isn't flagged any more.")
 }
 
-fn next_number(db: State, user: User, well: OpenWell) -> Int {
-  (reading.entries(db, user, well).last()?.number else 0) + 1
-}
-
-fn entry_as_seen(
+// A note's newest version, which has to be the one that the repairer saw.
+fn version_as_seen(
   db: State,
-  user: User,
   well: OpenWell,
   number: Int,
   revision: Seen<Int>,
   message: Str? = none,
-) -> Entry {
-  entry = reading.entries(db, user, well).first_where(it => it.number == number)
-    else fail calls.not_found("There's no such note.")
-  revision.check_unchanged(entry.revision(), message: message)
-  entry
+) -> Version {
+  newest = well.newest_version(db, number) else fail calls.not_found("There's no such note.")
+  revision.check_unchanged(newest.revision, message: message)
+  newest.version
 }
 
-fn save(
-  edit db: State,
-  tx: Tx,
-  well: OpenWell,
-  place: (Int, Int),
-  report: Report,
-  reason: Str = "",
-  is_struck: Bool = false,
-  move: Move? = none,
-) {
+fn check_date(tx: Tx, report: Report) {
   if state.is_future(report.date, tx.now) {
     fail calls.invalid("The date of the work can't be in the future.")
   }
+}
 
-  (number, revision) = place
-  if well.version(db, number, revision - 1)?.move?.direction == :to {
-    fail calls.invalid("That note was moved to another well, so it can't be put back.")
-  }
+// A standing version that says this, signed by whoever is saving it.
+fn new_version(db: State, tx: Tx, report: Report, reason: Str = "") -> Version {
+  check_date(tx, report)
+  Version { report, is_struck: false, reason, signed: account.signature(db, tx) }
+}
 
-  version = Version { report, is_struck, reason, signed: account.signature(db, tx), move }
-  db.versions.insert((well.id, number, revision), Private(well.id, version))
+fn save(edit db: State, key: VersionKey, take version: Version) {
+  (well_id, _, _) = key
+  db.versions.insert(key, Private(well_id, version))
 }

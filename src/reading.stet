@@ -63,8 +63,7 @@ fn shown(db: State, user: User, saved: Version) -> logbook.Version {
 
 // An owner mustn't learn that someone else's well exists, so they aren't told of the move at all.
 fn link_for(db: State, user: User, move: Move?) -> Link? {
-  Move { direction, other } = try move
-  (well_id, number, _) = other
+  Move { direction, other: (well_id, number, _) } = try move
   well = try access.open_well(db, user, well_id)
   Link { direction, well_id, well: well.details.name, ranch: well.ranch.name, number }
 }

@@ -43,6 +43,11 @@ pub data Version {
   move: Move? = none,
 }
 
+pub fn Version.was_moved_away(self) -> Bool { @move?.direction == :to }
+
+// A note that was moved away is always struck out too, but a proof can't assume that of saved rows.
+pub fn Version.is_standing(self) -> Bool { not @is_struck and not @was_moved_away() }
+
 // Why the note with that number had that flag.
 pub data Explanation { number: Int, flag: Flag, reason: Text, signed: Signature }
 

@@ -1,9 +1,8 @@
 // Shows what a note would do, while it's being written.
 import ../../share/condition { Condition }
-import ../../share/flags { Flag }
 import ../../share/logbook { Entry, standing_notes }
 import ../../share/pipe { Feet }
-import ../../share/replay { Note }
+import ../../share/replay { flag_on, Note }
 import ./age_table { AgeTable }
 import ./bottom { BottomWarning }
 import ./report_text { FlagText }
@@ -44,8 +43,7 @@ pub view Effects(preview: note_preview, drilled: Feet?) {
   if note.report.work is :pull(pull) { <p class="effect">{totals_of(pull)}</p> }
   <p class="effect" role="status">{effect_on_depth(note, before, after)}</p>
   <BottomWarning depth={after.depth} drilled={drilled}/>
-  if after.steps.first_where(step => step.number == note.number) is some(step)
-      and step.flag is some(flag) {
+  if flag_on(note.number, after.steps) is some(flag) {
     <div class="flag"><FlagText flag={flag} work={note.report.work}/></div>
   }
 
@@ -74,14 +72,10 @@ fn others_flagged(condition: Condition, note: Note) -> List<Int> {
 
 fn is_reopened(entry: Entry, before: Condition, after: Condition) -> Bool {
   not entry.explanations.is_empty()
-    and flag_on(entry, before) is some(was)
+    and flag_on(entry.number, before.steps) is some(was)
     and entry.explanation_of(was) is not none
-    and flag_on(entry, after) is some(will_be)
+    and flag_on(entry.number, after.steps) is some(will_be)
     and entry.explanation_of(will_be) is none
-}
-
-fn flag_on(entry: Entry, condition: Condition) -> Flag? {
-  condition.steps.first_where(step => step.number == entry.number)?.flag
 }
 
 fn effect_on_depth(note: Note, before: Condition, after: Condition) -> Text {
