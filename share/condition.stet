@@ -20,6 +20,8 @@ pub data Condition {
   water: WaterLevel? = none,
 }
 
+pub fn Condition.has_exact_depth(self) -> Bool { @depth?.is_exact == true }
+
 pub fn Condition.after(notes: [Note]) -> Condition {
   spec in_order = in_work_order(notes)
   claim result.joints == string_after(in_order)

@@ -96,22 +96,16 @@ pub check OpenWell {
 }
 
 pub fn open_well(db: State, user: User, id: Str) -> OpenWell? {
+  claim (result is not none) == may_open(db, user, id)
+
+  // It's that well as it's saved, and its reader opens no other well's notes.
   claim if result is some(opened) {
+    saved_row = private_rows.Private(opened.ranch_id, state.Well { details: opened.details })
     opened.id == id
       and opened.reader.owner == id
-      and db.wells.row(id)?.owner == opened.ranch_id
-      and db.ranches.row(opened.ranch_id) is some(home)
-      and (roles.is_crew(user.role) or home.owner_ids.has(user.id))
+      and db.wells.row(id) is some(row)
+      and identical(row, saved_row)
   }
-
-  claim if result is some(opened) {
-    db.wells.row(id) is some(row)
-      and identical(row, private_rows.Private(opened.ranch_id, state.Well {
-        details: opened.details,
-      }))
-  }
-
-  claim (result is not none) == may_open(db, user, id)
 
   stored = try db.wells.get(id)
   its_ranch = try db.ranches.get(stored.owner)

@@ -72,7 +72,7 @@ fn listed(db: State, user: User, well: OpenWell) -> ListedWell {
     drilled_depth: well.details.drilled_depth,
     last_counted: today.last_counted,
     last_work: today.last_work,
-    oldest_pipe: ages.oldest(today.joints, today.depth?.is_exact == true),
+    oldest_pipe: ages.oldest(today.joints, today.has_exact_depth()),
     open_flags: logbook.count_open_flags(entries, today.steps),
   }
 }

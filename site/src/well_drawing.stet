@@ -9,7 +9,7 @@ const center = 104.0
 
 pub view WellDrawing(condition: Condition, drilled: Feet?) {
   live depth: Feet = condition.depth?.sum else 0.0
-  live is_exact = condition.depth?.is_exact == true
+  live is_exact = condition.has_exact_depth()
 
   // Until there's a count, the picture leaves room under the pump for pipe that isn't on record.
   live reach: Feet = if @is_exact { @depth } else { Feet.units(@depth.units * 3 / 2) }

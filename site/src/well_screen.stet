@@ -93,7 +93,7 @@ view Heading(well: Well, rights: Rights) {
 
 view Figures(today: Condition) {
   live depth = depth_in_words(today.depth)
-  live is_exact = today.depth?.is_exact == true
+  live is_exact = today.has_exact_depth()
 
   <dl class="stats">
     <div>

@@ -53,13 +53,13 @@ view Totals(listed: [ListedWell]) {
 }
 
 // How far a well's depth can be trusted.
-table Standing | label: Str       | tone: Literal {
-  doubtful     | "Needs checking" | "warning"
-  uncounted    | "Never counted"  | "muted"
-  sound        | "In order"       | "success"
+table Verdict | label: Str       | tone: Literal {
+  doubtful    | "Needs checking" | "warning"
+  uncounted   | "Never counted"  | "muted"
+  sound       | "In order"       | "success"
 }
 
-fn Standing.of(well: ListedWell) -> Standing {
+fn Verdict.of(well: ListedWell) -> Verdict {
   spec is_too_deep =
     well.depth is some(depth) and well.drilled_depth is some(bottom) and bottom < depth.sum
   claim (result is :doubtful) == (well.open_flags > 0 or is_too_deep)
@@ -82,7 +82,7 @@ data Row {
   last_work: Date?,
   oldest: Date?,
   shown_oldest: Text,
-  standing: Standing,
+  verdict: Verdict,
 }
 
 Row is fields.Fields
@@ -99,13 +99,12 @@ fn Row.of(well: ListedWell) -> Row {
     last_work,
     oldest: oldest_pipe?.date,
     shown_oldest: oldest_pipe.map(since => date_in_words(since)) else "",
-    standing: Standing.of(well),
+    verdict: Verdict.of(well),
   }
 }
 
 view WellTable(listed: [ListedWell]) {
-  live standings =
-    Standing.all.map(it => data_table.FilterOption { value: it.name, label: it.label })
+  live verdicts = Verdict.all.map(it => data_table.FilterOption { value: it.name, label: it.label })
   live columns = [
     column("name", "Well"),
     column("ranch", "Ranch", filter: true),
@@ -113,7 +112,7 @@ view WellTable(listed: [ListedWell]) {
     column("last_counted", "Last full count"),
     column("last_work", "Last work"),
     column("oldest", "Oldest pipe"),
-    column("standing", "Record", options: @standings),
+    column("verdict", "Record", options: @verdicts),
   ]
   live rows = listed.map(well => Row.of(well))
   live table = data_table.table(@rows, row => row.id, @columns, default_sort: "ranch,name")
@@ -130,7 +129,7 @@ view WellTable(listed: [ListedWell]) {
         "last_counted" => if row.last_counted is some(day) { {locale.date(day)} }
         "last_work" => if row.last_work is some(day) { {locale.date(day)} }
         "oldest" => "{row.shown_oldest}"
-        "standing" => <span class="status {row.standing.tone}">{row.standing.label}</span>
+        "verdict" => <span class="status {row.verdict.tone}">{row.verdict.label}</span>
         else => "{@table.cell_text(row, field)}"
       }
     }
