@@ -1,11 +1,10 @@
 // A well's notes, with the latest work first.
-import calls { Seen }
 import icons { Icon }
 import locale
 import ../../share/flags { Flag }
 import ../../share/logbook { Entry, Explanation, Link, Version }
 import ../../share/replay { applies_before, PumpDepth, Step }
-import ./deciding { deciding }
+import ./guarding
 import ./note_dialogs { ExplainFlag, MoveNote, StrikeOut, TakeBack }
 import ./report_text { FlagText, ReportText }
 import ./wording { depth_in_words, move_in_words, title_of }
@@ -118,7 +117,8 @@ view DepthAfter(number: Int, depth: PumpDepth, on.draw) {
 
 view NoteFlag(well_id: Str, may_write: Bool, entry: Entry, flag: Flag) {
   live explanation = entry.explanation_of(flag)
-  live decision = deciding(flag)
+  var is_explaining = false
+  live guard = guarding.change_guard(flag, is_form_open: @is_explaining)
 
   // This stays the one that was chosen, even if another takes its place while the dialog is open.
   var taking_back: Explanation? = none
@@ -140,18 +140,18 @@ view NoteFlag(well_id: Str, may_write: Bool, entry: Entry, flag: Flag) {
       <button
         class="small"
         aria-label="Explain the flag on note {entry.number}"
-        on.click={@decision.open()}
+        on.click={@is_explaining = true}
       >
         "Explain"
       </button>
     }
   </div>
-  if @decision.is_open {
+  if @is_explaining {
     <ExplainFlag
       well_id={well_id}
       number={entry.number}
-      flag={@decision}
-      on.close={@decision.close()}
+      guard={@guard}
+      on.close={@is_explaining = false}
     />
   }
   if @taking_back is some(chosen) {
@@ -165,11 +165,10 @@ view NoteFlag(well_id: Str, may_write: Bool, entry: Entry, flag: Flag) {
 }
 
 view NoteButtons(well_id: Str, entry: Entry) {
-  live decision = deciding(entry.revision())
+  var is_striking = false
+  var is_moving = false
+  live guard = guarding.change_guard(entry.revision(), is_form_open: @is_striking)
   live verb = if entry.current.is_struck { "Put back" } else { "Correct" }
-
-  // The revision when Move was pressed. The dialog hides the note, so it never takes a newer one.
-  var moving: Seen<Int>? = none
 
   <div class="note-buttons">
     if not entry.was_moved_away() {
@@ -185,32 +184,34 @@ view NoteButtons(well_id: Str, entry: Entry) {
       <button
         class="ghost small"
         aria-label="Strike out note {entry.number}"
-        on.click={@decision.open()}
+        on.click={@is_striking = true}
       >
         "Strike out"
       </button>
       <button
         class="ghost small"
         aria-label="Move note {entry.number}"
-        on.click={
-          // allow(unchecked-edit): only an amendment after this press is to stop the move.
-          @moving = Seen.of(entry.revision())
-        }
+        on.click={@is_moving = true}
       >
         "Move"
       </button>
     }
   </div>
-  if @decision.is_open {
+  if @is_striking {
     <StrikeOut
       well_id={well_id}
       number={entry.number}
-      revision={@decision}
-      on.close={@decision.close()}
+      guard={@guard}
+      on.close={@is_striking = false}
     />
   }
-  if @moving is some(chosen) {
-    <MoveNote well_id={well_id} number={entry.number} revision={chosen} on.close={@moving = none}/>
+  if @is_moving {
+    <MoveNote
+      well_id={well_id}
+      number={entry.number}
+      revision={entry.revision()}
+      on.close={@is_moving = false}
+    />
   }
 }
 

@@ -1,23 +1,24 @@
 // The dialogs that a note in the history opens.
-import calls { Seen }
 import text_search
 import widgets/combobox { Option }
 import ../../share/flags { Flag }
-import ../../share/logbook { Explanation }
+import ../../share/logbook { Explanation, Reason }
 import ../../src/notes
 import ../../src/wells { ListedWell }
-import ./deciding { deciding }
 import ./form_dialog { FormButtons, FormDialog }
+import ./guarding { change_guard, pinned }
 import ./layout { Field }
 import ./wording { well_and_ranch }
 
-pub view StrikeOut(well_id: Str, number: Int, revision: deciding<Int>, on.close) {
+pub view StrikeOut(well_id: Str, number: Int, guard: change_guard<Int>, on.close) {
+  fn save(reason: Reason) {
+    await guard.send(seen => await Server.notes.strike_out(well_id, number, seen, reason))
+  }
+
   <FormDialog title="Strike out note {number}?" on.close={on.close()}>
     <form
       on.submit={
-        await Server.notes.strike_out(well_id, number, revision.seen, form) catch error {
-          fail revision.tell(error)
-        }
+        await save(form)
         on.close()
       }
     >
@@ -30,14 +31,15 @@ pub view StrikeOut(well_id: Str, number: Int, revision: deciding<Int>, on.close)
   </FormDialog>
 }
 
-pub view MoveNote(well_id: Str, number: Int, revision: Seen<Int>, on.close) {
+pub view MoveNote(well_id: Str, number: Int, revision: Int, on.close) {
   live listed = Server.wells.list()
+  var seen = pinned(revision)
   var search = ""
 
   <FormDialog title="Move note {number} to another well" on.close={on.close()}>
     <form
       on.submit={
-        _ = await Server.notes.move(well_id, number, revision, form)
+        _ = await Server.notes.move(well_id, number, @seen, form)
         on.close()
       }
     >
@@ -73,13 +75,15 @@ fn other_wells(all: [ListedWell], own_id: Str, search: Str) -> List<Option> {
     .filter(option => words.all(word => text_search.contains(option.label, word)))
 }
 
-pub view ExplainFlag(well_id: Str, number: Int, flag: deciding<Flag>, on.close) {
+pub view ExplainFlag(well_id: Str, number: Int, guard: change_guard<Flag>, on.close) {
+  fn save(reason: Reason) {
+    await guard.send(seen => await Server.notes.explain_flag(well_id, number, seen, reason))
+  }
+
   <FormDialog title="Why doesn't note {number} add up?" on.close={on.close()}>
     <form
       on.submit={
-        await Server.notes.explain_flag(well_id, number, flag.seen, form) catch error {
-          fail flag.tell(error)
-        }
+        await save(form)
         on.close()
       }
     >

@@ -13,7 +13,7 @@ import ../../share/report { Report }
 import ../../src/account
 import ../../src/notes
 import ../../src/wells { Well }
-import ./deciding { deciding }
+import ./guarding { change_guard }
 import ./history { MoveLink, VersionText }
 import ./layout { Field, Shell }
 import ./note_preview { Effects, note_preview, PreviewDrawing }
@@ -112,21 +112,15 @@ view Correction(well: Well, entries: [Entry], entry: Entry) {
   var as_opened = Sheet.of(entry.current.report)
   var opened_revision = entry.revision()
   var draft = Draft<Amendment>.blank().preset((edit new) => new.sheet.set(@as_opened))
-  live decision = deciding(entry.revision(), starts_open: true)
+  live guard = change_guard(entry.revision())
   live preview = note_preview(entries, as_note(@draft.sheet, entry.number))
 
   fn save(amendment: Amendment) {
     Amendment { sheet, reason } = amendment
-    await Server.notes.correct(
-      well.id,
-      entry.number,
-      @decision.seen,
-      checked(sheet),
-      reason,
-    ) catch error {
-      fail @decision.tell(error)
-    }
-
+    report = checked(sheet)
+    await @guard.send(
+      seen => await Server.notes.correct(well.id, entry.number, seen, report, reason)
+    )
     toasts.show("Note {entry.number} is corrected.", kind: :success)
   }
 

@@ -4,8 +4,8 @@ import router
 import ../../share/places { WellDetails }
 import ../../src/ranches { ListedRanch }
 import ../../src/wells { Well }
-import ./deciding { deciding }
 import ./form_dialog { FormButtons, FormDialog }
+import ./guarding { change_guard }
 import ./layout { Field }
 
 pub view NewWell(on.close) {
@@ -48,14 +48,16 @@ pub view EditWell(well: Well, on.close) {
 
 pub view MoveWell(well: Well, on.close) {
   live choices = Server.ranches.list()
-  live decision = deciding(well.ranch_id, starts_open: true)
+  live guard = change_guard(well.ranch_id)
+
+  fn save(ranch_id: Text) {
+    await @guard.send(seen => await Server.wells.move(well.id, seen, ranch_id))
+  }
 
   <FormDialog title="Move this well from {well.ranch.name}" on.close={on.close()}>
     <form
       on.submit={
-        await Server.wells.move(well.id, @decision.seen, form) catch error {
-          fail @decision.tell(error)
-        }
+        await save(form)
         on.close()
       }
     >
