@@ -10,7 +10,8 @@ import ./well_drawing { WellDrawing }
 import ./wording { depth_in_words, totals_of }
 
 // `typed` takes the place of any standing note with its number. It's none until it's complete.
-pub helper note_preview(entries: [Entry], typed: Note?) {
+pub helper note_preview(entries: [Entry], typed: Note?, drilled_depth: Feet?) {
+  pub live drilled = drilled_depth
   pub live standing = standing_notes(entries)
   pub live note = typed
   pub live before = Condition.after(@standing)
@@ -25,24 +26,24 @@ pub helper note_preview(entries: [Entry], typed: Note?) {
     entries.count(it => it.number != typed?.number and is_reopened(it, @before, @after))
 }
 
-pub view PreviewDrawing(preview: note_preview, drilled: Feet?) {
+pub view PreviewDrawing(preview: note_preview) {
   <aside class="stack preview">
     <h2>
       if preview.note is none { "In the well today" } else { "With this note" }
     </h2>
-    <WellDrawing condition={preview.after} drilled={drilled}/>
+    <WellDrawing condition={preview.after} drilled={preview.drilled}/>
     <AgeTable joints={preview.after.joints}/>
   </aside>
 }
 
 // This goes above the form's button, so that it's read before the note is saved.
-pub view Effects(preview: note_preview, drilled: Feet?) {
+pub view Effects(preview: note_preview) {
   note = preview.note else return
   (before, after) = (preview.before, preview.after)
 
   if note.report.work is :pull(pull) { <p class="effect">{totals_of(pull)}</p> }
   <p class="effect" role="status">{effect_on_depth(note, before, after)}</p>
-  <BottomWarning depth={after.depth} drilled={drilled}/>
+  <BottomWarning depth={after.depth} drilled={preview.drilled}/>
   if flag_on(note.number, after.steps) is some(flag) {
     <div class="flag"><FlagText flag={flag} work={note.report.work}/></div>
   }

@@ -40,47 +40,27 @@ view NewNote(well: Well, entries: [Entry]) {
     add_row(edit new.lines.rows, 0, usual_pipe(entries))
   })
 
-  live number = entries.size + 1
-  live preview = note_preview(entries, as_note(@draft, @number))
-
   fn save(sheet: Sheet) {
     saved = await Server.notes.add(well.id, checked(sheet))
     toasts.show("Note {saved} is saved.", kind: :success)
   }
 
-  <div class="with-preview">
-    <form
-      edits={edit @draft}
-      key={well.id}
-      on.submit={
-        await save(form)
-        form.reset()
-        router.push("/wells/{well.id}")
-      }
-    >
-      <SheetFields
-        sheet={edit @draft}
-        number={@number}
-        standing={@preview.standing}
-        usual={usual_pipe(entries)}
-      />
-      <drafts.Autosave name="new note"/>
-      <Effects preview={@preview} drilled={well.details.drilled_depth}/>
-      <footer>
-        <button class="primary">"Save note"</button>
-        <button
-          type="button"
-          on.click={
-            form.reset()
-            router.push("/wells/{well.id}")
-          }
-        >
-          "Cancel"
-        </button>
-      </footer>
-    </form>
-    <PreviewDrawing preview={@preview} drilled={well.details.drilled_depth}/>
-  </div>
+  <NoteForm
+    well={well}
+    entries={entries}
+    number={entries.size + 1}
+    sheet={edit @draft}
+    save="Save note"
+    edits={edit @draft}
+    key={well.id}
+    on.submit={
+      await save(form)
+      form.reset()
+      return_to(well)
+    }
+  >
+    <drafts.Autosave name="new note"/>
+  </NoteForm>
 }
 
 view CorrectionScreen(id: Text, number: Int) at "/wells/{id}/notes/{number}" in Shell {
@@ -113,7 +93,6 @@ view Correction(well: Well, entries: [Entry], entry: Entry) {
   var opened_revision = entry.revision()
   var draft = Draft<Amendment>.blank().preset((edit new) => new.sheet.set(@as_opened))
   live guard = change_guard(entry.revision())
-  live preview = note_preview(entries, as_note(@draft.sheet, entry.number))
 
   fn save(amendment: Amendment) {
     Amendment { sheet, reason } = amendment
@@ -124,47 +103,77 @@ view Correction(well: Well, entries: [Entry], entry: Entry) {
     toasts.show("Note {entry.number} is corrected.", kind: :success)
   }
 
-  <div class="with-preview">
-    <form
-      edits={edit @draft}
-      key={entry.number}
-      on.submit={
-        await save(form)
-        form.reset()
-        router.push("/wells/{well.id}")
-      }
-    >
+  <NoteForm
+    well={well}
+    entries={entries}
+    number={entry.number}
+    sheet={edit @draft.sheet}
+    save="Save correction"
+    edits={edit @draft}
+    key={entry.number}
+    on.submit={
+      await save(form)
+      form.reset()
+      return_to(well)
+    }
+  >
+    view above() {
       <div>
         <p class="muted">
           "This is how it reads now. It will stay readable under your correction."
         </p>
         <VersionText version={entry.current}/>
       </div>
+    }
+    <Field label="Why is it being corrected?" value={edit @draft.reason} required/>
+    <drafts.Autosave name="correction of version {@opened_revision}"/>
+  </NoteForm>
+}
+
+// The form for the note with that number, beside its preview. Each caller has its own draft and
+// Autosave, since the drafts that devices have kept are of two types. It has its own `on.submit`
+// too, since Stet only lets the handler that reads a draft of a known type go on to reset it.
+view NoteForm(
+  well: Well,
+  entries: [Entry],
+  number: Int,
+  edit sheet: Draft<Sheet>,
+  save: Str,
+  above: view(),
+  children: view(),
+  ...form,
+) {
+  live preview = note_preview(entries, as_note(@sheet, number), well.details.drilled_depth)
+
+  <div class="with-preview">
+    <form ...>
+      above()
       <SheetFields
-        sheet={edit @draft.sheet}
-        number={entry.number}
+        sheet={edit @sheet}
+        number={number}
         standing={@preview.standing}
         usual={usual_pipe(entries)}
       />
-      <Field label="Why is it being corrected?" value={edit @draft.reason} required/>
-      <drafts.Autosave name="correction of version {@opened_revision}"/>
-      <Effects preview={@preview} drilled={well.details.drilled_depth}/>
+      children()
+      <Effects preview={@preview}/>
       <footer>
-        <button class="primary">"Save correction"</button>
+        <button class="primary">{save}</button>
         <button
           type="button"
           on.click={
             form.reset()
-            router.push("/wells/{well.id}")
+            return_to(well)
           }
         >
           "Cancel"
         </button>
       </footer>
     </form>
-    <PreviewDrawing preview={@preview} drilled={well.details.drilled_depth}/>
+    <PreviewDrawing preview={@preview}/>
   </div>
 }
+
+fn return_to(well: Well) { router.push("/wells/{well.id}") }
 
 view Heading(title: Str, well: Well) {
   <title>"{title}: {well.details.name}"</title>
