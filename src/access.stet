@@ -155,6 +155,12 @@ pub fn OpenWell.next_number(self, db: State) -> Int {
 }
 
 pub fn OpenWell.newest_version(self, db: State, number: Int) -> FiledVersion? {
+  claim if result is some(filed) {
+    filed.revision >= 1
+      and db.versions.row((@id, number, filed.revision)) is some(row)
+      and identical(row, private_rows.Private(@reader.owner, filed.version))
+  }
+
   var revision = 1
   while db.versions.has((@id, number, revision + 1)) { revision += 1 }
   stored = try db.versions.get((@id, number, revision))

@@ -217,13 +217,14 @@ fn check_date(tx: Tx, report: Report) {
   }
 }
 
-// A standing version that says this, signed by whoever is saving it.
-fn new_version(db: State, tx: Tx, report: Report, reason: Str = "") -> Version {
+// A standing version that says this, signed by whoever is saving it. This and `save` are inline so
+// that the proofs of `State.rules` see just what each mutation saves.
+inline fn new_version(db: State, tx: Tx, report: Report, reason: Str = "") -> Version {
   check_date(tx, report)
   Version { report, is_struck: false, reason, signed: account.signature(db, tx) }
 }
 
-fn save(edit db: State, key: VersionKey, take version: Version) {
+inline fn save(edit db: State, key: VersionKey, take version: Version) {
   (well_id, _, _) = key
   db.versions.insert(key, Private(well_id, version))
 }

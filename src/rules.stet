@@ -82,17 +82,7 @@ fn a_well_stays_and_has_a_ranch(before: State, after: State, edit tx: Tx) {
   proved require kept
 }
 
-// ## Dates and signatures
-
-fn no_note_is_dated_in_the_future(before: State, after: State, edit tx: Tx) {
-  none_ahead =
-    all_saved(before.versions, after.versions, it => not is_future(it.report.date, tx.now))
-  kept = tx.keeps_rule("no note is dated in the future", none_ahead)
-  proved require kept
-}
-
-// The server doesn't know the crew's time zone, so a day counts once it has begun anywhere.
-pub fn is_future(day: Date, now: Moment) -> Bool { day.start_of_day() > now + 14h }
+// ## Signatures
 
 // A reader sees just the name, so that has to be the writer's as well as the account.
 fn the_writer_signs_what_is_written(before: State, after: State, edit tx: Tx) {
@@ -171,6 +161,25 @@ fn previous_version(db: State, key: VersionKey) -> Version? {
   (well_id, number, revision) = key
   if revision > 1 { version_at(db, (well_id, number, revision - 1)) } else { none }
 }
+
+// ## Dates
+
+fn no_note_is_dated_in_the_future(before: State, after: State, edit tx: Tx) {
+  // A move saves two versions, and its proof needs this step to take them one at a time.
+  prove every key: VersionKey {
+    if not before.versions.has(key) and version_at(after, key) is some(saved) {
+      not is_future(saved.report.date, tx.now)
+    }
+  }
+
+  none_ahead =
+    all_saved(before.versions, after.versions, it => not is_future(it.report.date, tx.now))
+  kept = tx.keeps_rule("no note is dated in the future", none_ahead)
+  proved require kept
+}
+
+// The server doesn't know the crew's time zone, so a day counts once it has begun anywhere.
+pub fn is_future(day: Date, now: Moment) -> Bool { day.start_of_day() > now + 14h }
 
 // ## Invariants
 

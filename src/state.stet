@@ -117,11 +117,8 @@ fn is_signed_by_another<K: store.SavedKey, T: Signed>(
   name_key: Text,
   user_id: Text,
 ) -> Bool {
-  signers = rows.all_by(it => it.signer).under(name_key)
-  own = (name_key, user_id)
-
-  // Looking on each side of the account's own rows saves going through them.
-  signers.before(own).limit(1).count() > 0 or signers.after(own).limit(1).count() > 0
+  with_that_name = rows.all_by(it => it.signer).under(name_key).count()
+  with_that_name > rows.count_by(it => it.signer, (name_key, user_id))
 }
 
 pub fn State.may_sign_as(self, name: Str, user_id: Str) -> Bool {
@@ -161,11 +158,11 @@ pub State is saved_state.Stored {
     only_a_manager_decides_who_sees_a_well(before, after, edit tx)
     nothing_written_is_changed_or_lost(before, after, edit tx)
     a_well_stays_and_has_a_ranch(before, after, edit tx)
-    no_note_is_dated_in_the_future(before, after, edit tx)
     the_writer_signs_what_is_written(before, after, edit tx)
     nobody_signs_with_anothers_name(before, after, edit tx)
     a_move_is_saved_on_both_wells(before, after, edit tx)
     a_note_that_moved_away_is_never_amended(before, after, edit tx)
+    no_note_is_dated_in_the_future(before, after, edit tx)  // Its step slows any proof after it.
 
     // Stet only passes their `proved require` lines on to the mutations if this has one too.
     proved require true
