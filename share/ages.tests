@@ -1,10 +1,6 @@
 import ./pipe { pvc, steel }
-import ./replay { Note, Replay }
-import ./report { added, changed, counted, day, pulled, removed, Report }
-
-fn entered(reports: [Report]) -> Replay {
-  replay.replay(List.filled_by(reports.size, i => Note { number: i + 1, report: reports[i] }))
-}
+import ./replay { entered }
+import ./report { added, changed, counted, day, pulled, removed }
 
 fn since(count: Int, pipe: Pipe, year: Int, or_earlier: Bool = false) -> List<Joint> {
   List.filled(count, Joint { pipe, since: Since { date: day("{year}-01-01"), or_earlier } })

@@ -1,10 +1,7 @@
 import ./logbook { Few, Job }
 import ./pipe { pvc, steel }
+import ./replay { numbered }
 import ./report { added, changed, Count, counted, day, Pull, pulled, PullLine, Report, Taken, Work }
-
-fn numbered(reports: [Report]) -> List<Note> {
-  List.filled_by(reports.size, i => Note { number: i + 1, report: reports[i] })
-}
 
 // The joints on each line that's offered to a note of 2020.
 fn offered(reports: [Report], counted: Taken? = none, number: Int = 99) -> List<Int>? {

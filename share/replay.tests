@@ -2,10 +2,12 @@ import ./flags { Difference }
 import ./pipe { pup, pvc, Run, steel }
 import ./report { added, changed, counted, End, removed }
 
-// Replays reports that were entered in this order.
-fn entered(reports: [Report]) -> Replay {
-  replay(List.filled_by(reports.size, i => Note { number: i + 1, report: reports[i] }))
+// The notes that these reports become, if they're entered in this order.
+pub fn numbered(reports: [Report]) -> List<Note> {
+  List.filled_by(reports.size, i => Note { number: i + 1, report: reports[i] })
 }
+
+pub fn entered(reports: [Report]) -> Replay { replay(numbered(reports)) }
 
 expect entered([]) == Replay {}
 

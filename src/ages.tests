@@ -1,38 +1,29 @@
 // These scenes read how old a well's pipe is.
 import calls { Seen }
-import test_tabs { BrowserTab, css }
+import test_tabs { css }
 import server/scenarios { kill, start, TestClient }
 import ../share/pipe { pvc, steel }
-import ../share/report { added, changed, counted, pulled, removed }
-import ./helpers { add_note, add_ranch, add_well, house_well }
+import ../share/report { added, changed, counted, pulled }
+import ./helpers {
+  add_note, add_ranch, add_well, ages, house_well, list_column, list_row, twice_pulled_ages,
+  twice_pulled_well, type_pull,
+}
 import ./main { play }
 import ./notes
-import ./pulling { twice_pulled_well, type_pull }
 
 with scenarios, test_tabs
 
-// The table's rows, without the words that nearly all of them have.
-pub fn ages(tab: BrowserTab) -> List<Text> {
-  tab.texts(css(".ages tbody td")).chunks(2).map(cells => {
-    cells.join(" ").replace(" × 21 ft of 1¼ in galvanized", "").replace("Jan 1, ", "")
-  })
-}
-
-const oldest_column = "tbody td:nth-child(6)"
-
-fn oldest_pipe(reader: TestClient) -> Text { reader.open_tab("/").texts(css(oldest_column))[0] }
-
-pub const mended: List<Text> = ["8 since 2010", "2 since 2020", "6 since 2010"]
+fn oldest_pipe(reader: TestClient) -> Text { copy list_row(reader, "House", ["Oldest pipe"])[0] }
 
 test "an owner reads the pipe by age, today or as an earlier note left it" {
   play(() => {
     (_, ann, well) = twice_pulled_well()
     tab = ann.open_tab("/wells/{well}")
-    expect tab.is_visible("Pipe by age") and ages(tab) == mended
+    expect tab.is_visible("Pipe by age") and ages(tab) == twice_pulled_ages
     tab.click("Draw the 315 ft after note 1")
     expect tab.texts(css(".ages td")) == ["15 × 21 ft of 1¼ in galvanized", "since Jan 1, 2010"]
     tab.click("Show today")
-    expect ages(tab) == mended and oldest_pipe(ann) == "Jan 1, 2010"
+    expect ages(tab) == twice_pulled_ages and oldest_pipe(ann) == "Jan 1, 2010"
   })
 }
 
@@ -107,7 +98,7 @@ test "a pull that emptied the well is corrected, and both versions outlast a res
       "16 × 21 ft of 1¼ in galvanized, left out",
       "16 joints (336 ft) came out and 0 (0 ft) went in, with 0 put back, 16 left out and 0 new.",
     ]
-    expect ages(home) == mended
+    expect ages(home) == twice_pulled_ages
   })
 }
 
@@ -145,10 +136,11 @@ test "the oldest pipe goes with a string that's replaced, and is back if that pu
     (ray, ann, well) = house_well()
     add_note(ray, well, counted("2010-01-01", [(15, steel)]))
     add_note(ray, well, pulled("2020-01-01", [(15, steel, :left_out), (16, pvc, :new)]))
-    expect ann.open_tab("/").texts(css("tbody td"))[2..]
+    headings: [Str] = ["Pump depth", "Last full count", "Last work", "Oldest pipe", "Record"]
+    expect list_row(ann, "House", headings)
       == ["320 ft", "Jan 1, 2020", "Jan 1, 2020", "Jan 1, 2020", "In order"]
     ray.send(Server.notes.strike_out(well, 2, Seen.of(1), "Wrong well"))
-    expect ann.open_tab("/").texts(css("tbody td"))[2..]
+    expect list_row(ann, "House", headings)
       == ["315 ft", "Jan 1, 2010", "Jan 1, 2010", "Jan 1, 2010 or earlier", "In order"]
   })
 }
@@ -162,7 +154,7 @@ test "the list sorts the oldest pipe by its date, and not by its words" {
     add_note(ray, add_well(ray, arrow, "Tank"), pulled("2010-09-01", [(1, steel, :new)]))
     tab = ray.open_tab("/")
     tab.click("Oldest pipe")
-    expect tab.texts(css(oldest_column))
+    expect list_column(tab, "Oldest pipe")
       == ["Sep 1, 2010", "Apr 1, 2015 or earlier", "Feb 1, 2020", ""]
   })
 }

@@ -1,26 +1,16 @@
 // In these scenes the notes put the pump near the bottom of the well, or below it.
-import calls { Edit }
 import test_tabs { BrowserTab, css }
 import server/scenarios { TestClient }
 import ../share/pipe { steel }
-import ../share/places { WellDetails }
-import ../share/report { added, changed, Depth, pulled }
-import ./helpers { add_note, add_well, house_well }
+import ../share/report { added, changed, Depth }
+import ./helpers {
+  add_note, add_well, depth_and_verdict, House, house_of_357_ft, house_well, list_column,
+  set_drilled_depth,
+}
 import ./main { play }
 import ./wells
 
 with scenarios, test_tabs
-
-fn set_drilled_depth(crew: TestClient, well: Str, drilled_depth: Depth?) {
-  details = crew.send(Server.wells.one(well)).details
-  change = Edit.of(details, WellDetails { ..details, drilled_depth })
-  _ = crew.send(Server.wells.update(well, change))
-}
-
-// The depth and the standing of each well in the reader's list.
-fn listed_for(reader: TestClient) -> List<Text> {
-  reader.open_tab("/").texts(css("tbody td")).chunks(7).map(row => "{row[2]}, {row[6]}")
-}
 
 fn warning(drilled: Int) -> Text {
   "The notes put the pump below the bottom of the well, which was drilled to {drilled} ft."
@@ -35,15 +25,16 @@ fn correcting_note_2(crew: TestClient, well: Str, joints: Int) -> BrowserTab {
 
 test "a well needs checking while its pump is below its bottom, though that's no flag" {
   play(() => {
-    (ray, ann, well) = house_well()
+    House { ray, ann, house: well, .. } = house_of_357_ft()
     set_drilled_depth(ray, well, 400.0)
-    add_note(ray, well, pulled("2010-01-01", [(15, steel, :new)]))
-    add_note(ray, well, changed("2020-01-01", [added(2, steel)]))
     var form = correcting_note_2(ray, well, 20)
     warned = form.texts(css("form .alert"))
     form.click("Save correction")
     expect form.count(css(".flag")) == 0
-    for reader in [ray, ann] { expect listed_for(reader) == ["735 ft, Needs checking"] }
+    for reader in [ray, ann] {
+      expect depth_and_verdict(reader) == ["735 ft", "Needs checking"]
+    }
+
     expect warned == [warning(400)]
 
     _ = add_well(ray, ray.send(Server.wells.one(well)).ranch_id, "Barn")
@@ -51,18 +42,18 @@ test "a well needs checking while its pump is below its bottom, though that's no
     expect tab.texts(css(".stats dd")) == ["2", "0", "1"]
     tab.click("Filter by Record")
     tab.click(css("label", showing: "Needs checking"))
-    expect tab.texts(css("tbody .row-link")) == ["House"]
+    expect list_column(tab, "Well") == ["House"]
 
     form = correcting_note_2(ray, well, 4)
     expect form.count(css(".alert")) == 0
     form.click("Save correction")
-    expect listed_for(ray)[1] == "399 ft, In order"
-    standings: List<(Depth?, Text)> = [
+    expect depth_and_verdict(ray) == ["399 ft", "In order"]
+    verdicts: List<(Depth?, Text)> = [
       (399.0, "In order"), (398.0, "Needs checking"), (none, "In order"),
     ]
-    for (drilled, standing) in standings {
+    for (drilled, verdict) in verdicts {
       set_drilled_depth(ray, well, drilled)
-      expect listed_for(ray)[1] == "399 ft, {standing}"
+      expect depth_and_verdict(ray) == ["399 ft", verdict]
     }
   })
 }
@@ -72,7 +63,7 @@ test "a well that has never been counted needs checking if its least depth is be
     (ray, _, well) = house_well()
     set_drilled_depth(ray, well, 100.0)
     add_note(ray, well, changed("2020-01-01", [added(5, steel)]))
-    expect listed_for(ray) == ["at least 105 ft, Needs checking"]
+    expect depth_and_verdict(ray) == ["at least 105 ft", "Needs checking"]
     expect ray.open_tab("/").texts(css(".stats dd")) == ["1", "0", "1"]
 
     form = ray.open_tab("/wells/{well}/new-note")

@@ -5,7 +5,7 @@ import server/scenarios
 import ../share/pipe { steel }
 import ../share/places { WellDetails }
 import ../share/report { added, changed, counted, pulled, removed, Report }
-import ./helpers { add_note, add_ranch, add_well, house_well }
+import ./helpers { add_note, add_ranch, add_well, house_well, list_column }
 import ./main { play }
 import ./notes
 import ./wells
@@ -14,16 +14,16 @@ with scenarios, test_tabs
 
 const more_pipe = "There may be more pipe than the notes show. A full count will settle it."
 
-fn lowered(date: Str) -> Report {
+fn two_added_above_water(date: Str) -> Report {
   Report { ..changed(date, [added(2, steel)]), water_level: 120.0 }
 }
 
 test "a well that has never been counted gives the least that its depth can be" {
   play(() => {
     (ray, ann, well) = house_well()
-    add_note(ray, well, lowered("2020-01-01"))
+    add_note(ray, well, two_added_above_water("2020-01-01"))
     tab = ann.open_tab("/")
-    expect tab.texts(css("tbody td"))[2] == "at least 42 ft"
+    expect list_column(tab, "Pump depth") == ["at least 42 ft"]
     tab.click("House")
     expect tab.texts(css(".stats dd"))[..2] == ["at least 42 ft", "on at least 2 joints"]
     expect tab.texts(css(".run text, .pump-depth, .depth-after"))
@@ -47,7 +47,7 @@ test "a well that has never been counted gives the least that its depth can be" 
 test "the drawing of a well that has never been counted goes on below the pump, into the water" {
   play(() => {
     (ray, ann, well) = house_well()
-    add_note(ray, well, lowered("2020-01-01"))
+    add_note(ray, well, two_added_above_water("2020-01-01"))
     tab = ann.open_tab("/wells/{well}")
     (pump, water) = (tab.bounding_box(css(".pump.unsure")), tab.bounding_box(css(".water")))
     more = tab.bounding_box(css(".more-pipe:not(.arrow)"))
@@ -61,7 +61,7 @@ test "a well whose only note removes pipe has a depth that's not known, and no p
     (ray, ann, well) = house_well()
     add_note(ray, well, changed("2020-01-01", [removed(1, steel)]))
     tab = ann.open_tab("/")
-    expect tab.texts(css("tbody td"))[2] == "Not known"
+    expect list_column(tab, "Pump depth") == ["Not known"]
     tab.click("House")
     expect tab.texts(css(".stats dd")) == ["Not known", "Never", "Not known"]
     expect tab.texts(css(".depth-after")) == ["Not known"]
@@ -77,7 +77,7 @@ test "a count of no pipe makes a later depth exact" {
   play(() => {
     (ray, ann, well) = house_well()
     add_note(ray, well, counted("2020-01-01", []))
-    add_note(ray, well, lowered("2020-02-01"))
+    add_note(ray, well, two_added_above_water("2020-02-01"))
     tab = ann.open_tab("/wells/{well}")
     expect tab.texts(css(".depth, .pump-depth, .depth-after"))
       == ["42 ft", "Pump at 42 ft", "42 ft", "0 ft"]
@@ -124,7 +124,7 @@ test "the list sorts by the notes' sum, whether or not it's exact" {
 
     tab = ray.open_tab("/")
     tab.click("Pump depth")
-    expect tab.texts(css("tbody td:nth-child(3)"))
+    expect list_column(tab, "Pump depth")
       == ["Not known", "at least 42 ft", "63 ft", "at least 210 ft"]
   })
 }
@@ -134,7 +134,7 @@ type Job = add | remove | count | count_nothing | pull | visit
 fn Job.on(self, year: Int) -> Report {
   date = "{year}-01-01"
   match self {
-    :add => lowered(date)
+    :add => two_added_above_water(date)
     :remove => changed(date, [removed(2, steel)])
     :count => counted(date, [(4, steel)])
     :count_nothing => counted(date, [])
@@ -184,7 +184,7 @@ test "no screen gives a depth as exact unless a full count stands behind it" (jo
     }
 
     tab = ray.open_tab("/")
-    expect tab.texts(css("tbody td"))[2] == today.words()
+    expect list_column(tab, "Pump depth") == [today.words()]
     tab.click("House")
     expect tab.texts(css(".depth, .depth-after")) == [today.words()] + after_each
     expect tab.count(css(".pump")) == if today.feet > 0 { 1 } else { 0 }

@@ -2,11 +2,11 @@
 import calls { Edit, Seen }
 import tasks
 import test_tabs { BrowserTab, css }
-import server/scenarios { TestClient, kill, start, wait }
+import server/scenarios { kill, start, TestClient, wait }
 import ../share/pipe { steel }
 import ../share/report { added, changed, counted }
 import ./account
-import ./helpers { add_note, add_well, house_well, repairer }
+import ./helpers { add_note, add_well, depth_and_verdict, house_well, repairer }
 import ./main { play }
 import ./notes
 import ./wells
@@ -38,21 +38,16 @@ fn explained_well() -> (TestClient, TestClient, Text) {
   (ray, ann, well)
 }
 
-// The depth and the standing that the list gives the only well.
-fn as_listed(reader: TestClient) -> List<Text> {
-  reader.open_tab("/").texts(css("tbody td:nth-child(3), tbody .status"))
-}
-
 test "an explanation that's taken back stays readable, and its flag can be explained anew" {
   play(() => {
     ((ray, ann, well), sue) = (explained_well(), repairer("sue"))
-    expect as_listed(ann) == ["336 ft", "In order"]
+    expect depth_and_verdict(ann) == ["336 ft", "In order"]
     wait(24h)
     take_back(sue.open_tab("/wells/{well}"), "Wrong well")
     kill()
     start([])
 
-    expect as_listed(ann) == ["336 ft", "Needs checking"]
+    expect depth_and_verdict(ann) == ["336 ft", "Needs checking"]
     expect ann.send(Server.wells.list())[0].open_flags == 1
     taken_back: List<Text> = [
       "Explained by ray on Mar 1, 2027: Ticket lost",
@@ -61,7 +56,7 @@ test "an explanation that's taken back stays readable, and its flag can be expla
     expect ann.open_tab("/wells/{well}").texts(css(".taken-back p")) == taken_back
 
     explain(ray.open_tab("/wells/{well}"), "Owner added a joint")
-    expect as_listed(ann) == ["336 ft", "In order"]
+    expect depth_and_verdict(ann) == ["336 ft", "In order"]
     tab = ann.open_tab("/wells/{well}")
     expect tab.texts(css(".flag.explained .explanation, .taken-back p"))
       == ["Explained by ray on Mar 2, 2027: Owner added a joint"] + taken_back
@@ -117,12 +112,12 @@ test "when a flag comes back, an explanation covers it again unless it was taken
     explain(ray.open_tab("/wells/{well}"), "Two were dropped")
     take_back(sue.open_tab("/wells/{well}"), "A guess")
     sue.send(Server.notes.strike_out(well, 3, Seen.of(1), "Wrong well"))
-    expect as_listed(ann) == ["336 ft", "In order"]
+    expect depth_and_verdict(ann) == ["336 ft", "In order"]
     expect ann.open_tab("/wells/{well}").texts(css(".flag.explained .explanation"))
       == ["Explained by ray on Mar 1, 2027: Ticket lost"]
 
     sue.send(Server.notes.correct(well, 3, Seen.of(2), late, "It was this well"))
-    expect as_listed(ann) == ["336 ft", "Needs checking"]
+    expect depth_and_verdict(ann) == ["336 ft", "Needs checking"]
     expect ann.open_tab("/wells/{well}").texts(css(".explanation, .taken-back p")) == [
       "An earlier flag was explained by ray on Mar 1, 2027: Ticket lost",
       "Explained by ray on Mar 1, 2027: Two were dropped",

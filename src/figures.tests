@@ -5,7 +5,7 @@ import server/scenarios
 import ../share/pipe { Pipe, pvc }
 import ../share/places { RanchDetails, WellDetails }
 import ../share/report { added, changed, counted, day, Depth, removed, Report }
-import ./helpers { add_note, add_ranch, add_well, house_well, repairer }
+import ./helpers { add_note, add_ranch, add_well, house_well, list_column, repairer }
 import ./main { play }
 import ./notes
 import ./ranches
@@ -83,7 +83,7 @@ test "the list counts every flag, trusts no well without a count, and leads to t
 
     tab = ray.open_tab("/")
     expect tab.texts(css(".stats dd")) == ["2", "3", "2"]
-    expect tab.texts(css("tbody .status")) == ["Needs checking", "Never counted"]
+    expect list_column(tab, "Record") == ["Needs checking", "Never counted"]
     tab.click("Tank")
     expect tab.address() == "/wells/{tank}"
     tab.click("Ranches")

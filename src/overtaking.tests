@@ -5,9 +5,9 @@ import server/scenarios { becomes_true, TestClient, wait }
 import ../share/logbook { Entry }
 import ../share/pipe { steel }
 import ../share/places { RanchDetails, WellDetails }
-import ../share/report { added, changed, counted, pulled }
-import ./account { sign_in_by_form, signed_in }
-import ./helpers { add_note, add_ranch, add_well, house_well, manager, repairer }
+import ../share/report { counted }
+import ./account { signed_in, sign_in_by_form }
+import ./helpers { add_note, add_ranch, add_well, House, house_of_357_ft, lowering, manager }
 import ./main { play }
 import ./notes
 import ./people
@@ -16,17 +16,8 @@ import ./wells { Well }
 
 with scenarios, test_tabs
 
-// Returns Ray, Tom, and the id of a well of 357 ft.
-fn house() -> (TestClient, TestClient, Text) {
-  (ray, _, well) = house_well()
-  add_note(ray, well, pulled("2010-01-01", [(15, steel, :new)]))
-  add_note(ray, well, changed("2020-01-01", [added(2, steel)]))
-  (ray, repairer("tom"), well)
-}
-
 fn correct_note_2(tom: TestClient, well: Str, joints: Int, revision: Int = 1) {
-  corrected = changed("2020-01-01", [added(joints, steel)])
-  tom.send(Server.notes.correct(well, 2, Seen.of(revision), corrected, "Invoice"))
+  tom.send(Server.notes.correct(well, 2, Seen.of(revision), lowering(joints), "Invoice"))
 }
 
 // Setting his password ends his other sessions.
@@ -51,7 +42,7 @@ test "after signing in again, a correction is stopped once if the note was amend
   (meanwhile, depth) =
     each((Meanwhile.corrected, "420.00"), (:struck_out, "315.00"), (:nothing, "357.00"))
   play(() => {
-    (ray, tom, well) = house()
+    House { ray, tom, house: well, .. } = house_of_357_ft()
     tab = ray.open_tab("/wells/{well}/notes/2")
     tab.type("Remarks", "New wire")
     tab.type("Why is it being corrected?", "Left out the wire")
@@ -77,7 +68,7 @@ test "after signing in again, a correction is stopped once if the note was amend
 
 test "after signing in again, a strike-out is stopped if the note was corrected meanwhile" {
   play(() => {
-    (ray, tom, well) = house()
+    House { ray, tom, house: well, .. } = house_of_357_ft()
     tab = ray.open_tab("/wells/{well}")
     tab.click("Strike out note 2")
     tab.type("Why?", "Entered twice")
@@ -92,7 +83,7 @@ test "after signing in again, a strike-out is stopped if the note was corrected 
 
 test "after signing in again, words about 1 missing joint don't explain 8" {
   play(() => {
-    (ray, tom, well) = house()
+    House { ray, tom, house: well, .. } = house_of_357_ft()
     add_note(ray, well, counted("2022-01-01", [(16, steel)]))
     tab = ray.open_tab("/wells/{well}")
     tab.click("Explain the flag on note 3")
@@ -207,9 +198,10 @@ fn records(reader: TestClient, well: Str) -> (Well, List<Entry>) {
   (reader.send(Server.wells.one(well)), reader.send(Server.notes.list(well)))
 }
 
-// Adds what every form needs to `house`: a flag, another well, and a manager's role for Ray.
+// Adds what every form needs to the 357 ft House: a flag, another well, and a manager's role for
+// Ray.
 fn house_for_any_form() -> (TestClient, TestClient, Text) {
-  ((ray, tom, well), office) = (house(), manager())
+  (House { ray, tom, house: well, .. }, office) = (house_of_357_ft(), manager())
   add_note(tom, well, counted("2022-01-01", [(16, steel)]))
   _ = add_well(tom, add_ranch(tom, "Ray's Y"), "Barn")
   office.send(Server.people.set_role(people.id_of(office, "ray"), :manager))
@@ -284,7 +276,7 @@ test "a change from before a dialog was opened stops it, unless Ray made it or w
 
 test "a change that comes with a refusal for some other reason still stops the next press" {
   play(() => {
-    (ray, tom, well) = house()
+    House { ray, tom, house: well, .. } = house_of_357_ft()
     tab = ray.open_tab("/wells/{well}/notes/2")
     tab.type("Why is it being corrected?", "Left out the wire")
     tab.set_network(:late_reply(1s))

@@ -1,42 +1,14 @@
 // These scenes record a whole pull in one note.
-import calls { Seen }
-import test_tabs { BrowserTab, css }
-import server/scenarios { TestClient }
+import calls
+import test_tabs { css }
+import server/scenarios
 import ../share/pipe { steel }
-import ../share/report { added, changed, counted, pulled }
-import ./helpers { add_note, house_well }
+import ../share/report { added, changed, pulled }
+import ./helpers { add_note, house_well, second_pull, twice_pulled_well, type_pull }
 import ./main { play }
 import ./notes
 
 with scenarios, test_tabs
-
-// Types lines of the usual pipe over a new form's one blank line.
-pub fn type_pull(tab: BrowserTab, date: Str, lines: [(Int, Str)]) {
-  tab.type("Date of the work", date)
-  tab.click("Pulled the whole string")
-  for at, (joints, fate) in lines {
-    if at > 0 { tab.click("Add a line") }
-    tab.type("It was, line {at + 1}", fate)
-    tab.type("Joints, line {at + 1}", "{joints}")
-  }
-}
-
-pub fn second_pull() -> report.Report {
-  pulled("2020-01-01", [
-    (8, steel, :put_back),
-    (1, steel, :left_out),
-    (2, steel, :new),
-    (6, steel, :put_back),
-  ])
-}
-
-// As `house_well`, with a string that was set in 2010 and mended in 2020.
-pub fn twice_pulled_well() -> (TestClient, TestClient, Text) {
-  (ray, ann, well) = house_well()
-  add_note(ray, well, pulled("2010-01-01", [(15, steel, :new)]))
-  add_note(ray, well, second_pull())
-  (ray, ann, well)
-}
 
 test "a repairer swaps a joint in the middle with one note, which is a full count" {
   play(() => {

@@ -3,11 +3,9 @@ import test_tabs { BrowserTab, css }
 import server/scenarios { wait }
 import ../share/pipe { pup, pvc, steel }
 import ../share/report { added, changed, counted, pulled }
-import ./ages { ages, mended }
-import ./helpers { add_note, house_well }
+import ./helpers { add_note, ages, house_well, twice_pulled_ages, twice_pulled_well, type_pull }
 import ./main { play }
 import ./notes
-import ./pulling { twice_pulled_well, type_pull }
 
 with scenarios, test_tabs
 
@@ -62,7 +60,7 @@ test "a count that's filled from the record has no flag, and changes no age" {
     tab.click("Save note")
     expect ray.send(Server.notes.list(well))[2].current.report
       == counted("2022-01-01", [(8, steel), (2, steel), (6, steel)])
-    expect tab.count(css(".flag")) == 0 and ages(tab) == mended
+    expect tab.count(css(".flag")) == 0 and ages(tab) == twice_pulled_ages
   })
 }
 

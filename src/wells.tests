@@ -54,7 +54,7 @@ test "a well needs a ranch, and a name that's free on it" {
 
 // ## Through the page
 
-test "the list has each well's depth and standing, and an owner's has just theirs" with test_tabs {
+test "the list has each well's depth and verdict, and an owner's has just theirs" with test_tabs {
   play(() => {
     (ray, ann, house) = house_well()
     arrow = add_ranch(ray, "Arrow")
