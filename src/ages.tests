@@ -5,8 +5,7 @@ import server/scenarios { kill, start, TestClient }
 import ../share/pipe { pvc, steel }
 import ../share/report { added, changed, counted, pulled }
 import ./helpers {
-  add_note, add_ranch, add_well, ages, house_well, list_column, list_row, twice_pulled_ages,
-  twice_pulled_well, type_pull,
+  add_note, ages, house_well, list_row, twice_pulled_ages, twice_pulled_well, type_pull,
 }
 import ./main { play }
 import ./notes
@@ -142,20 +141,6 @@ test "the oldest pipe goes with a string that's replaced, and is back if that pu
     ray.send(Server.notes.strike_out(well, 2, Seen.of(1), "Wrong well"))
     expect list_row(ann, "House", headings)
       == ["315 ft", "Jan 1, 2010", "Jan 1, 2010", "Jan 1, 2010 or earlier", "In order"]
-  })
-}
-
-test "the list sorts the oldest pipe by its date, and not by its words" {
-  play(() => {
-    (ray, _, _) = house_well()
-    arrow = add_ranch(ray, "Arrow")
-    add_note(ray, add_well(ray, arrow, "Barn"), counted("2015-04-01", [(1, steel)]))
-    add_note(ray, add_well(ray, arrow, "Corrals"), pulled("2020-02-01", [(1, steel, :new)]))
-    add_note(ray, add_well(ray, arrow, "Tank"), pulled("2010-09-01", [(1, steel, :new)]))
-    tab = ray.open_tab("/")
-    tab.click("Oldest pipe")
-    expect list_column(tab, "Oldest pipe")
-      == ["Sep 1, 2010", "Apr 1, 2015 or earlier", "Feb 1, 2020", ""]
   })
 }
 

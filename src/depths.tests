@@ -5,7 +5,7 @@ import server/scenarios
 import ../share/pipe { steel }
 import ../share/places { WellDetails }
 import ../share/report { added, changed, counted, pulled, removed, Report }
-import ./helpers { add_note, add_ranch, add_well, house_well, list_column }
+import ./helpers { add_note, house_well, list_column }
 import ./main { play }
 import ./notes
 import ./wells
@@ -106,26 +106,6 @@ test "a count settles the depth from then on, and only while it stands" {
     expect tab.texts(css(".effect")) == ["Today's depth goes from at least 42 ft to 336 ft."]
     tab.click("Save correction")
     expect tab.texts(css(".depth")) == ["336 ft"]
-  })
-}
-
-test "the list sorts by the notes' sum, whether or not it's exact" {
-  play(() => {
-    (ray, _, house) = house_well()
-    arrow = add_ranch(ray, "Arrow")
-    add_note(ray, house, counted("2020-01-01", [(3, steel)]))
-    for change in [added(10, steel), removed(1, steel), added(2, steel)] {
-      add_note(
-        ray,
-        add_well(ray, arrow, "Well {change.line.count}"),
-        changed("2020-01-01", [change]),
-      )
-    }
-
-    tab = ray.open_tab("/")
-    tab.click("Pump depth")
-    expect list_column(tab, "Pump depth")
-      == ["Not known", "at least 42 ft", "63 ft", "at least 210 ft"]
   })
 }
 

@@ -1,21 +1,14 @@
 // These scenes fill in the form for a note.
-import calls { Seen }
-import test_tabs { BrowserTab, css, open_blank_tab }
+import test_tabs { css, open_blank_tab }
 import server/scenarios { wait }
 import ../share/pipe { Pipe, pup, pvc, steel }
-import ../share/report { added, changed, counted, removed, Report }
+import ../share/report { counted, Report }
 import ./account { sign_in_by_form }
-import ./helpers { add_note, house_well }
+import ./helpers { house_well, type_line }
 import ./main { play }
 import ./notes
 
 with scenarios, test_tabs
-
-fn type_line(tab: BrowserTab, line: Int, joints: Str, feet: Str, material: Str) {
-  tab.type("Joints, line {line}", joints)
-  tab.type("Feet each, line {line}", feet)
-  tab.type("Material, line {line}", material)
-}
 
 test "a repairer enters a full count, and puts its lines in order" {
   play(() => {
@@ -45,30 +38,6 @@ test "a repairer enters a full count, and puts its lines in order" {
   })
 }
 
-test "the form says what a note will do, by its date" {
-  play(() => {
-    (ray, _, well) = house_well()
-    add_note(ray, well, counted("2010-01-01", [(10, steel)]))
-    add_note(ray, well, counted("2020-01-01", [(8, steel)]))
-    tab = ray.open_tab("/wells/{well}/new-note")
-    tab.type("Action, line 1", "removed")
-    tab.type("Joints, line 1", "2")
-    tab.type("End, line 1", "bottom")
-    expect tab.texts(css(".effect")) == ["Today's depth goes from 168 ft to 126 ft."]
-
-    stays = "Today's depth stays 168 ft, since there's a later full count."
-    tab.type("Date of the work", "2005-01-01")
-    expect tab.texts(css(".effect")) == [stays, "It puts a flag on 1 other note."]
-    expect tab.is_visible("This removes pipe that the earlier notes don't have.")
-    tab.type("Date of the work", "2015-01-01")
-    expect tab.texts(css(".effect")) == [stays, "It clears the flag on 1 other note."]
-    tab.click("Save note")
-    expect tab.texts(css(".depth")) == ["168 ft"] and tab.count(css(".flag")) == 0
-    expect ray.send(Server.notes.list(well))[2].current.report
-      == changed("2015-01-01", [removed(2, steel, :bottom)])
-  })
-}
-
 test "each mistake is explained, and a visit needs no lines" {
   play(() => {
     (ray, _, well) = house_well()
@@ -90,22 +59,6 @@ test "each mistake is explained, and a visit needs no lines" {
   })
 }
 
-test "a half-filled line outlasts a stray tap on another kind of note, and doesn't stop a visit" {
-  play(() => {
-    (ray, _, well) = house_well()
-    tab = ray.open_tab("/wells/{well}/new-note")
-    type_line(tab, 1, "", "18.5", "PVC")
-    tab.click("Left the pipe alone")
-    tab.click("Added or removed pipe")
-    expect tab.count(css(".pipe-row")) == 1 and tab.value("Feet each, line 1") == "18.5"
-
-    tab.click("Left the pipe alone")
-    tab.reload()
-    tab.click("Save note")
-    expect tab.texts(css(".note .badge")) == ["Visit"]
-  })
-}
-
 test "pipe is added once, whatever the network does" {
   play(() => {
     (ray, _, well) = house_well()
@@ -116,24 +69,6 @@ test "pipe is added once, whatever the network does" {
     wait(45s)
     expect tab.texts(css(".depth")) == ["at least 42 ft"]
       and ray.send(Server.notes.list(well)).size == 1
-  })
-}
-
-test "a note outlasts a dead spot and a reload" {
-  play(() => {
-    (ray, _, well) = house_well()
-    tab = ray.open_tab("/wells/{well}/new-note")
-    tab.type("Joints, line 1", "2")
-    tab.click("Add a line")
-    type_line(tab, 2, "3", "20", "PVC")
-    tab.set_network(each(:offline, :lost_reply(100)))
-    tab.click("Save note")
-    wait(2m)
-    tab.set_network(:ok)
-    tab.reload()
-    tab.click("Save note")
-    saved = ray.send(Server.notes.list(well)).map(entry => entry.current.report)
-    expect saved == [changed("2027-03-01", [added(2, steel), added(3, pvc)])]
   })
 }
 
@@ -185,21 +120,5 @@ test "a count can have 20 lines, and the line that's removed is the one that was
     runs = List.filled_by(18, i => (i + 1, steel))
       + [(20, steel), (200, Pipe { ..steel, diameter: :two })]
     expect ray.send(Server.notes.list(well))[0].current.report == counted("2027-03-01", runs)
-  })
-}
-
-test "the form goes by the notes that stand, and draws the string with the new one" {
-  play(() => {
-    (ray, _, well) = house_well()
-    add_note(ray, well, counted("2021-01-01", [(9, steel)]))
-    add_note(ray, well, counted("2020-01-01", [(1, pup), (3, pvc)]))
-    ray.send(Server.notes.strike_out(well, 1, Seen.of(1), "Wrong well"))
-    tab = ray.open_tab("/wells/{well}/new-note")
-    expect tab.value("Feet each, line 1") == "20.00" and tab.value("Material, line 1") == "pvc"
-    tab.type("Joints, line 1", "2")
-    expect tab.texts(css(".effect, .pump-depth"))
-      == ["Today's depth goes from 70.5 ft to 110.5 ft.", "Pump at 110.5 ft"]
-    tab.click("Left the pipe alone")
-    expect tab.texts(css(".effect")) == ["Today's depth stays 70.5 ft."]
   })
 }

@@ -1,10 +1,11 @@
-// These scenes take back explanations.
+// These scenes explain flags, and take explanations back.
 import calls { Edit, Seen }
 import tasks
 import test_tabs { BrowserTab, css }
 import server/scenarios { kill, start, TestClient, wait }
-import ../share/pipe { steel }
-import ../share/report { added, changed, counted }
+import ../share/flags { Flag }
+import ../share/pipe { pvc, Run, steel }
+import ../share/report { added, changed, counted, removed }
 import ./account
 import ./helpers { add_note, add_well, depth_and_verdict, house_well, repairer }
 import ./main { play }
@@ -37,6 +38,73 @@ fn explained_well() -> (TestClient, TestClient, Text) {
   tab.close()
   (ray, ann, well)
 }
+
+// ## Explaining a flag
+
+test "an explained flag needs no checking, until the history changes under it" {
+  play(() => {
+    (ray, ann, well) = house_well()
+    add_note(ray, well, counted("2010-01-01", [(10, pvc)]))
+    add_note(ray, well, counted("2020-01-01", [(12, pvc)]))
+    expect ann.open_tab("/wells/{well}").count(css(".flag button")) == 0
+    tab = ray.open_tab("/wells/{well}")
+    tab.click("Explain the flag on note 2")
+    tab.type("What did you find?", "Another crew lowered it")
+    tab.click("Mark as explained")
+    expect tab.is_visible("Explained by ray on Mar 1, 2027: Another crew lowered it")
+    expect ray.send(Server.wells.list())[0].open_flags == 0
+
+    add_note(ray, well, changed("2015-01-01", [added(1, pvc)]))
+    tab.reload()
+    expect tab.is_visible("Explain the flag on note 2")
+    expect ray.send(Server.wells.list())[0].open_flags == 1
+  })
+}
+
+test "an explanation can still be read once a late note has changed its flag" {
+  play(() => {
+    (ray, ann, well) = house_well()
+    add_note(ray, well, changed("2020-01-01", [removed(2, pvc)]))
+    flag = Flag.not_found([Run { count: 2, pipe: pvc }])
+    ray.send(Server.notes.explain_flag(well, 1, Seen.of(flag), "Another crew set it"))
+    add_note(ray, well, changed("2010-01-01", [added(1, pvc)]))
+
+    tab = ann.open_tab("/wells/{well}")
+    expect tab.texts(css("#note-1 .explanation"))
+      == ["An earlier flag was explained by ray on Mar 1, 2027: Another crew set it"]
+    expect tab.count(css(".flag:not(.explained)")) == 1
+  })
+}
+
+test "a flag is explained only by the crew, only as it stands, and only once" {
+  play(() => {
+    (ray, ann, well) = house_well()
+    add_note(ray, well, changed("2020-01-01", [removed(2, pvc)]))
+    flag = Flag.not_found([Run { count: 2, pipe: pvc }])
+    explaining = Server.notes.explain_flag(well, 1, Seen.of(flag), "No earlier papers")
+    expect ann.send(explaining) fails e and e.kind is :forbidden
+    ray.send(explaining)
+    expect ray.send(explaining) fails e and e.message == "Someone has just explained that flag."
+    add_note(ray, well, changed("2010-01-01", [added(1, pvc)]))
+    expect ray.send(explaining) fails e and e.code == "changed_elsewhere"
+    add_note(ray, well, changed("2011-01-01", [added(1, pvc)]))
+    expect ray.send(explaining) fails e and e.message == "That note isn't flagged any more."
+  })
+}
+
+test "an explanation doesn't cover the same flag on another note" {
+  play(() => {
+    (ray, _, well) = house_well()
+    add_note(ray, well, changed("2020-01-01", [removed(2, pvc)]))
+    add_note(ray, well, changed("2021-01-01", [removed(2, pvc)]))
+    flag = Flag.not_found([Run { count: 2, pipe: pvc }])
+    ray.send(Server.notes.explain_flag(well, 2, Seen.of(flag), "No earlier papers"))
+    expect ray.send(Server.notes.list(well)).map(entry => entry.explanations.size) == [0, 1]
+    expect ray.send(Server.wells.list())[0].open_flags == 1
+  })
+}
+
+// ## Taking an explanation back
 
 test "an explanation that's taken back stays readable, and its flag can be explained anew" {
   play(() => {
@@ -126,7 +194,7 @@ test "when a flag comes back, an explanation covers it again unless it was taken
   })
 }
 
-// ## By calls to the server
+// ## Taking one back by calls to the server
 
 fn newest_explanation(reader: TestClient, well: Str) -> Text {
   explanations = copy reader.send(Server.notes.list(well))[1].explanations

@@ -104,6 +104,12 @@ pub const twice_pulled_ages: List<Text> = ["8 since 2010", "2 since 2020", "6 si
 
 // ## Filling in and reading the page
 
+pub fn type_line(tab: BrowserTab, line: Int, joints: Str, feet: Str, material: Str) {
+  tab.type("Joints, line {line}", joints)
+  tab.type("Feet each, line {line}", feet)
+  tab.type("Material, line {line}", material)
+}
+
 // Types lines of the usual pipe over a new form's one blank line.
 pub fn type_pull(tab: BrowserTab, date: Str, lines: [(Int, Str)]) {
   tab.type("Date of the work", date)

@@ -1,15 +1,67 @@
-// These scenes choose and show a ranch's owners, among accounts whose addresses or names are alike.
+// These scenes choose and show a ranch's owners.
 import calls { Edit }
 import test_tabs { BrowserTab, css }
-import server/scenarios { TestClient, wait }
+import server/scenarios { becomes_true, TestClient, wait }
 import ./account { joined, UserName }
-import ./helpers { add_ranch, add_well, house_well, manager, owner_of }
+import ./helpers { add_ranch, add_well, house_well, manager, owner_of, repairer }
 import ./main { play }
-import ./people
+import ./people { invited }
 import ./ranches
 import ./wells
 
 with scenarios, test_tabs
+
+test "a manager says who owns a ranch, and a repairer can't" {
+  play(() => {
+    (ray, (ann, ann_id)) = (repairer("ray"), invited("ann"))
+    ranch_id = add_ranch(ray, "Bar K")
+    expect not ray.open_tab("/ranches").is_visible("Choose owners of Bar K")
+    expect ray.send(Server.ranches.change_owners(ranch_id, [ann_id], [])) fails e
+      and e.message == "Only a manager can change who sees a well."
+
+    tab = manager().open_tab("/ranches")
+    tab.click("Choose owners of Bar K")
+    tab.type("Owners", "ann@")
+    tab.click("ann@example.com (ann)")
+    tab.click("Save")
+    expect tab.texts(css(".owners li")) == ["ann@example.com (ann)"]
+    expect ann.send(Server.ranches.list()).map(ranch => ranch.id) == [ranch_id]
+  })
+}
+
+test "a dialog that's out of date doesn't let a former owner back in" {
+  play(() => {
+    (office, (ann, ann_id), _) = (manager(), invited("ann"), invited("bo"))
+    ranch_id = add_ranch(office, "Bar K")
+    office.send(Server.ranches.change_owners(ranch_id, [ann_id], []))
+    tab = office.open_tab("/ranches")
+    tab.click("Choose owners of Bar K")
+    office.send(Server.ranches.change_owners(ranch_id, [], [ann_id]))
+    tab.type("Owners", "bo@")
+    tab.click("bo@example.com (bo)")
+    tab.click("Save")
+    expect tab.texts(css(".owners li")) == ["bo@example.com (bo)"]
+    expect ann.send(Server.ranches.list()).is_empty()
+  })
+}
+
+test "an owner whom a manager removes loses the well, even on an open screen" {
+  play(() => {
+    (ray, _, well) = house_well()
+    bo = owner_of(ray.send(Server.wells.one(well)).ranch_id, "bo")
+    (home, tab) = (bo.open_tab("/wells/{well}"), manager().open_tab("/ranches"))
+    expect tab.texts(css(".owners li")) == ["ann@example.com (ann)", "bo@example.com (bo)"]
+    expect home.is_visible("House")
+    tab.click("Choose owners of Bar K")
+    tab.press_in("Owners", "backspace")
+    tab.click("Save")
+    expect tab.texts(css(".owners li")) == ["ann@example.com (ann)"]
+    expect becomes_true(15s, () => home.is_visible("There's no such well, or it isn't yours."))
+    expect not home.screen().contains("House")
+  })
+}
+
+// ## Among accounts whose addresses or names are alike
 
 // Adds the Bar K and its house well, and opens "Choose owners" for it.
 fn choosing_owners(office: TestClient) -> BrowserTab {
@@ -223,6 +275,66 @@ test "on any screen, the crew sees an owner's name only after their address, and
     expect naming_him.size == 3
     for line in naming_him {
       expect line.contains("other than a to z") == not address.is_ascii()
+    }
+  })
+}
+
+test "a stranger who puts Bo's address in his name isn't offered as Bo" {
+  play(() => {
+    (office, mal, _) = (manager(), joined("mal"), invited("bo"))
+    _ = mal.send(Server.account.rename(Edit.of("mal", "Bo (bo@example.com)")))
+    _ = add_ranch(office, "Bar K")
+    tab = office.open_tab("/ranches")
+    tab.click("Choose owners of Bar K")
+    tab.type("Owners", "bo@example.com")
+    expect tab.count(css("[role=option]")) == 1
+    tab.click(css("[role=option]"))
+    tab.click("Save")
+    expect office.send(Server.ranches.list())[0].owners.map(it => it.name) == ["bo"]
+  })
+}
+
+test "a manager can tell apart two owners who have one name" {
+  play(() => {
+    (ray, ann, well) = house_well()
+    mal = owner_of(ray.send(Server.wells.one(well)).ranch_id, "mal")
+    _ = mal.send(Server.account.rename(Edit.of("mal", "ann")))
+    tab = manager().open_tab("/ranches")
+    tab.click("Choose owners of Bar K")
+    expect tab.texts(css(".chip")).map(chip => chip.contains("mal@example.com")) == [false, true]
+    tab.press_in("Owners", "backspace")
+    tab.click("Save")
+    expect ann.send(Server.wells.list()).size == 1 and mal.send(Server.wells.list()).is_empty()
+  })
+}
+
+// A stranger chooses his name, but has to show that his address is his. One of those here has a
+// Cyrillic o.
+test "wherever a manager picks an account, its address comes first, and a disguised one is marked" {
+  (name, address): (UserName, Text) = each(
+    ("Bo (bo@example.com)", "mal@example.com"),
+    ("Bo \u{202e}(moc.elpmaxe@ob)", "mal@example.com"),
+    ("Bo", "b\u{43e}@example.com"),
+  )
+  play(() => {
+    office = manager()
+    office.send(Server.people.invite(name, address, :owner))
+    _ = add_ranch(office, "Bar K")
+    tab = office.open_tab("/people")
+    var shown = [copy tab.texts(css("main li > div"))[1]].list()
+    tab.click("Ranches")
+    tab.click("Choose owners of Bar K")
+    tab.type("Owners", "Bo")
+    shown += tab.texts(css("[role=option]"))
+    tab.click(css("[role=option]"))
+    tab.click("Save")
+    tab.click("Choose owners of Bar K")
+    shown += tab.texts(css(".chip"))
+
+    expect shown.size == 3
+    for text in shown {
+      expect text.starts_with(address)
+      expect text.contains("letters other than a to z") == (address != "mal@example.com")
     }
   })
 }

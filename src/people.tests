@@ -148,35 +148,3 @@ test "a manager can disable another, even the first, but not themselves" with sc
     expect ann.send(Server.people.set_disabled(ann_id, true)) fails e and e.kind is :forbidden
   })
 }
-
-// A stranger chooses his name, but has to show that his address is his. One of those here has a
-// Cyrillic o.
-test "wherever a manager picks an account, its address comes first, and a disguised one is marked"
-    with scenarios, test_tabs {
-  (name, address): (UserName, Text) = each(
-    ("Bo (bo@example.com)", "mal@example.com"),
-    ("Bo \u{202e}(moc.elpmaxe@ob)", "mal@example.com"),
-    ("Bo", "b\u{43e}@example.com"),
-  )
-  play(() => {
-    office = manager()
-    office.send(Server.people.invite(name, address, :owner))
-    _ = add_ranch(office, "Bar K")
-    tab = office.open_tab("/people")
-    var shown = [copy tab.texts(css("main li > div"))[1]].list()
-    tab.click("Ranches")
-    tab.click("Choose owners of Bar K")
-    tab.type("Owners", "Bo")
-    shown += tab.texts(css("[role=option]"))
-    tab.click(css("[role=option]"))
-    tab.click("Save")
-    tab.click("Choose owners of Bar K")
-    shown += tab.texts(css(".chip"))
-
-    expect shown.size == 3
-    for text in shown {
-      expect text.starts_with(address)
-      expect text.contains("letters other than a to z") == (address != "mal@example.com")
-    }
-  })
-}

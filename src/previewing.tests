@@ -1,16 +1,56 @@
-// These scenes read what a form says that its note will do to the flags.
+// These scenes read what a form says that its note will do to the depth and the flags.
 import calls { Seen }
 import test_tabs { BrowserTab, css }
 import server/scenarios { TestClient }
 import ../share/condition { Condition }
 import ../share/logbook { standing_notes }
-import ../share/pipe { steel }
+import ../share/pipe { pup, pvc, steel }
 import ../share/report { added, changed, counted, removed }
 import ./helpers { add_note, house_well }
 import ./main { play }
 import ./notes
 
 with scenarios, test_tabs
+
+test "the form says what a note will do, by its date" {
+  play(() => {
+    (ray, _, well) = house_well()
+    add_note(ray, well, counted("2010-01-01", [(10, steel)]))
+    add_note(ray, well, counted("2020-01-01", [(8, steel)]))
+    tab = ray.open_tab("/wells/{well}/new-note")
+    tab.type("Action, line 1", "removed")
+    tab.type("Joints, line 1", "2")
+    tab.type("End, line 1", "bottom")
+    expect tab.texts(css(".effect")) == ["Today's depth goes from 168 ft to 126 ft."]
+
+    stays = "Today's depth stays 168 ft, since there's a later full count."
+    tab.type("Date of the work", "2005-01-01")
+    expect tab.texts(css(".effect")) == [stays, "It puts a flag on 1 other note."]
+    expect tab.is_visible("This removes pipe that the earlier notes don't have.")
+    tab.type("Date of the work", "2015-01-01")
+    expect tab.texts(css(".effect")) == [stays, "It clears the flag on 1 other note."]
+    tab.click("Save note")
+    expect tab.texts(css(".depth")) == ["168 ft"] and tab.count(css(".flag")) == 0
+    expect ray.send(Server.notes.list(well))[2].current.report
+      == changed("2015-01-01", [removed(2, steel, :bottom)])
+  })
+}
+
+test "the form goes by the notes that stand, and draws the string with the new one" {
+  play(() => {
+    (ray, _, well) = house_well()
+    add_note(ray, well, counted("2021-01-01", [(9, steel)]))
+    add_note(ray, well, counted("2020-01-01", [(1, pup), (3, pvc)]))
+    ray.send(Server.notes.strike_out(well, 1, Seen.of(1), "Wrong well"))
+    tab = ray.open_tab("/wells/{well}/new-note")
+    expect tab.value("Feet each, line 1") == "20.00" and tab.value("Material, line 1") == "pvc"
+    tab.type("Joints, line 1", "2")
+    expect tab.texts(css(".effect, .pump-depth"))
+      == ["Today's depth goes from 70.5 ft to 110.5 ft.", "Pump at 110.5 ft"]
+    tab.click("Left the pipe alone")
+    expect tab.texts(css(".effect")) == ["Today's depth stays 70.5 ft."]
+  })
+}
 
 fn explain_open_flags(crew: TestClient, well: Str) {
   entries = crew.send(Server.notes.list(well))

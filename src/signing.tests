@@ -1,8 +1,8 @@
-// These scenes try to write in someone else's name.
+// These scenes change people's names, and try to write in someone else's.
 import calls { Edit }
 import tasks
 import test_tabs { css }
-import server/scenarios { TestClient, kill, start, wait }
+import server/scenarios { kill, start, TestClient, wait }
 import ../share/pipe { pvc }
 import ../share/report { counted }
 import ./account { signed_in, UserName }
@@ -34,6 +34,18 @@ test "Sue can't change her name to Ray's, so an owner can tell their notes apart
     sign_a_note(sue, well)
     expect ann.open_tab("/wells/{well}").texts(css(".byline"))
       == ["Note 2 · Entered by sue on Mar 1, 2027", "Note 1 · Entered by ray on Mar 1, 2027"]
+  })
+}
+
+test "a note keeps the name that it was signed with" with test_tabs {
+  play(() => {
+    (ray, _, well) = house_well()
+    add_note(ray, well, counted("2020-05-05", [(7, pvc)]))
+    tab = ray.open_tab("/account")
+    tab.type("Your name", "Ray Ortiz")
+    tab.click("Change name")
+    add_note(ray, well, counted("2021-05-05", [(7, pvc)]))
+    expect ray.send(Server.notes.list(well)).map(it => it.current.author) == ["ray", "Ray Ortiz"]
   })
 }
 

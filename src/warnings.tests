@@ -1,11 +1,12 @@
-// In these scenes the notes put the pump near the bottom of the well, or below it.
+// In these scenes the notes put the pump below the bottom of the well, or out of the water.
 import test_tabs { BrowserTab, css }
 import server/scenarios { TestClient }
-import ../share/pipe { steel }
-import ../share/report { added, changed, Depth }
+import ../share/pipe { pvc, steel }
+import ../share/places { WellDetails }
+import ../share/report { added, changed, Depth, Report, counted }
 import ./helpers {
-  add_note, add_well, depth_and_verdict, House, house_of_357_ft, house_well, list_column,
-  set_drilled_depth,
+  add_note, add_ranch, add_well, depth_and_verdict, House, house_of_357_ft, house_well, list_column,
+  repairer, set_drilled_depth,
 }
 import ./main { play }
 import ./wells
@@ -75,5 +76,34 @@ test "a well that has never been counted needs checking if its least depth is be
     // Before the change, the same count leaves 189 ft today.
     form.type("Date of the work", "2019-01-01")
     expect form.texts(css("form .alert")) == [warning(100)]
+  })
+}
+
+test "a well's figures warn of a pump that's dry, or deeper than the hole" {
+  play(() => {
+    ray = repairer("ray")
+    details = WellDetails { name: "House", drilled_depth: 210.0 }
+    well = ray.send(Server.wells.add(add_ranch(ray, "Bar K"), details))
+    add_note(ray, well, Report { ..counted("2020-05-05", [(10, pvc)]), water_level: 205.0 })
+    tab = ray.open_tab("/wells/{well}")
+    expect tab.texts(css(".stats dd"))
+      == ["200 ft", "on 10 joints", "May 5, 2020", "205 ft", "measured May 5, 2020"]
+    expect tab.texts(css(".alert"))
+      == ["The pump isn't under the last water level that was measured."]
+    add_note(ray, well, changed("2020-05-06", [added(1, pvc)]))
+    tab.reload()
+    expect tab.texts(css(".alert"))
+      == ["The notes put the pump below the bottom of the well, which was drilled to 210 ft."]
+  })
+}
+
+test "a pump that's level with the water is dry, and one at the very bottom isn't too deep" {
+  play(() => {
+    ray = repairer("ray")
+    details = WellDetails { name: "House", drilled_depth: 200.0 }
+    well = ray.send(Server.wells.add(add_ranch(ray, "Bar K"), details))
+    add_note(ray, well, Report { ..counted("2020-05-05", [(10, pvc)]), water_level: 200.0 })
+    expect ray.open_tab("/wells/{well}").texts(css(".alert"))
+      == ["The pump isn't under the last water level that was measured."]
   })
 }

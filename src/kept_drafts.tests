@@ -1,10 +1,10 @@
 // These scenes interrupt a repairer who is partway through a note or a correction.
 import calls { Seen }
 import test_tabs { BrowserTab, css }
-import server/scenarios
-import ../share/pipe { pup, pvc }
-import ../share/report { counted }
-import ./helpers { add_note, house_well, repairer }
+import server/scenarios { wait }
+import ../share/pipe { pup, pvc, steel }
+import ../share/report { added, changed, counted }
+import ./helpers { add_note, house_well, repairer, type_line }
 import ./main { play }
 import ./notes
 
@@ -100,5 +100,59 @@ test "a kept correction is only quoted if someone else has amended the note sinc
     tab.reload()
     expect tab.value("Joints, line 1") == "10" and tab.value("Why is it being corrected?") == ""
     expect tab.screen().contains("Miscounted")
+  })
+}
+
+test "a half-filled line outlasts a stray tap on another kind of note, and doesn't stop a visit" {
+  play(() => {
+    (ray, _, well) = house_well()
+    tab = ray.open_tab("/wells/{well}/new-note")
+    type_line(tab, 1, "", "18.5", "PVC")
+    tab.click("Left the pipe alone")
+    tab.click("Added or removed pipe")
+    expect tab.count(css(".pipe-row")) == 1 and tab.value("Feet each, line 1") == "18.5"
+
+    tab.click("Left the pipe alone")
+    tab.reload()
+    tab.click("Save note")
+    expect tab.texts(css(".note .badge")) == ["Visit"]
+  })
+}
+
+test "a note outlasts a dead spot and a reload" {
+  play(() => {
+    (ray, _, well) = house_well()
+    tab = ray.open_tab("/wells/{well}/new-note")
+    tab.type("Joints, line 1", "2")
+    tab.click("Add a line")
+    type_line(tab, 2, "3", "20", "PVC")
+    tab.set_network(each(:offline, :lost_reply(100)))
+    tab.click("Save note")
+    wait(2m)
+    tab.set_network(:ok)
+    tab.reload()
+    tab.click("Save note")
+    saved = ray.send(Server.notes.list(well)).map(entry => entry.current.report)
+    expect saved == [changed("2027-03-01", [added(2, steel), added(3, pvc)])]
+  })
+}
+
+test "a correction that adds a line outlasts a dead spot and a reload" {
+  play(() => {
+    (ray, _, well) = house_well()
+    add_note(ray, well, counted("2020-01-01", [(10, pvc)]))
+    tab = ray.open_tab("/wells/{well}/notes/1")
+    tab.click("Add a line")
+    tab.type("Joints, line 2", "7")
+    tab.type("Why is it being corrected?", "Missed a page")
+    tab.set_network(:offline)
+    tab.click("Save correction")
+    wait(2m)
+    tab.set_network(:ok)
+    tab.reload()
+    tab.click("Save correction")
+    saved = copy ray.send(Server.notes.list(well))[0].current
+    expect saved.report == counted("2020-01-01", [(10, pvc), (7, pvc)])
+      and saved.reason == "Missed a page"
   })
 }

@@ -2,7 +2,7 @@
 import calls { Edit, Seen }
 import server/scenarios
 import ../share/places { PlaceName, RanchDetails, WellDetails }
-import ./helpers { add_ranch, add_well, manager }
+import ./helpers { add_ranch, add_well, manager, repairer }
 import ./main { play }
 import ./ranches
 import ./wells
@@ -54,5 +54,14 @@ test "a name is refused just if it reads the same as one that's in use" {
     }
 
     expect reply.status() == if at < alike.size { 400 } else { 200 }
+  })
+}
+
+test "an extra space doesn't make a second Bar K" {
+  play(() => {
+    ray = repairer("ray")
+    _ = add_ranch(ray, "Bar K")
+    expect add_ranch(ray, "Bar  K") fails e
+      and e.message == "There's already a ranch with that name."
   })
 }

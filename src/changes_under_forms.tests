@@ -3,11 +3,13 @@ import calls { Edit, Seen }
 import test_tabs { BrowserTab, css }
 import server/scenarios { becomes_true, TestClient, wait }
 import ../share/logbook { Entry }
-import ../share/pipe { steel }
+import ../share/pipe { pvc, steel }
 import ../share/places { RanchDetails, WellDetails }
 import ../share/report { counted }
 import ./account { signed_in, sign_in_by_form }
-import ./helpers { add_note, add_ranch, add_well, House, house_of_357_ft, lowering, manager }
+import ./helpers {
+  add_note, add_ranch, add_well, House, house_of_357_ft, house_well, lowering, manager, repairer,
+}
 import ./main { play }
 import ./notes
 import ./people
@@ -34,6 +36,25 @@ fn says_it_changed(tab: BrowserTab) -> Bool {
 
 fn feet_deep(reader: TestClient) -> Text {
   "{reader.send(Server.wells.list())[0].depth?.sum else 0.0}"
+}
+
+test "a repairer is shown another's correction before theirs can replace it" {
+  play(() => {
+    (ray, _, well) = house_well()
+    add_note(ray, well, counted("2020-01-01", [(10, pvc)]))
+    tab = repairer("sue").open_tab("/wells/{well}/notes/1")
+    tab.type("Joints, line 1", "11")
+    tab.type("Why is it being corrected?", "Miscounted")
+    ray.send(
+      Server.notes.correct(well, 1, Seen.of(1), counted("2020-01-01", [(12, pvc)]), "Invoice")
+    )
+    wait(each(0s, 15s))
+    tab.click("Save correction")
+    expect tab.has_text(css("body"), "changed since") and tab.value("Joints, line 1") == "11"
+    expect tab.texts(css(".version li")) == ["12 × 20 ft of 1¼ in PVC"]
+    tab.click("Save correction")
+    expect tab.texts(css(".depth")) == ["220 ft"]
+  })
 }
 
 type Meanwhile = corrected | struck_out | nothing

@@ -1,11 +1,11 @@
-// These scenes read a well's figures and its drawing, and the list's totals.
+// These scenes read the figures at the top of a well's screen, and its drawing.
 import calls { Seen }
 import test_tabs { css }
 import server/scenarios
-import ../share/pipe { Pipe, pvc }
+import ../share/pipe { Pipe, pup, pvc, steel }
 import ../share/places { RanchDetails, WellDetails }
 import ../share/report { added, changed, counted, day, Depth, removed, Report }
-import ./helpers { add_note, add_ranch, add_well, house_well, list_column, repairer }
+import ./helpers { add_note, house_well, repairer }
 import ./main { play }
 import ./notes
 import ./ranches
@@ -24,17 +24,6 @@ test "the figures and the drawing leave out a struck note, and each date is its 
     tab = ann.open_tab("/wells/{well}")
     expect tab.texts(css(".stats dd, .pump-depth"))
       == ["100 ft", "on 5 joints", "Jan 1, 2020", "30 ft", "measured Feb 2, 2021", "Pump at 100 ft"]
-  })
-}
-
-test "a pump that's level with the water is dry, and one at the very bottom isn't too deep" {
-  play(() => {
-    ray = repairer("ray")
-    details = WellDetails { name: "House", drilled_depth: 200.0 }
-    well = ray.send(Server.wells.add(add_ranch(ray, "Bar K"), details))
-    add_note(ray, well, Report { ..counted("2020-05-05", [(10, pvc)]), water_level: 200.0 })
-    expect ray.open_tab("/wells/{well}").texts(css(".alert"))
-      == ["The pump isn't under the last water level that was measured."]
   })
 }
 
@@ -71,23 +60,32 @@ test "the drawing's scale fits the hole or the water, whichever is deepest" {
   })
 }
 
-test "the list counts every flag, trusts no well without a count, and leads to the right one" {
+test "the drawing has each joint to scale, today or as any note left it" {
   play(() => {
-    (ray, _, house) = house_well()
-    arrow = add_ranch(ray, "Arrow")
-    tank = add_well(ray, arrow, "Tank")
-    add_note(ray, house, changed("2020-01-01", [added(2, pvc)]))
-    add_note(ray, tank, changed("2020-01-01", [removed(1, pvc)]))
-    add_note(ray, tank, changed("2021-01-01", [removed(2, pvc)]))
-    add_note(ray, tank, changed("2022-01-01", [removed(3, pvc)]))
+    (ray, ann, well) = house_well()
+    add_note(ray, well, changed("2022-07-04", [
+      removed(2, pvc),
+      added(2, pup),
+      added(4, steel, :bottom),
+    ]))
+    add_note(ray, well, Report { ..counted("2020-05-05", [(7, pvc)]), water_level: 102.5 })
 
-    tab = ray.open_tab("/")
-    expect tab.texts(css(".stats dd")) == ["2", "3", "2"]
-    expect list_column(tab, "Record") == ["Needs checking", "Never counted"]
-    tab.click("Tank")
-    expect tab.address() == "/wells/{tank}"
-    tab.click("Ranches")
-    tab.click("House")
-    expect tab.address() == "/wells/{house}"
+    tab = ann.open_tab("/wells/{well}")
+    expect tab.texts(css(".run text, .pump-depth")) == [
+      "2 × 10.5 ft", "1¼ in galvanized, to 21 ft",
+      "5 × 20 ft", "1¼ in PVC, to 121 ft",
+      "4 × 21 ft", "1¼ in galvanized, to 205 ft",
+      "Pump at 205 ft",
+    ]
+    expect tab.count(css(".joint.galvanized")) == 6 and tab.count(css(".joint.pvc")) == 5
+
+    // The ground is at 44, and the water is halfway from there to the pump.
+    expect tab.attribute(css(".pump"), "y") == "474" and tab.attribute(css(".water"), "y") == "259"
+
+    tab.click("Draw the 140 ft after note 2")
+    expect tab.is_visible("As of May 5, 2020") and tab.count(css(".joint")) == 7
+    expect tab.texts(css(".depth, .pump-depth")) == ["205 ft", "Pump at 140 ft"]
+    tab.click("Show today")
+    expect tab.count(css(".joint")) == 11
   })
 }
