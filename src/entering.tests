@@ -4,7 +4,7 @@ import server/scenarios { wait }
 import ../share/pipe { Pipe, pup, pvc, steel }
 import ../share/report { counted, Report }
 import ./account { sign_in_by_form }
-import ./helpers { house_well, type_line }
+import ./helpers { ages, depth_and_verdict, house_well, list_row, type_line, type_pull }
 import ./main { play }
 import ./notes
 
@@ -35,6 +35,37 @@ test "a repairer enters a full count, and puts its lines in order" {
     count = counted("2027-03-01", [(1, pup), (12, pvc)], :going_in)
     expect ray.send(Server.notes.list(well))[0].current.report
       == Report { ..count, pump: "Goulds 10GS", water_level: 88.0, remarks: "New wire" }
+  })
+}
+
+// This is the example in README.md.
+test "three notes that are entered out of order come to add up" {
+  play(() => {
+    (ray, _, well) = house_well()
+    tab = ray.open_tab("/wells/{well}/new-note")
+    tab.type("Date of the work", "2022-01-01")
+    tab.click("Made a full count")
+    tab.type("Joints, line 1", "17")
+    tab.click("Save note")
+    expect list_row(ray, "House", ["Pump depth", "Oldest pipe", "Record"])
+      == ["357 ft", "Jan 1, 2022 or earlier", "In order"]
+
+    tab.click("New note")
+    type_pull(tab, "2010-01-01", [(15, "new")])
+    tab.click("Save note")
+    expect depth_and_verdict(ray) == ["357 ft", "Needs checking"]
+    expect tab.has_text(css("#note-1 .flag"), "They add up to 315 ft, and it comes to 357 ft.")
+
+    tab.click("New note")
+    tab.type("Date of the work", "2020-01-01")
+    tab.type("Joints, line 1", "2")
+    expect tab.texts(css(".effect")) == [
+      "Today's depth stays 357 ft, since there's a later full count.",
+      "It clears the flag on 1 other note.",
+    ]
+    tab.click("Save note")
+    expect depth_and_verdict(ray) == ["357 ft", "In order"]
+    expect ages(tab) == ["2 since 2020", "15 since 2010"]
   })
 }
 

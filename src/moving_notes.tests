@@ -8,8 +8,8 @@ import ../share/pipe { steel }
 import ../share/places { RanchDetails, WellDetails }
 import ../share/report { added, changed, counted, day, Report }
 import ./helpers {
-  add_note, add_ranch, add_well, ages, BarK, bar_k, figures, lowering, manager, move_note, owner_of,
-  repairer,
+  add_note, add_ranch, add_well, ages, BarK, bar_k, figures, list_column, lowering, manager,
+  move_note, owner_of, repairer,
 }
 import ./main { play }
 import ./notes
@@ -235,6 +235,27 @@ test "a corrected note arrives with one version, and its others stay on the old 
       "Added 3 × 21 ft of 1¼ in galvanized at the top",
       "Corrected by tom on Mar 1, 2027: Miscounted",
     ]
+  })
+}
+
+test "a note that was corrected, struck out and put back arrives with one version, and leaves five" {
+  play(() => {
+    BarK { ray, house, barn, .. } = bar_k()
+    ray.send(Server.notes.correct(house, 2, Seen.of(1), lowering(3), "Miscounted"))
+    ray.send(Server.notes.strike_out(house, 2, Seen.of(2), "Entered twice"))
+    tab = ray.open_tab("/wells/{house}")
+    tab.click("Put back note 2")
+    tab.type("Why is it being corrected?", "It wasn't")
+    tab.click("Save correction")
+    expect figures(tab)[0] == "378 ft"
+
+    begin_move(tab, 2, "Barn, Bar K")
+    tab.click("Move note")
+    expect move_lines(tab) == ["Moved to Barn, Bar K, as note 2"]
+    expect [house, barn].map(id => ray.send(Server.notes.list(id))[1].revision()) == [5, 1]
+    tab.visit("/")
+    expect list_column(tab, "Well") == ["Barn", "House"]
+    expect list_column(tab, "Pump depth") == ["273 ft", "315 ft"]
   })
 }
 

@@ -61,6 +61,27 @@ test "an owner whom a manager removes loses the well, even on an open screen" {
   })
 }
 
+test "a new ranch has no owner, and gets none whose invitation is withdrawn before Save" {
+  play(() => {
+    office = manager()
+    office.send(Server.people.invite("Lee", "lee@example.com", :owner))
+    _ = add_ranch(office, "Bar K")
+    tab = office.open_tab("/ranches")
+    expect tab.is_visible("No owner can see it yet") and tab.is_visible("No wells yet")
+    tab.click("Choose owners of Bar K")
+    tab.type("Owners", "zed")
+    expect tab.is_visible("Nobody matches. You can invite them under People.")
+
+    tab.type("Owners", "lee@example.com")
+    tab.press("enter")
+    office.send(Server.people.withdraw(people.id_of(office, "lee")))
+    tab.click("Save")
+    expect tab.has_text(css("dialog"), "One of those people has no account now.")
+    expect office.send(Server.ranches.list())[0].owners.is_empty()
+    expect tab.texts(css(".owners")) == ["No owner can see it yet"]
+  })
+}
+
 // ## Among accounts whose addresses or names are alike
 
 // Adds the Bar K and its house well, and opens "Choose owners" for it.

@@ -6,7 +6,7 @@ import server/scenarios { kill, start, TestClient, wait }
 import ../share/pipe { pvc }
 import ../share/report { counted }
 import ./account { signed_in, UserName }
-import ./helpers { add_note, house_well, manager, repairer }
+import ./helpers { add_note, BarK, bar_k, house_well, manager, move_note, repairer }
 import ./main { play }
 import ./notes
 import ./people { invited }
@@ -73,6 +73,19 @@ test "a name that has signed a note stays its signer's, even after a restart" {
     rename(sue, "Ray Ortiz")
     sign_a_note(ray, well)
     sign_a_note(sue, well)
+  })
+}
+
+test "a name that has only signed a move stays its signer's, even after a restart" {
+  play(() => {
+    BarK { ray, tom, house, barn, .. } = bar_k()
+    _ = move_note(tom, house, 2, barn)
+    rename(tom, "Thomas Reed")
+    kill()
+    start([])
+    expect rename(ray, "TOM") fails e and e.message == taken
+    rename(tom, "tom")
+    expect tom.send(Server.account.my_name()) == "tom"
   })
 }
 

@@ -1,20 +1,28 @@
 // In these scenes the notes put the pump below the bottom of the well, or out of the water.
+import calls { Seen }
 import test_tabs { BrowserTab, css }
 import server/scenarios { TestClient }
 import ../share/pipe { pvc, steel }
 import ../share/places { WellDetails }
-import ../share/report { added, changed, Depth, Report, counted }
+import ../share/report { added, changed, counted, Depth, Report }
 import ./helpers {
-  add_note, add_ranch, add_well, depth_and_verdict, House, house_of_357_ft, house_well, list_column,
-  repairer, set_drilled_depth,
+  add_note, add_ranch, add_well, BarK, bar_k, depth_and_verdict, House, house_of_357_ft, house_well,
+  list_column, move_note, repairer, set_drilled_depth,
 }
 import ./main { play }
+import ./notes
 import ./wells
 
 with scenarios, test_tabs
 
 fn warning(drilled: Int) -> Text {
   "The notes put the pump below the bottom of the well, which was drilled to {drilled} ft."
+}
+
+fn flags_to_check(crew: TestClient) -> Text {
+  tab = crew.open_tab("/")
+  at = tab.texts(css(".stats dt")).find("Flags to check") else panic("there's no such total")
+  copy tab.texts(css(".stats dd"))[at]
 }
 
 fn correcting_note_2(crew: TestClient, well: Str, joints: Int) -> BrowserTab {
@@ -105,5 +113,47 @@ test "a pump that's level with the water is dry, and one at the very bottom isn'
     add_note(ray, well, Report { ..counted("2020-05-05", [(10, pvc)]), water_level: 200.0 })
     expect ray.open_tab("/wells/{well}").texts(css(".alert"))
       == ["The pump isn't under the last water level that was measured."]
+  })
+}
+
+test "a note that's moved in can put the pump below the bottom, until it's struck out" {
+  play(() => {
+    BarK { ray, house, barn, .. } = bar_k()
+    number = move_note(ray, house, 2, barn)
+    expect depth_and_verdict(ray, well: "Barn") == ["252 ft", "Needs checking"]
+    expect depth_and_verdict(ray) == ["315 ft", "In order"] and flags_to_check(ray) == "0"
+    ray.send(Server.notes.strike_out(barn, number, Seen.of(1), "Never done"))
+    expect depth_and_verdict(ray, well: "Barn") == ["210 ft", "In order"]
+    expect depth_and_verdict(ray) == ["315 ft", "In order"]
+  })
+}
+
+test "explaining a count's flag doesn't clear the warning of the bottom" {
+  play(() => {
+    BarK { ray, house, .. } = bar_k()
+    add_note(ray, house, counted("2022-01-01", [(20, steel)]))
+    tab = ray.open_tab("/wells/{house}")
+    expect tab.is_visible("Extra: 3 × 21 ft of 1¼ in galvanized") and flags_to_check(ray) == "1"
+    tab.click("Explain the flag on note 3")
+    tab.type("What did you find?", "Another crew lowered it")
+    tab.click("Mark as explained")
+    expect flags_to_check(ray) == "0" and depth_and_verdict(ray) == ["420 ft", "Needs checking"]
+    expect tab.texts(css(".alert")) == [warning(400)]
+  })
+}
+
+test "a form warns of the bottom only if its note would move today's pump there" {
+  play(() => {
+    BarK { ray, barn, .. } = bar_k()
+    form = ray.open_tab("/wells/{barn}/new-note")
+    form.type("Joints, line 1", "20")
+    form.type("Date of the work", "2020-01-01")
+    expect form.texts(css(".effect, .alert"))
+      == ["Today's depth goes from 210 ft to 630 ft.", warning(250)]
+    form.type("Date of the work", "2005-01-01")
+    expect form.texts(css(".effect, .alert")) == [
+      "Today's depth stays 210 ft, since there's a later full count.",
+      "It puts a flag on 1 other note.",
+    ]
   })
 }
